@@ -1,0 +1,78 @@
+// The record of one day: its scenes in order, and where every thing is between them.
+import ./scene { Place, Scene, Thing }
+
+// Where every thing is at one moment, in the order of `Thing.all`. Each has exactly one place.
+pub data Whereabouts { places: List<Place> } where places.size == Thing.all.size
+
+pub fn Whereabouts.place(self, thing: Thing) -> Place { @places[Int(thing)] }
+
+pub fn Whereabouts.thing_at(self, place: Place) -> Thing? {
+  Thing.all.first_where(thing => @place(thing) == place)
+}
+
+// Nobody holds two things at once, so two that look the same can't be mixed up in someone's hands.
+spec fn are_apart(now: Whereabouts) -> Bool {
+  every one: Thing {
+    every other: Thing { one == other or now.place(one) != now.place(other) }
+  }
+}
+
+fn Whereabouts.is_one_to_a_place(self) -> Bool {
+  claim result == are_apart(self)
+
+  Thing.all.all(one => Thing.all.all(other => one == other or @place(one) != @place(other)))
+}
+
+// A scene is true to the moments on either side of it if each thing that it shows goes from and to
+// the places that it shows, and each other thing stays where it is, which is outside the scene.
+pub spec fn is_true_to(scene: Scene, before: Whereabouts, after: Whereabouts) -> Bool {
+  every thing: Thing {
+    match scene.move_of(thing) {
+      some(move) => before.place(thing) == move.from and after.place(thing) == move.to
+      none => after.place(thing) == before.place(thing) and not scene.has(before.place(thing))
+    }
+  }
+}
+
+fn Whereabouts.allows(self, scene: Scene) -> Bool {
+  Thing.all.all(thing => match scene.move_of(thing) {
+    some(move) => @place(thing) == move.from
+    none => not scene.has(@place(thing))
+  })
+}
+
+fn Whereabouts.after(self, scene: Scene) -> Whereabouts {
+  claim every thing: Thing {
+    result.place(thing) == (scene.move_of(thing)?.to else @place(thing))
+  }
+
+  Whereabouts { places: Thing.all.map(thing => scene.move_of(thing)?.to else @place(thing)) }
+}
+
+// Scene `i` comes between `moments[i]` and `moments[i + 1]`.
+pub type Day { pub readonly scenes: List<Scene>, pub readonly moments: List<Whereabouts> }
+  claim @moments.size == @scenes.size + 1
+  claim every i, scene in @scenes { is_true_to(scene, @moments[i], @moments[i + 1]) }
+  claim every moment in @moments { are_apart(moment) }
+
+// Returns none if two things start in the same place.
+pub fn Day.new(take dawn: Whereabouts) -> Day? {
+  if dawn.is_one_to_a_place() { Day { scenes: [], moments: [dawn] } } else { none }
+}
+
+pub fn Day.dawn(self) -> read Whereabouts { @moments[0] }
+
+pub fn Day.latest(self) -> read Whereabouts { @moments[@scenes.size] }
+
+// Adds the next scene. Returns false, and changes nothing, if it couldn't happen now.
+pub fn Day.add(edit self, scene: Scene) -> Bool {
+  claim @scenes == if result { old @scenes + [scene] } else { old @scenes }
+
+  if not @latest().allows(scene) { return false }
+  next = @latest().after(scene)
+  if not next.is_one_to_a_place() { return false }
+
+  @scenes.push(scene)
+  @moments.push(next)
+  true
+}
