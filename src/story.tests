@@ -1,0 +1,51 @@
+fn day_from(seed: Int) -> Day {
+  var rng = random.new(seed)
+  make_up(edit rng)
+}
+
+fn expect_a_full_day(made: Day) {
+  expect made.scenes.size == 72
+  expect made.scenes[0] == :carry(:held(:baker), :first_key)
+  expect made.scenes.any(next => next is :drop(:baker, :first_key, _))
+
+  for person in Person.all {
+    expect made.scenes.count(next => next.has(:held(person))) >= 2
+  }
+
+  for thing in Thing.all {
+    moves = made.scenes.filter_map(next => next.move_of(thing))
+    expect moves[0].from == moves[0].to
+    expect 3 <= moves.count(move => move.from != move.to) <= 5
+  }
+
+  // A well can't be at two places in the street.
+  for spot in Spot.all {
+    expect spot.moves or made.scenes.count(next => next.has(:resting(spot))) <= 1
+  }
+}
+
+test "any seed makes a full day, in which everyone recurs and everything changes hands" (
+  seed: Int,
+) {
+  expect_a_full_day(day_from(seed))
+}
+
+test "the first 2,000 seeds each make a full day" {
+  for seed in 0..2_000 { expect_a_full_day(day_from(seed)) }
+}
+
+test "people carry, give, sell, trade, drop, search for and find things" {
+  scenes = day_from(1).scenes
+  expect scenes.any(next => next is :carry(_, _))
+  expect scenes.any(next => next is :give(_, _, _))
+  expect scenes.any(next => next is :sell(_, _, _))
+  expect scenes.any(next => next is :trade(_, _, _, _))
+  expect scenes.any(next => next is :drop(_, _, _))
+  expect scenes.any(next => next is :search(_))
+  expect scenes.any(next => next is :find(_, _, _))
+}
+
+test "a seed decides the day" {
+  expect day_from(1).scenes == day_from(1).scenes
+  expect day_from(1).scenes != day_from(2).scenes
+}
