@@ -1,0 +1,37 @@
+arrow
+.....R..
+.....RR.
+RRRRRRRR
+.....RR.
+.....R..
+
+coins
+.aw.....
+awaa.aw.
+.aa.awaa
+.....aa.
+
+surprise
+RR
+RR
+RR
+RR
+..
+RR
+
+puzzlement
+.RRR.
+RR.RR
+...RR
+..RR.
+.....
+..RR.
+
+tumble
+........RR..RR
+....RR........
+..............
+.R............
+.R............
+..............
+R.............

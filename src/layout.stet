@@ -1,0 +1,39 @@
+// Where things are on the scroll, in the pixels of the closest view. The street is a row of stages,
+// one for each scene, and each stage is a quarter of an hour later than the one on its left.
+import ./story
+import ./tableau
+
+pub type Stage = Int where 0 <= it < story.scene_count
+
+pub const stage_width = 72
+pub const width = story.scene_count * stage_width
+pub const height = 204
+
+pub const street_top = 104
+pub const tableau_top = 103
+pub const quay_top = 150
+pub const river_top = 158
+
+const dawn_minute = 5 * 60
+const minutes_per_stage = 15
+
+pub fn stage_center(stage: Stage) -> Int { stage * stage_width + stage_width / 2 }
+
+pub fn tableau_left(stage: Stage) -> Int { stage_center(stage) - tableau.width / 2 }
+
+// The time of day at a column of the scroll, in minutes after midnight.
+pub fn minute_at(x: Int) -> Int { dawn_minute + x * minutes_per_stage / stage_width }
+
+pub fn stage_minute(stage: Stage) -> Int { minute_at(stage * stage_width) }
+
+pub fn clock(stage: Stage) -> Text {
+  minute = stage_minute(stage)
+  "{minute / 60}:{(minute % 60).zero_pad(2)}"
+}
+
+pub proof fn further_right_is_later(left: Stage, right: Stage) {
+  require left < right
+  claim 5 * 60 <= stage_minute(left) < stage_minute(right) < 23 * 60
+}
+
+expect clock(0) == "5:00" and clock(29) == "12:15" and clock(71) == "22:45"
