@@ -1,4 +1,5 @@
 // Colors, and the ways that paint and light change them.
+import random { Rng }
 
 pub data Color { red: u8, green: u8, blue: u8 }
 
@@ -6,6 +7,8 @@ pub data Color { red: u8, green: u8, blue: u8 }
 pub fn rgb(code: u32) -> Color {
   Color { red: u8.wrap(code >> 16), green: u8.wrap(code >> 8), blue: u8.wrap(code) }
 }
+
+pub fn pick(codes: [u32], edit rng: Rng) -> Color { rgb(codes[rng.below(codes.size)]) }
 
 pub const ink = rgb(0x2a2024)
 
