@@ -29,7 +29,7 @@ table paint_code(letter: u8) -> u32? {
   'w'  => 0xfffaf0  // white
   'a'  => 0xb4b2ae  // ash
   'A'  => 0x84838a
-  's'  => 0xf2c29a  // skin
+  's'  => 0xe8a878  // skin
   't'  => 0xdda55c  // tan
   'T'  => 0xa86f38
   'n'  => 0x734626  // nut brown

@@ -1,7 +1,7 @@
 // Draws a townsperson up close, facing right.
 import ./art
 import ./cast { Bundle, Coat, Hat, Look }
-import ./color { rgb }
+import ./color { Color, rgb }
 import ./picture { Picture }
 
 const hats: [u8] = embed "art/hats.txt"
@@ -36,3 +36,6 @@ table dye(coat: Coat) -> u32 {
   :pink    => 0xf8a0b8
   :white   => 0xf8f4ec
 }
+
+// Someone in the crowd has no hat, no bundle and no outline, so can't be taken for one of the cast.
+pub fn draw_bystander(cloth: Color, pose: Pose) -> Picture { art.drawing(bodies, pose.name, cloth) }

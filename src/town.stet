@@ -2,18 +2,27 @@
 import random { Rng }
 import ./buildings
 import ./color { Color, rgb }
+import ./crowd
 import ./daylight { Daylight }
 import ./layout { quay_top, street_top }
 import ./picture { Picture }
+import ./river
 import ./sky
 
-const paving = rgb(0xe0cca4)
+const paving = rgb(0xe0d4b8)
 const lamplight = rgb(0xffdc98)
 
 pub fn paint(edit rng: Rng) -> Picture {
-  var page = sky.paint(edit rng), land = Picture(layout.width, layout.height)
+  var page = sky.paint(edit rng)
+  river.paint_water(edit page, edit rng)
+
+  // The land is painted as if at noon, from back to front, and then lit a column at a time.
+  var land = Picture(layout.width, layout.height)
   buildings.paint(edit land, edit rng)
   paint_street(edit land, edit rng)
+  crowd.paint(edit land, edit rng)
+  river.paint_quay(edit land)
+  river.paint_boats(edit land, edit rng)
 
   for x in 0..layout.width {
     light = daylight.at(x)
