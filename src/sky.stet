@@ -15,6 +15,8 @@ const sunset_x = layout.stage_center(56)
 
 // Returns a picture as large as the scroll, which is painted down to the street.
 pub fn paint(edit rng: Rng) -> Picture {
+  claim result.width == layout.width and result.height == layout.height
+
   var page = Picture(layout.width, layout.height)
   for x in 0..layout.width {
     light = daylight.at(x)

@@ -21,10 +21,15 @@ data Plot { turns_left: Int = rounds, handovers_left: Int }
 type Author { day: Day, plots: List<Plot> }
 
 pub fn make_up(edit rng: Rng) -> Day {
+  claim result.scenes.size == scene_count
+
   plots = Thing.all.map(_ => Plot { handovers_left: rng.between(min_handovers, max_handovers) })
   var author = Author { day: Day.new(deal_things(edit rng)) else panic("owners differ"), plots }
-  for turn in schedule(edit rng) {
-    next = match turn {
+  turns = schedule(edit rng)
+  for at in 0..scene_count {
+    invariant author.day.scenes.size == at
+
+    next = match turns[at] {
       some(thing) => author.take_turn(thing, edit rng)
       none => author.interlude(edit rng)
     }

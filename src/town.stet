@@ -13,6 +13,8 @@ const paving = rgb(0xe0d4b8)
 const lamplight = rgb(0xffdc98)
 
 pub fn paint(edit rng: Rng) -> Picture {
+  claim result.width == layout.width and result.height == layout.height
+
   var page = sky.paint(edit rng)
   river.paint_water(edit page, edit rng)
 

@@ -1,0 +1,14 @@
+import ./eye
+
+test "on each stage, an eye finds the people of its scene and nobody else from the cast" {
+  var rng = random.new(1)
+  painted = Scroll.new(edit rng)
+  for stage, shown in painted.day.scenes {
+    var close_up = Picture(layout.stage_width, tableau.height)
+    close_up.stamp(painted.picture, -stage * layout.stage_width, -layout.tableau_top)
+    for person in cast.Person.all {
+      is_seen = eye.find_person(close_up, painted.cast.look(person)) is not none
+      expect is_seen == shown.has(:held(person))
+    }
+  }
+}
