@@ -1,0 +1,75 @@
+// Which part of the scroll a visitor is looking at.
+import ./layout { Stage }
+import ./story
+import ./tableau
+
+// `scale` is how many of the scroll's pixels go across one on the screen, and `stride` is how many
+// stages one press of an arrow passes.
+pub table Zoom | scale: Int | stride: Int | closer: Zoom | further: Zoom {
+  town         | 6          | 2           | :street      | :town
+  street       | 3          | 1           | :close       | :town
+  close        | 1          | 1           | :close       | :street
+}
+
+// `x` is the column of the scroll in the middle of the view. It glides toward `stage`.
+pub type Camera { pub stage: Stage, pub zoom: Zoom, pub readonly x: Int }
+
+pub fn Camera.new(stage: Stage, zoom: Zoom) -> Camera {
+  Camera { stage, zoom, x: layout.stage_center(stage) }
+}
+
+// Moves by some stages, and stops at either end of the scroll.
+pub fn Camera.pan(edit self, stages: Int) {
+  @stage = (@stage + stages).clamp(0, story.scene_count - 1)
+}
+
+pub fn Camera.is_gliding(self) -> Bool { @x != layout.stage_center(@stage) }
+
+// Moves a third of the remaining way, and always at least a pixel.
+pub fn Camera.glide(edit self) {
+  distance = layout.stage_center(@stage) - @x
+  @x += distance.sign() * distance.abs().ceil_div(3)
+}
+
+// Returns the point of the scroll at the top left of a view that has this many pixels.
+pub fn Camera.corner(self, width: Size, height: Size) -> (Int, Int) {
+  // Once the camera is at rest, all of its scene is in any view that's large enough.
+  claim if not @is_gliding() and width >= tableau.width {
+    result.0 <= layout.tableau_left(@stage)
+      and layout.tableau_left(@stage) + tableau.width <= result.0 + width * @zoom.scale
+  }
+
+  claim if height >= tableau.height {
+    result.1 <= layout.tableau_top
+      and layout.tableau_top + tableau.height <= result.1 + height * @zoom.scale
+  }
+
+  scale = @zoom.scale
+  (across, down) = (width * scale, height * scale)
+  left = keep_on_scroll(@x - across / 2, across, layout.width)
+  top = keep_on_scroll(layout.tableau_top - (down - tableau.height) / 2, down, layout.height)
+
+  // Moving by whole pixels of the screen stops a distant view from shimmering.
+  (left - left.floor_mod(scale), top)
+}
+
+// A view that's larger than the scroll has the scroll in its middle.
+fn keep_on_scroll(start: Int, view_size: Int, scroll_size: Int) -> Int {
+  spare = scroll_size - view_size
+  if spare < 0 { spare / 2 } else { start.clamp(0, spare) }
+}
+
+test "panning stops at both ends" {
+  var lens = Camera(1, :town)
+  lens.pan(-2)
+  expect lens.stage == 0
+  lens.pan(500)
+  expect lens.stage == 71
+}
+
+test "a glide comes to rest within 25 steps" (from: Stage, to: Stage) {
+  var lens = Camera(from, :close)
+  lens.stage = to
+  for _ in 0..25 { lens.glide() }
+  expect not lens.is_gliding()
+}
