@@ -1,0 +1,57 @@
+import ./scene { Kind, Scene }
+
+// A visitor can't tell twins apart. They see only what kind of thing goes from whom to whom.
+fn passes_seen(shown: Scene) -> List<(Place, Kind, Place)> {
+  match shown {
+    :give(from, thing, to) | :sell(from, thing, to) => [(:held(from), thing.kind, :held(to))]
+    :trade(left, given, right, taken) => [
+      (:held(left), given.kind, :held(right)),
+      (:held(right), taken.kind, :held(left)),
+    ]
+    :drop(from, thing, to) => [(:held(from), thing.kind, :resting(to))]
+    :find(from, thing, to) => [(:resting(from), thing.kind, :held(to))]
+    :stroll(_) | :search(_) | :carry(_, _) => []
+  }
+}
+
+fn visitors_answer(scenes: [Scene], posed: Question) -> Place {
+  (left, right) = scenes[posed.start].places()
+  var place = right else left
+  ahead = if posed.ask == :ending {
+    copy scenes[posed.start..]
+  } else {
+    scenes[..posed.start + 1].reversed()
+  }
+
+  for shown in ahead {
+    for (from, kind, to) in passes_seen(shown) {
+      if kind != posed.thing.kind { continue }
+      if posed.ask == :ending and from == place { place = to }
+      if posed.ask == :owner and to == place { place = from }
+    }
+  }
+
+  place
+}
+
+test "a visitor who follows a thing from hand to hand gets the right answer" {
+  var rng = random.new(each(0..12))
+  painted = Scroll.new(edit rng)
+  for thing in Thing.all {
+    for ask in Ask.all {
+      posed = pose(painted, thing, ask, edit rng)
+      expect visitors_answer(painted.day.scenes, posed) == posed.answer
+      expect posed.choices.size == 4 and Set.of(posed.choices).size == 4
+    }
+  }
+}
+
+test "a scroll has a question about each thing, beginning with the baker's key" {
+  var rng = random.new(1)
+  painted = Scroll.new(edit rng)
+  questions = pose_all(painted, edit rng)
+  expect Set.of(questions.map(posed => posed.thing)) == Set.of(Thing.all)
+  expect questions[0].thing.kind == :key and questions[0].clues()[0].from == :held(:baker)
+  expect questions.any(posed => posed.ask == :owner)
+  for posed in questions { expect posed.clues().last()?.to == posed.answer }
+}

@@ -1,0 +1,50 @@
+// The way that one thing takes through a day.
+import ./day { Day }
+import ./scene { Move, Place, Thing }
+
+pub data Handover { stage: Size, from: Place, to: Place }
+
+// Returns each of a thing's handovers, in order.
+pub fn of(today: Day, thing: Thing) -> List<Handover> {
+  claim is_pictured(result, today, thing)
+  claim is_complete(result, today, thing, today.scenes.size)
+  claim leads(result, today.dawn().place(thing), today.latest().place(thing))
+
+  var found = List<Handover>()
+  for stage, shown in today.scenes {
+    invariant is_pictured(found, today, thing)
+    invariant is_complete(found, today, thing, stage)
+    invariant leads(found, today.dawn().place(thing), today.moments[stage].place(thing))
+
+    if shown.move_of(thing) is some(move) and move.from != move.to {
+      found.push(Handover { stage, from: move.from, to: move.to })
+    }
+  }
+
+  found
+}
+
+// Each handover is what the scene on its stage shows.
+pub spec fn is_pictured(steps: [Handover], today: Day, thing: Thing) -> Bool {
+  every step in steps {
+    step.stage < today.scenes.size
+      and step.from != step.to
+      and today.scenes[step.stage].move_of(thing) == Move { from: step.from, to: step.to }
+  }
+}
+
+// Up to the stage `end`, the thing never changes place except at one of these handovers.
+pub spec fn is_complete(steps: [Handover], today: Day, thing: Thing, end: Int) -> Bool {
+  every stage in 0..min(end, today.scenes.size) {
+    today.moments[stage].place(thing) == today.moments[stage + 1].place(thing)
+      or any step in steps { step.stage == stage }
+  }
+}
+
+// The handovers make an unbroken chain from `start` to `end`.
+pub spec fn leads(steps: [Handover], start: Place, end: Place) -> Bool {
+  if steps.size == 0 { return start == end }
+  steps[0].from == start
+    and steps[steps.size - 1].to == end
+    and every i in 1..steps.size { steps[i - 1].to == steps[i].from }
+}
