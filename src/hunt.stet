@@ -1,0 +1,71 @@
+// A visitor's progress on one question.
+import ./layout { Stage }
+import ./question { Question }
+import ./scene { Place }
+import ./trail { Handover }
+
+pub type Choice = Int where 0 <= it < question.choice_count
+
+// What came of the visitor's latest try.
+pub type Outcome = not_tried | traced | already_traced | not_next | wrong(Place) | solved
+
+pub type Hunt {
+  pub readonly question: Question,
+  pub readonly traced_count: Size = 0,
+  pub readonly ruled_out: Set<Place> = Set(),
+  pub readonly outcome: Outcome = :not_tried,
+}
+  claim @traced_count <= @question.handovers.size
+
+pub fn Hunt.new(take posed: Question) -> Hunt { Hunt { question: posed } }
+
+pub fn Hunt.is_solved(self) -> Bool { @outcome == :solved }
+
+pub fn Hunt.traced(self) -> List<Handover> { copy @question.clues()[..@traced_count] }
+
+pub fn Hunt.next_clue(self) -> Handover? { @question.clues().get(@traced_count) }
+
+// Where the thing is, as far as the visitor has traced it.
+pub fn Hunt.last_known_place(self) -> Place { @next_clue()?.from else @question.answer }
+
+pub fn Hunt.last_known_stage(self) -> Stage { @traced().last()?.stage else @question.start }
+
+// Returns the stage of the next clue. Once none is left, it's that of the clue after `current`, so
+// that the visitor can step through the whole trail again.
+pub fn Hunt.hint(self, current: Stage) -> Stage {
+  if @next_clue() is some(clue) { return clue.stage }
+  clues = @question.clues()
+  match clues.find_where(clue => clue.stage == current) {
+    some(at) => clues[(at + 1) % clues.size].stage
+    none => clues[0].stage
+  }
+}
+
+// The visitor says that this stage shows the next handover.
+pub fn Hunt.mark(edit self, stage: Stage) {
+  claim @is_solved() == (old self).is_solved()
+
+  if @is_solved() { return }
+  if @next_clue()?.stage == stage {
+    @traced_count += 1
+    @outcome = :traced
+  } else {
+    @outcome = if @traced().any(clue => clue.stage == stage) { :already_traced } else { :not_next }
+  }
+}
+
+// The right answer reveals the rest of the trail, and a wrong one is crossed off.
+pub fn Hunt.choose(edit self, choice: Choice) {
+  claim @is_solved()
+    == ((old self).is_solved() or @question.choices.get(choice) == @question.answer)
+
+  if @is_solved() { return }
+  chosen = @question.choices[choice]
+  if chosen == @question.answer {
+    @traced_count = @question.handovers.size
+    @outcome = :solved
+  } else {
+    @ruled_out.add(chosen)
+    @outcome = :wrong(chosen)
+  }
+}
