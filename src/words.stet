@@ -1,0 +1,86 @@
+// What the kiosk says. Each line fits in 80 columns.
+import ./cast { Cast, Person }
+import ./hunt { Hunt }
+import ./question { Question }
+import ./scene { Scene, Spot }
+
+table where_in(spot: Spot) -> Str {
+  :cart   => "on the hay cart"
+  :barrow => "in the cabbage barrow"
+  :donkey => "in the donkey's basket"
+  :well   => "at the well"
+  :shrine => "at the shrine"
+  :nest   => "in the magpie's nest"
+}
+
+fn who(person: Person, people: Cast) -> Text { "{person.name} ({people.look(person).hat.title})" }
+
+// A caption says no more than the picture shows, so it never says whose thing it is.
+pub fn caption(shown: Scene, people: Cast) -> Text {
+  match shown {
+    :stroll(person) => "The {who(person, people)} strolls by with empty hands."
+    :search(person) => "The {who(person, people)} is looking for something."
+    :carry(:held(person), thing) => "The {who(person, people)} carries a {thing.kind.name}."
+    :carry(:resting(spot), thing) => "A {thing.kind.name} rides along {where_in(spot)}."
+    :give(from, thing, to) =>
+      "The {who(from, people)} gives a {thing.kind.name} to the {who(to, people)}."
+    :sell(from, thing, to) =>
+      "The {who(from, people)} sells a {thing.kind.name} to the {who(to, people)}."
+    :trade(left, given, right, taken) => "The {who(left, people)} trades a {given.kind.name} to the {right.name} for a {taken.kind.name}."
+    :drop(person, thing, spot) => {
+      verb = if spot.moves { "drops" } else { "leaves" }
+      "The {who(person, people)} {verb} a {thing.kind.name} {where_in(spot)}."
+    }
+    :find(spot, thing, person) =>
+      "The {who(person, people)} finds a {thing.kind.name} {where_in(spot)}."
+  }
+}
+
+pub fn ask(posed: Question) -> Text {
+  (kind, first) = (posed.thing.kind.name, posed.clues()[0])
+  match (posed.ask, first.from) {
+    (:ending, owner) => {
+      lost = if first.to is :resting(_) { "lost " } else { "" }
+      "Where did the {owner.name()}'s {lost}{kind} end up?"
+    }
+    (:owner, :held(person)) => "By night the {person.name} has a {kind}. Whose was it at dawn?"
+    (:owner, :resting(spot)) => "By night a {kind} lies {where_in(spot)}. Whose was it at dawn?"
+  }
+}
+
+// Says how the visitor's latest try went, and what to do next.
+pub fn advice(search: Hunt) -> Text {
+  match search.outcome {
+    :not_tried => "Mind its twin! {next_step(search)}"
+    :traced => "Yes! {next_step(search)}"
+    :already_traced => "Got that one. {next_step(search)}"
+    :not_next => "Not here. {next_step(search)}"
+    :wrong(place) =>
+      "No, not the {place.name()}. Follow it from hand to hand, or press h for a hint."
+    :solved => "Right, the {search.question.answer.name()}! Press n for the next question, or h to retrace it."
+  }
+}
+
+fn next_step(search: Hunt) -> Text {
+  if search.next_clue() is none {
+    return "The trail is complete, so choose your answer from 1 to 4."
+  }
+
+  (kind, place) = (search.question.thing.kind.name, search.last_known_place())
+  match search.question.ask {
+    :ending => "Walk → and press Space where the {kind} leaves the {place.name()}."
+    :owner => "Walk ← and press Space where the {kind} reaches the {place.name()}."
+  }
+}
+
+// The trail in the order of the scroll, with a question mark for each place that's still unknown.
+pub fn trail_so_far(search: Hunt) -> Text {
+  clues = search.question.clues()
+  var names: List<Text> = [clues[0].from.name()]
+  for at, clue in clues {
+    names.push(if at < search.traced_count { clue.to.name() } else { "?" })
+  }
+
+  if search.question.ask == :owner { names.reverse() }
+  "Trail: {names.join(" → ")}"
+}
