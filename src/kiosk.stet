@@ -1,19 +1,50 @@
 // The kiosk's state, and what a visitor can do to it. It knows nothing about the screen.
-import random
+import random { Rng }
 import ./camera { Camera }
+import ./hunt { Choice, Hunt }
+import ./layout { Stage }
+import ./question { Question }
 import ./scroll { Scroll }
 import ./story
 
-pub type Action = earlier | later | hour_earlier | hour_later | dawn | night | zoom_in | zoom_out
+pub type Action =
+  | earlier
+  | later
+  | hour_earlier
+  | hour_later
+  | dawn
+  | night
+  | zoom_in
+  | zoom_out
+  | mark
+  | choose(Choice)
+  | hint
+  | back_to_trail
+  | next_question
 
 const stages_per_hour = 4
 
 // The scroll is large, and the state is copied for each key, so the copies share it.
-pub type Kiosk { pub readonly scroll: Frozen<Scroll>, pub readonly camera: Camera }
+pub type Kiosk {
+  pub readonly scroll: Frozen<Scroll>,
+  pub readonly camera: Camera,
+  pub readonly hunt: Hunt,
+  unasked: List<Question>,
+  rng: Rng,
+}
 
-pub fn Kiosk.new(seed: Int) -> Kiosk {
-  var rng = random.new(seed)
-  Kiosk { scroll: Frozen.of(Scroll.new(edit rng)), camera: Camera(0, :town) }
+// Paints a scroll, and opens on its first question with the whole town in view.
+pub fn Kiosk.new(take rng: Rng) -> Kiosk {
+  painted = Scroll.new(edit rng)
+  var unasked = question.pose_all(painted, edit rng)
+  first = unasked.remove(0)
+  Kiosk {
+    scroll: Frozen.of(painted),
+    camera: Camera(first.start, :town),
+    hunt: Hunt(first),
+    unasked,
+    rng,
+  }
 }
 
 pub fn Kiosk.act(edit self, action: Action) {
@@ -26,7 +57,28 @@ pub fn Kiosk.act(edit self, action: Action) {
     :night => @camera.stage = story.scene_count - 1
     :zoom_in => @camera.zoom = @camera.zoom.closer
     :zoom_out => @camera.zoom = @camera.zoom.further
+    :mark if @camera.zoom == :close => @hunt.mark(@camera.stage)
+    :mark => @look_closely(@camera.stage)
+    :choose(choice) => @hunt.choose(choice)
+    :hint => @look_closely(@hunt.hint(@camera.stage))
+    :back_to_trail => @look_closely(@hunt.last_known_stage())
+    :next_question => @ask_next()
   }
 }
 
 pub fn Kiosk.glide(edit self) { @camera.glide() }
+
+fn Kiosk.look_closely(edit self, stage: Stage) {
+  @camera.stage = stage
+  @camera.zoom = :close
+}
+
+// A scroll and its questions are only ever replaced together.
+fn Kiosk.ask_next(edit self) {
+  if @unasked.is_empty() {
+    self = Kiosk(@rng)
+  } else {
+    @hunt = Hunt(@unasked.remove(0))
+    @look_closely(@hunt.question.start)
+  }
+}

@@ -3,6 +3,7 @@
 // Runs the kiosk on the terminal until someone quits.
 import cli
 import io
+import random
 import screen_io { ScreenIo }
 import terminal
 import extra/term_ui as ui
@@ -32,7 +33,7 @@ fn run_on_screen(edit state: Kiosk) -> ui.Ending {
 
 fn main() -> u8 {
   options = cli.read<Options>("scroll") catch e { return cli.report(e) }
-  var state = Kiosk(options.seed else Random.below(1 << 48))
+  var state = Kiosk(random.new(options.seed else Random.below(1 << 48)))
   ending = run_on_screen(edit state) catch e {
     return io.report(1, "scroll: can't use the terminal: {e}")
   }

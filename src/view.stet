@@ -2,11 +2,16 @@
 import extra/term_ui as ui
 import extra/tui
 import ./daylight
+import ./hunt { Hunt, Outcome }
 import ./kiosk { Action, Kiosk }
 import ./layout
 import ./panorama
+import ./ribbon
+import ./words
 
 const frame_time = 33ms
+
+const key_help = "←→ walk  ↑↓ zoom  Space mark  1-4 answer  h hint  b back  n next  q quit"
 
 table action_for(key: tui.Key) -> Action? {
   :left                           => :earlier
@@ -17,6 +22,14 @@ table action_for(key: tui.Key) -> Action? {
   :end                            => :night
   :up or :char('+') or :char('=') => :zoom_in
   :down or :char('-')             => :zoom_out
+  :char(' ') or :enter            => :mark
+  :char('1')                      => :choose(0)
+  :char('2')                      => :choose(1)
+  :char('3')                      => :choose(2)
+  :char('4')                      => :choose(3)
+  :char('h')                      => :hint
+  :char('b')                      => :back_to_trail
+  :char('n')                      => :next_question
   else                            => none
 }
 
@@ -31,8 +44,60 @@ pub fn show(edit state: Kiosk) {
   if ui.is_pressed(:char('q')) { ui.quit() }
   if state.camera.is_gliding() and ui.every("glide", frame_time) { state.glide() }
 
+  show_question(state.hunt)
+  show_scroll(state)
+  show_progress(state.hunt)
+}
+
+fn show_question(search: Hunt) {
+  line(words.ask(search.question), tui.Style { bold: true })
+  line(words.advice(search), tui.Style { color: advice_color(search.outcome) })
+}
+
+table advice_color(outcome: Outcome) -> tui.Color {
+  :not_tried or :already_traced => :usual
+  :traced or :solved            => :green
+  :not_next or :wrong(_)        => :yellow
+}
+
+fn show_scroll(state: Kiosk) {
   stage = state.camera.stage
   ui.canvas((edit frame) => panorama.draw(edit frame, state.scroll.picture, state.camera))
-  ui.label("{layout.clock(stage)} {daylight.name_at(layout.stage_center(stage))}")
-  ui.text("←→ walk  ↑↓ zoom  q quit", style: tui.Style { dim: true })
+  ui.row(height: :fixed(1), () => {
+    ui.label(
+      "{layout.clock(stage)} {daylight.name_at(layout.stage_center(stage))}",
+      width: :fixed(16),
+    )
+    ui.canvas((edit frame) => ribbon.draw(edit frame, stage, state.hunt.traced()))
+  })
+
+  caption = if state.camera.zoom == :close {
+    words.caption(state.scroll.day.scenes[stage], state.scroll.cast)
+  } else {
+    "Press ↑ to come closer, and see who's who."
+  }
+
+  line(caption, tui.Style { italic: true })
 }
+
+fn show_progress(search: Hunt) {
+  line(words.trail_so_far(search))
+
+  var runs = List<tui.Run>()
+  for at, place in search.question.choices {
+    (key, style) = if search.is_solved() and place == search.question.answer {
+      ("✓", tui.Style { color: :green, bold: true })
+    } else if search.ruled_out.has(place) {
+      ("×", tui.Style { dim: true })
+    } else {
+      ("{at + 1}", tui.Style { bold: true })
+    }
+
+    runs.push(tui.Run { text: "  [{key}] {place.name()}  ", style })
+  }
+
+  ui.styled_text(runs, align: :center)
+  line(key_help, tui.Style { dim: true })
+}
+
+fn line(text: Str, style: tui.Style = tui.Style {}) { ui.text(text, style, align: :center) }

@@ -1,4 +1,5 @@
 // A Session runs the view with no terminal.
+import random
 import ./color { Color }
 import ./eye
 import ./picture { Picture }
@@ -14,7 +15,7 @@ const page_down = "\x1b[6~"
 type Screen { state: Kiosk, session: ui.Session }
 
 fn Screen.new(size: (Int, Int) = (80, 24)) -> Screen {
-  Screen { state: Kiosk(1), session: ui.Session.new(size) }
+  Screen { state: Kiosk(random.new(1)), session: ui.Session.new(size) }
 }
 
 fn Screen.render(edit self) -> tui.Frame {
@@ -94,4 +95,29 @@ test "a window of any size can be drawn at any zoom" {
   size = each((1, 1), (20, 5), (1000, 150))
   var screen = Screen(size)
   for keys in ["--", "+", "+"] { expect screen.press(keys).rows == size.1 }
+}
+
+// Returns the key that's shown beside a choice.
+fn key_for(name: Str, frame: tui.Frame) -> Text {
+  ["1", "2", "3", "4"].first_where(key => frame.text().contains("[{key}] {name}"))
+    else panic("it's on offer")
+}
+
+test "a visitor traces the baker's key, and answers" {
+  var screen = Screen()
+  opening = screen.press(up + up).text()
+  expect opening.contains("Where did the baker's lost key end up?")
+  expect opening.contains("The baker (winged cap) carries a key.")
+  expect opening.contains("Trail: baker → ? → ? → ? → ?")
+  expect screen.press(" ").text().contains("Not here.")
+
+  dropped = screen.press(right.repeat(3) + " ").text()
+  expect dropped.contains("The baker (winged cap) drops a key in the donkey's basket.")
+  expect dropped.contains("Trail: baker → donkey → ? → ? → ?")
+
+  traced = screen.press("h h h ")
+  expect traced.text().contains("Trail: baker → donkey → florist → donkey → sweep")
+  expect screen.press(key_for("barrow", traced)).text().contains("[×] barrow")
+  expect screen.press(key_for("sweep", traced)).text().contains("Right, the sweep!")
+  expect not screen.press("n").text().contains("baker's lost key")
 }

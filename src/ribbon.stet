@@ -1,0 +1,35 @@
+// A strip under the picture that shows the whole day, with the camera and the traced handovers.
+import extra/tui
+import ./color { ink, rgb }
+import ./daylight
+import ./layout { Stage }
+import ./panorama
+import ./trail { Handover }
+
+pub fn draw(edit frame: tui.Frame, current: Stage, traced: [Handover]) {
+  columns = frame.columns
+  for column in 0..columns {
+    light = daylight.at(column * layout.width / columns)
+    sky = light.zenith.mix(light.horizon, 50)
+    glyph = if column == column_of(current, columns) {
+      "▲"
+    } else if traced.any(clue => column == column_of(clue.stage, columns)) {
+      "•"
+    } else {
+      "─"
+    }
+
+    mark = if sky.brightness() < 120 { rgb(0xffffff) } else { ink }
+    frame.put(column, 0, glyph, panorama.style(if glyph == "─" { sky } else { mark }, sky))
+  }
+}
+
+fn column_of(stage: Stage, columns: Int) -> Int {
+  layout.stage_center(stage) * columns / layout.width
+}
+
+test "the ribbon marks the camera and each traced handover" {
+  var frame = tui.Frame.new((9, 1))
+  draw(edit frame, 71, [Handover { stage: 8, from: :held(:baker), to: :resting(:cart) }])
+  expect frame.text().trim() == "─•──────▲"
+}
