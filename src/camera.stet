@@ -31,6 +31,12 @@ pub fn Camera.glide(edit self) {
   @x += distance.sign() * distance.abs().ceil_div(3)
 }
 
+// Moves one pixel of the screen toward night, and starts again at dawn after that.
+pub fn Camera.drift(edit self) {
+  @x = (@x + @zoom.scale) % layout.width
+  @stage = @x / layout.stage_width
+}
+
 // Returns the point of the scroll at the top left of a view that has this many pixels.
 pub fn Camera.corner(self, width: Size, height: Size) -> (Int, Int) {
   // Once the camera is at rest, all of its scene is in any view that's large enough.
@@ -72,4 +78,14 @@ test "a glide comes to rest within 25 steps" (from: Stage, to: Stage) {
   lens.stage = to
   for _ in 0..25 { lens.glide() }
   expect not lens.is_gliding()
+}
+
+test "a drift passes every stage, and comes round to dawn" {
+  var lens = Camera(0, :town), seen = Set<Int>()
+  for _ in 0..layout.width / 6 {
+    lens.drift()
+    seen.add(lens.stage)
+  }
+
+  expect seen.size == 72 and lens == Camera(0, :town)
 }

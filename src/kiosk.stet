@@ -29,6 +29,8 @@ pub type Kiosk {
   pub readonly scroll: Frozen<Scroll>,
   pub readonly camera: Camera,
   pub readonly hunt: Hunt,
+  pub readonly is_unattended: Bool = false,
+  pub readonly action_count: Int = 0,
   unasked: List<Question>,
   rng: Rng,
 }
@@ -48,6 +50,7 @@ pub fn Kiosk.new(take rng: Rng) -> Kiosk {
 }
 
 pub fn Kiosk.act(edit self, action: Action) {
+  @action_count += 1
   match action {
     :earlier => @camera.pan(-@camera.zoom.stride)
     :later => @camera.pan(@camera.zoom.stride)
@@ -66,7 +69,25 @@ pub fn Kiosk.act(edit self, action: Action) {
   }
 }
 
-pub fn Kiosk.glide(edit self) { @camera.glide() }
+// The visitor has walked away, so the next one gets a fresh question.
+pub fn Kiosk.leave_unattended(edit self) {
+  @ask_next()
+  @camera = Camera(0, :town)
+  @is_unattended = true
+}
+
+// A visitor has come, and is taken to the start of the trail.
+pub fn Kiosk.wake(edit self) {
+  @is_unattended = false
+  @look_closely(@hunt.question.start)
+}
+
+pub fn Kiosk.is_moving(self) -> Bool { @is_unattended or @camera.is_gliding() }
+
+// Advances the picture by one frame.
+pub fn Kiosk.animate(edit self) {
+  if @is_unattended { @camera.drift() } else { @camera.glide() }
+}
 
 fn Kiosk.look_closely(edit self, stage: Stage) {
   @camera.stage = stage

@@ -10,6 +10,8 @@ import ./ribbon
 import ./words
 
 const frame_time = 33ms
+const drift_frame_time = 150ms
+const idle_time = 2m
 
 const key_help = "←→ walk  ↑↓ zoom  Space mark  1-4 answer  h hint  b back  n next  q quit"
 
@@ -35,18 +37,45 @@ table action_for(key: tui.Key) -> Action? {
 
 // This runs again after every key or timer, so it changes the state only inside a handler.
 pub fn show(edit state: Kiosk) {
+  handle_keys(edit state)
+  handle_timers(edit state)
+
+  if state.is_unattended { return show_invitation(state) }
+  show_question(state.hunt)
+  show_scroll(state)
+  show_caption(state)
+  show_progress(state.hunt)
+}
+
+fn handle_keys(edit state: Kiosk) {
   ui.intercept_keys(event => {
     :key(key, :plain) = event else return false
-    state.act(action_for(key) else return false)
+    if key == :char('q') { return false }
+    if state.is_unattended { state.wake() } else { state.act(action_for(key) else return false) }
     true
   })
 
   if ui.is_pressed(:char('q')) { ui.quit() }
-  if state.camera.is_gliding() and ui.every("glide", frame_time) { state.glide() }
+}
 
-  show_question(state.hunt)
+fn handle_timers(edit state: Kiosk) {
+  period = if state.is_unattended { drift_frame_time } else { frame_time }
+  if state.is_moving() and ui.every("animation", period) { state.animate() }
+
+  // A new name starts the timer again.
+  if not state.is_unattended and ui.after("idle {state.action_count}", idle_time) {
+    state.leave_unattended()
+  }
+}
+
+fn show_invitation(state: Kiosk) {
+  line("A DAY ALONG THE SCROLL", tui.Style { bold: true })
+  line("Walk along the street, and you walk through the day.")
   show_scroll(state)
-  show_progress(state.hunt)
+  line(" ")
+  line(words.ask(state.hunt.question), tui.Style { bold: true })
+  line("Press Space to find out.")
+  line(" ")
 }
 
 fn show_question(search: Hunt) {
@@ -70,9 +99,11 @@ fn show_scroll(state: Kiosk) {
     )
     ui.canvas((edit frame) => ribbon.draw(edit frame, stage, state.hunt.traced()))
   })
+}
 
+fn show_caption(state: Kiosk) {
   caption = if state.camera.zoom == :close {
-    words.caption(state.scroll.day.scenes[stage], state.scroll.cast)
+    words.caption(state.scroll.day.scenes[state.camera.stage], state.scroll.cast)
   } else {
     "Press ↑ to come closer, and see who's who."
   }

@@ -26,7 +26,7 @@ fn Screen.render(edit self) -> tui.Frame {
 fn Screen.press(edit self, keys: Str) -> tui.Frame {
   @session.send_keys(keys)
   _ = @render()
-  while @state.camera.is_gliding() { @state.glide() }
+  while @state.camera.is_gliding() { @state.animate() }
   @render()
 }
 
@@ -120,4 +120,38 @@ test "a visitor traces the baker's key, and answers" {
   expect screen.press(key_for("barrow", traced)).text().contains("[×] barrow")
   expect screen.press(key_for("sweep", traced)).text().contains("Right, the sweep!")
   expect not screen.press("n").text().contains("baker's lost key")
+}
+
+fn Screen.wait(edit self, time: Duration) -> Text {
+  @session.advance(time)
+  @render().text()
+}
+
+test "after two minutes without a key, the kiosk invites the next visitor with a fresh question" {
+  var screen = Screen()
+  for keys in ["h", " ", right] {
+    _ = screen.press(keys)
+    expect screen.wait(119s).contains("baker's lost key")
+  }
+
+  invitation = screen.wait(1s)
+  expect invitation.contains("A DAY ALONG THE SCROLL")
+    and not invitation.contains("baker's lost key")
+  before = screen.state.camera.x
+  _ = screen.wait(1s)
+  expect screen.state.camera.x > before
+
+  // The key that wakes the kiosk doesn't count as an answer.
+  expect screen.press("1").text().contains("Trail:")
+  expect screen.state.hunt.outcome == :not_tried
+  expect screen.state.camera.stage == screen.state.hunt.question.start
+}
+
+test "q quits even while the kiosk is unattended" {
+  var screen = Screen()
+  _ = screen.render()
+  expect screen.wait(2m).contains("Press Space")
+  screen.session.send_keys("q")
+  _ = screen.render()
+  expect screen.session.has_quit()
 }
