@@ -5,7 +5,7 @@ import ./daylight
 import ./hunt { Hunt, Outcome }
 import ./kiosk { Action, Kiosk }
 import ./layout
-import ./panorama
+import ./panorama { Medium }
 import ./ribbon
 import ./words
 
@@ -36,13 +36,13 @@ table action_for(key: tui.Key) -> Action? {
 }
 
 // This runs again after every key or timer, so it changes the state only inside a handler.
-pub fn show(edit state: Kiosk) {
+pub fn show(edit state: Kiosk, medium: Medium) {
   handle_keys(edit state)
   handle_timers(edit state)
 
-  if state.is_unattended { return show_invitation(state) }
+  if state.is_unattended { return show_invitation(state, medium) }
   show_question(state.hunt)
-  show_scroll(state)
+  show_scroll(state, medium)
   show_caption(state)
   show_progress(state.hunt)
 }
@@ -68,10 +68,10 @@ fn handle_timers(edit state: Kiosk) {
   }
 }
 
-fn show_invitation(state: Kiosk) {
+fn show_invitation(state: Kiosk, medium: Medium) {
   line("A DAY ALONG THE SCROLL", tui.Style { bold: true })
   line("Walk along the street, and you walk through the day.")
-  show_scroll(state)
+  show_scroll(state, medium)
   line(" ")
   line(words.ask(state.hunt.question), tui.Style { bold: true })
   line("Press Space to find out.")
@@ -89,9 +89,9 @@ table advice_color(outcome: Outcome) -> tui.Color {
   :not_next or :wrong(_)        => :yellow
 }
 
-fn show_scroll(state: Kiosk) {
+fn show_scroll(state: Kiosk, medium: Medium) {
   stage = state.camera.stage
-  ui.canvas((edit frame) => panorama.draw(edit frame, state.scroll.picture, state.camera))
+  ui.canvas((edit frame) => panorama.draw(edit frame, state.scroll.picture, state.camera, medium))
   ui.row(height: :fixed(1), () => {
     ui.label(
       "{layout.clock(stage)} {daylight.name_at(layout.stage_center(stage))}",

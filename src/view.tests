@@ -19,7 +19,9 @@ fn Screen.new(size: (Int, Int) = (80, 24)) -> Screen {
 }
 
 fn Screen.render(edit self) -> tui.Frame {
-  @session.render((edit provider) => with ui.View = edit provider { show(edit @state) })
+  @session.render((edit provider) => with ui.View = edit provider {
+    show(edit @state, :full_color)
+  })
 }
 
 // Types the keys, and returns the frame once the camera has come to rest.
