@@ -7,11 +7,16 @@ import ./kiosk { Action, Kiosk }
 import ./layout
 import ./panorama { Medium }
 import ./ribbon
+import ./tableau
 import ./words
 
 const frame_time = 33ms
 const drift_frame_time = 150ms
 const idle_time = 2m
+
+const line_width = 80
+const text_lines = 7
+const scene_rows = tableau.height / 2
 
 const key_help = "←→ walk  ↑↓ zoom  Space mark  1-4 answer  h hint  b back  n next  q quit"
 
@@ -40,11 +45,26 @@ pub fn show(edit state: Kiosk, medium: Medium) {
   handle_keys(edit state)
   handle_timers(edit state)
 
-  if state.is_unattended { return show_invitation(state, medium) }
-  show_question(state.hunt)
-  show_scroll(state, medium)
-  show_caption(state)
-  show_progress(state.hunt)
+  ui.with_size((columns, rows) => {
+    if not has_room(columns, rows) {
+      ui.text(
+        "Please enlarge this window to {line_width} by {text_lines + scene_rows}, or press q to quit."
+      )
+    } else if state.is_unattended {
+      show_invitation(state, medium)
+    } else {
+      show_question(state.hunt)
+      show_scroll(state, medium)
+      show_caption(state)
+      show_progress(state.hunt)
+    }
+  })
+}
+
+// No question is asked unless a whole scene fits. In a narrow window, a line may take two rows.
+fn has_room(columns: Int, rows: Int) -> Bool {
+  text_rows = if columns >= line_width { text_lines } else { 2 * text_lines }
+  columns >= tableau.width and rows >= scene_rows + text_rows
 }
 
 fn handle_keys(edit state: Kiosk) {

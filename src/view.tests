@@ -3,7 +3,6 @@ import random
 import ./color { Color }
 import ./eye
 import ./picture { Picture }
-import ./tableau
 
 const up = "\x1b[A"
 const right = "\x1b[C"
@@ -77,7 +76,7 @@ test "the camera glides to rest by itself" {
 }
 
 test "up close, every scene of the day reaches the screen whole" {
-  var screen = Screen(each((80, 24), (57, 31), (133, 41)))
+  var screen = Screen(each((80, 21), (80, 24), (56, 28), (57, 31), (133, 41)))
   _ = screen.press(home + up + up)
   for shown in copy screen.state.scroll.day.scenes {
     drawn = tableau.draw(shown, screen.state.scroll.cast)
@@ -156,4 +155,12 @@ test "q quits even while the kiosk is unattended" {
   screen.session.send_keys("q")
   _ = screen.render()
   expect screen.session.has_quit()
+}
+
+test "no question is asked in a window that's too small for a scene" {
+  var screen = Screen(each((80, 20), (55, 40), (79, 27)))
+  cramped = screen.render().text()
+  expect cramped.contains("enlarge") and not cramped.contains("baker")
+  screen.session.resize((80, 21))
+  expect screen.render().text().contains("Where did the baker's lost key end up?")
 }
