@@ -54,13 +54,19 @@ fn schedule(edit rng: Rng) -> List<Thing?> {
     turns.push((round * 100 + rng.below(100), none))
     for thing in Thing.all {
       // The baker opens the day, and loses the key while every cart is still empty.
-      is_opening = thing == :first_key and round < 2
-      time = if is_opening { round * 50 - 1 } else { round * 100 + rng.below(200) }
+      is_opening = thing == :first_key and round < 3
+      time = if is_opening { round * 75 - 1 } else { round * 100 + rng.below(200) }
       turns.push((time, thing))
     }
   }
 
-  turns.sorted_by(turn => turn.0).map(turn => turn.1)
+  // Two turns in a row could picture the same scene twice, side by side.
+  var order = turns.sorted_by(turn => turn.0).map(turn => turn.1)
+  for at in 1..order.size - 1 {
+    if order[at] == order[at - 1] { order.swap(at, at + 1) }
+  }
+
+  order
 }
 
 fn Author.take_turn(edit self, thing: Thing, edit rng: Rng) -> Scene {
@@ -68,8 +74,13 @@ fn Author.take_turn(edit self, thing: Thing, edit rng: Rng) -> Scene {
   @plots[Int(thing)].turns_left -= 1
   if turns_left == 1 { return @ending(thing, edit rng) }
 
-  is_due = @is_bakers_key(thing) or rng.below(turns_left - 1) < handovers_left
-  if turns_left == rounds or not is_due { return :carry(@day.latest().place(thing), thing) }
+  // Handovers are spread over the turns that remain, except that what's lost is often found soon.
+  // The baker's key always is, since that's the first trail that a visitor follows.
+  place = @day.latest().place(thing)
+  is_found =
+    place is :resting(_) and handovers_left > 0 and (thing == :first_key or rng.chance(0.6))
+  is_due = @is_bakers_key(thing) or is_found or rng.below(turns_left - 1) < handovers_left
+  if turns_left == rounds or not is_due { return :carry(place, thing) }
 
   next = @handover(thing, edit rng)
   for moved in Thing.all {
@@ -84,16 +95,16 @@ fn Author.is_bakers_key(self, thing: Thing) -> Bool {
 }
 
 fn Author.handover(self, thing: Thing, edit rng: Rng) -> Scene {
-  receiver = @least_seen(@empty_handed().filter(person => not @has_had(person, thing)), edit rng)
+  receiver =
+    @least_seen(@empty_handed().filter(person => not @has_had(:held(person), thing)), edit rng)
   holder = match @day.latest().place(thing) {
     :resting(spot) => return :find(spot, thing, receiver)
     :held(person) => person
   }
 
   is_lost = @is_bakers_key(thing) or rng.chance(0.3)
-  if is_lost and rng.choice(@empty_spots().filter(spot => spot.moves)) is some(spot) {
-    return :drop(holder, thing, spot)
-  }
+  passing = @empty_spots().filter(spot => spot.moves and not @has_had(:resting(spot), thing))
+  if is_lost and rng.choice(passing) is some(spot) { return :drop(holder, thing, spot) }
 
   if rng.chance(0.3) and rng.choice(@trades(holder, thing)) is some(trade) { return trade }
   if rng.chance(0.4) { :sell(holder, thing, receiver) } else { :give(holder, thing, receiver) }
@@ -105,8 +116,9 @@ fn Author.trades(self, holder: Person, thing: Thing) -> List<Scene> {
     :held(partner) = @day.latest().place(other) else return none
     plot = @plots[Int(other)]
     is_on_offer = plot.turns_left < rounds and plot.handovers_left > 0
-    is_new =
-      other.kind != thing.kind and not @has_had(partner, thing) and not @has_had(holder, other)
+    is_new = other.kind != thing.kind
+      and not @has_had(:held(partner), thing)
+      and not @has_had(:held(holder), other)
     if is_on_offer and is_new { Scene.trade(holder, thing, partner, other) } else { none }
   })
 }
@@ -134,8 +146,8 @@ fn Author.has_just_lost_something(self, person: Person) -> Bool {
   @day.scenes.last_where(past => past.has(:held(person))) is some(:drop(_, _, spot)) and spot.moves
 }
 
-fn Author.has_had(self, person: Person, thing: Thing) -> Bool {
-  @day.moments.any(moment => moment.place(thing) == :held(person))
+fn Author.has_had(self, place: Place, thing: Thing) -> Bool {
+  @day.moments.any(moment => moment.place(thing) == place)
 }
 
 fn Author.empty_handed(self) -> List<Person> {

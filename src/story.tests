@@ -15,7 +15,9 @@ fn expect_a_full_day(made: Day) {
   for thing in Thing.all {
     moves = made.scenes.filter_map(next => next.move_of(thing))
     expect moves[0].from == moves[0].to
-    expect 3 <= moves.count(move => move.from != move.to) <= 5
+    handovers = moves.count(move => move.from != move.to)
+    expect 3 <= handovers <= 5
+    expect Set.of(moves.map(move => move.to)).size == handovers + 1  // It never goes back.
   }
 
   // A well can't be at two places in the street.

@@ -112,14 +112,14 @@ test "a visitor traces the baker's key, and answers" {
   expect opening.contains("Trail: baker → ? → ? → ? → ?")
   expect screen.press(" ").text().contains("Not here.")
 
-  dropped = screen.press(right.repeat(3) + " ").text()
+  dropped = screen.press(right.repeat(4) + " ").text()
   expect dropped.contains("The baker (winged cap) drops a key in the donkey's basket.")
   expect dropped.contains("Trail: baker → donkey → ? → ? → ?")
 
   traced = screen.press("h h h ")
-  expect traced.text().contains("Trail: baker → donkey → florist → donkey → sweep")
-  expect screen.press(key_for("barrow", traced)).text().contains("[×] barrow")
-  expect screen.press(key_for("sweep", traced)).text().contains("Right, the sweep!")
+  expect traced.text().contains("Trail: baker → donkey → florist → potter → roofer")
+  expect screen.press(key_for("shrine", traced)).text().contains("[×] shrine")
+  expect screen.press(key_for("roofer", traced)).text().contains("Right, the roofer!")
   expect not screen.press("n").text().contains("baker's lost key")
 }
 
