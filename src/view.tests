@@ -108,6 +108,7 @@ test "a visitor traces the baker's key, and answers" {
   var screen = Screen()
   opening = screen.press(up + up).text()
   expect opening.contains("Where did the baker's lost key end up?")
+  expect opening.contains("There are two keys in town.")
   expect opening.contains("The baker (winged cap) carries a key.")
   expect opening.contains("Trail: baker → ? → ? → ? → ?")
   expect screen.press(" ").text().contains("Not here.")

@@ -51,13 +51,21 @@ pub fn ask(posed: Question) -> Text {
 // Says how the visitor's latest try went, and what to do next.
 pub fn advice(search: Hunt) -> Text {
   match search.outcome {
-    :not_tried => "Mind its twin! {next_step(search)}"
+    :not_tried => first_step(search.question)
     :traced => "Yes! {next_step(search)}"
     :already_traced => "Got that one. {next_step(search)}"
     :not_next => "Not here. {next_step(search)}"
     :wrong(place) =>
       "No, not the {place.name()}. Follow it from hand to hand, or press h for a hint."
     :solved => "Right, the {search.question.answer.name()}! Press n for the next question, or h to retrace it."
+  }
+}
+
+fn first_step(posed: Question) -> Text {
+  warning = "There are two {posed.thing.kind.name}s in town."
+  match posed.ask {
+    :ending => "{warning} Walk → and press Space where this one moves on."
+    :owner => "{warning} Walk ← and press Space where this one arrives."
   }
 }
 
