@@ -15,3 +15,18 @@
 5. If I follow the pictures from hand to hand, I reach the answer that the kiosk accepts, and it's
    one of the choices.
 6. Moving right is always later in the day, from dawn to night.
+
+## Other rules
+- A scroll has 72 scenes, a quarter of an hour apart, from 5:00 to 22:45. Everyone is in at least two.
+- There are two keys, two fans, two books and two teapots. Each is first seen with its owner, changes
+  place three to five times, and never returns to a place that it has left.
+- Whoever holds a thing is always pictured with it. A caption never says whose it is.
+- A scroll has one question for each thing: where it ended up, or whose it was at dawn. The first is
+  always about the baker's lost key. After the last, a new scroll is painted.
+- One wrong choice is always the answer for the thing's twin.
+- Handovers are marked in order, but a visitor may answer without marking any. A wrong answer is
+  crossed off, and costs nothing. The right one reveals the whole trail.
+- After two minutes without use, the kiosk takes the next question and drifts along the scroll. The
+  key that wakes it does nothing else. The key q always quits, so leave it off a public keypad.
+- A window that's too small for a whole scene shows no question.
+- With 16 colors the picture is in grays, and with none, or with NO_COLOR, in black and white.

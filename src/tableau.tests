@@ -49,3 +49,14 @@ test "a scene shows its people, spots and things in full, and no other things" {
     }
   }
 }
+
+test "in a trade, each thing is next to the arrow that shows its way" {
+  drawn = draw(:trade(:baker, :first_key, :sweep, :first_fan), sample_cast())
+  from_top = [
+    sign("arrow"),
+    draw_thing(:first_key),
+    draw_thing(:first_fan),
+    sign("arrow").mirrored(),
+  ]
+  expect from_top.map(sprite => eye.find(drawn, sprite)?.y else panic("it's drawn")).is_sorted()
+}

@@ -147,6 +147,7 @@ test "after two minutes without a key, the kiosk invites the next visitor with a
   expect screen.press("1").text().contains("Trail:")
   expect screen.state.hunt.outcome == :not_tried
   expect screen.state.camera.stage == screen.state.hunt.question.start
+  expect screen.wait(2m).contains("A DAY ALONG THE SCROLL")
 }
 
 test "q quits even while the kiosk is unattended" {

@@ -1,9 +1,6 @@
 // Types into the built program, PROGRAM, on a terminal of its own, and checks what it draws.
-//
-// Keep this to starting, a key or two and quitting. Test whole screens with a ui.Session.
 import exec
 import net
-import settings
 import tasks
 import extra/tui
 
@@ -15,26 +12,41 @@ fn wait_for(terminal: net.Conn, edit screen: tui.Pane, text: Str) {
   }
 }
 
-fn main() {
-  program = settings.program("PROGRAM") else panic("PROGRAM isn't set")
+// Traces a handover, answers, goes on through a whole scroll's questions, and quits.
+fn visit(columns: u16, rows: u16) {
+  program = Env.get("PROGRAM") else panic("PROGRAM isn't set")
   options = exec.Start {
     input: :terminal,
     output: :terminal,
-    rows: 24,
-    columns: 80,
+    rows,
+    columns,
     input_permit: exec.any_input(),
   }
 
-  // To pass arguments, write "{program} ARG" in place of `program`.
-  :started(child) = exec.start(program, options) else panic("it didn't start")
+  :started(child) = exec.start("{program} --seed 1", options) else panic("it didn't start")
   terminal = Exec.stream(child, :input) else panic("it has no terminal")
-  var screen = tui.Pane.new(80, 24, 0)
-  wait_for(terminal, edit screen, "dawn")
-  terminal.add("\x1b[F".bytes)
-  wait_for(terminal, edit screen, "22:45 night")
+  var screen = tui.Pane.new(columns, rows, 0)
+  wait_for(terminal, edit screen, "Where did the baker's lost key end up?")
+  steps = [
+    ("\x1b[F", "22:45 night"),
+    ("h ", "baker → donkey → ?"),
+    ("1", "Right, the roofer!"),
+    ("nnnnnnnn", "There are two keys in town."),
+  ]
+
+  for (keys, text) in steps {
+    terminal.add(keys.bytes)
+    wait_for(terminal, edit screen, text)
+  }
+
   terminal.add("q".bytes)
 
   // Read to the end, since it can't end while the terminal's buffer is full.
   while tasks.limit_waits(10s, () => terminal.next()) is not none {}
   if not exec.wait_for_end(child) is :exited(0) { panic("it didn't end cleanly") }
+}
+
+fn main() {
+  visit(80, 24)
+  visit(480, 135)  // a 4K screen
 }
