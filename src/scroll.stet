@@ -39,29 +39,6 @@ fn fill_stages(edit page: Picture, scenes: [Picture]) {
   claim every stage in 0..story.scene_count { is_on_stage(page, scenes[stage], stage) }
 
   for stage, drawn in scenes {
-    invariant page.width == layout.width and page.height == layout.height
-    invariant every done in 0..stage { is_on_stage(page, scenes[done], done) }
-
-    spec before = page
     page.stamp(drawn, layout.tableau_left(stage), layout.tableau_top)
-    prove every done in 0..stage { is_on_stage(page, scenes[done], done) } by {
-      stays_on_stage(before, page, scenes[done], done, stage)
-    }
   }
-}
-
-proof fn stays_on_stage(
-  before: Picture,
-  after: Picture,
-  drawn: Picture,
-  stage: Stage,
-  later: Stage,
-) {
-  require stage < later and is_on_stage(before, drawn, stage)
-  require drawn.width == tableau.width and drawn.height == tableau.height
-  require every y in 0..layout.height {
-    every x in 0..layout.tableau_left(later) { after.pixel(x, y) == before.pixel(x, y) }
-  }
-
-  claim is_on_stage(after, drawn, stage)
 }

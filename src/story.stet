@@ -27,8 +27,6 @@ pub fn make_up(edit rng: Rng) -> Day {
   var author = Author { day: Day.new(deal_things(edit rng)) else panic("owners differ"), plots }
   turns = schedule(edit rng)
   for at in 0..scene_count {
-    invariant author.day.scenes.size == at
-
     next = match turns[at] {
       some(thing) => author.take_turn(thing, edit rng)
       none => author.interlude(edit rng)

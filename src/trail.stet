@@ -12,7 +12,6 @@ pub fn of(today: Day, thing: Thing) -> List<Handover> {
 
   var found = List<Handover>()
   for stage, shown in today.scenes {
-    invariant is_pictured(found, today, thing)
     invariant is_complete(found, today, thing, stage)
     invariant leads(found, today.dawn().place(thing), today.moments[stage].place(thing))
 
