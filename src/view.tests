@@ -166,3 +166,61 @@ test "no question is asked in a window that's too small for a scene" {
   screen.session.resize((80, 21))
   expect screen.render().text().contains("Where did the baker's lost key end up?")
 }
+
+// The line under the question, as a visitor sees it.
+data Advice { text: Text, color: tui.Color }
+
+fn usual(text: Str) -> Advice { Advice { text, color: :usual } }
+fn green(text: Str) -> Advice { Advice { text, color: :green } }
+fn yellow(text: Str) -> Advice { Advice { text, color: :yellow } }
+
+fn Screen.advice_after(edit self, keys: Str) -> Advice {
+  rows = @press(keys).runs()
+  [run] = rows[1].filter(part => not part.text.is_blank()) else panic("the line has one style")
+  Advice { text: run.text.trim(), color: run.style.color }
+}
+
+test "Not here doesn't follow a visitor to the handover" {
+  var screen = Screen()
+  expect screen.advice_after(up + up + right.repeat(5) + " ").text.starts_with("Not here.")
+  expect screen.advice_after(left) == usual("Press Space where the key leaves the baker.")
+  expect screen.advice_after(" ")
+    == green("Yes! Walk → and press Space where the key leaves the donkey.")
+}
+
+test "before the first try, walking takes the arrow away and leaves the warning" {
+  var screen = Screen()
+  expect screen.advice_after(up + up)
+    == usual("There are two keys in town. Walk → and press Space where this one moves on.")
+  for key in [right, right, right, right, right, right, home] {
+    expect screen.advice_after(key)
+      == usual("There are two keys in town. Press Space where this one moves on.")
+  }
+}
+
+test "Yes and Got that one stay behind, and don't come back" {
+  var screen = Screen()
+  look_for = usual("Press Space where the key leaves the donkey.")
+  expect screen.advice_after("h " + right) == look_for
+  expect screen.advice_after("b") == look_for
+  expect screen.advice_after(" ")
+    == usual("Got that one. Walk → and press Space where the key leaves the donkey.")
+  expect screen.advice_after("h") == look_for
+}
+
+test "a complete trail asks for an answer, and the reply to that goes along with the visitor" {
+  var screen = Screen()
+  expect screen.advice_after("h h h h ")
+    == green("Yes! The trail is complete, so choose your answer from 1 to 4.")
+  expect screen.advice_after(right)
+    == usual("The trail is complete, so choose your answer from 1 to 4.")
+  expect screen.advice_after("1" + right)
+    == green("Right, the roofer! Press n for the next question, or h to retrace it.")
+}
+
+test "the reply to a wrong answer goes along with the visitor" {
+  var screen = Screen()
+  wrong = key_for("shrine", screen.render())
+  expect screen.advice_after(wrong + right)
+    == yellow("No, not the shrine. Follow it from hand to hand, or press h for a hint.")
+}
