@@ -34,6 +34,8 @@ pub type Kiosk {
   unasked: List<Question>,
   rng: Rng,
 }
+  // A miss is never on record while the camera is at the next handover.
+  claim if @hunt.outcome == :not_next { @hunt.next_clue()?.stage != @camera.stage }
 
 // Paints a scroll, and opens on its first question with the whole town in view.
 pub fn Kiosk.new(take rng: Rng) -> Kiosk {

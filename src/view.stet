@@ -1,8 +1,9 @@
 // What the screen shows, and what each key does.
 import extra/term_ui as ui
 import extra/tui
+import ./advice
 import ./daylight
-import ./hunt { Hunt, Outcome }
+import ./hunt { Hunt }
 import ./kiosk { Action, Kiosk }
 import ./layout
 import ./panorama { Medium }
@@ -53,7 +54,7 @@ pub fn show(edit state: Kiosk, medium: Medium) {
     } else if state.is_unattended {
       show_invitation(state, medium)
     } else {
-      show_question(state.hunt)
+      show_question(state)
       show_scroll(state, medium)
       show_caption(state)
       show_progress(state.hunt)
@@ -98,15 +99,10 @@ fn show_invitation(state: Kiosk, medium: Medium) {
   line(" ")
 }
 
-fn show_question(search: Hunt) {
-  line(words.ask(search.question), tui.Style { bold: true })
-  line(words.advice(search), tui.Style { color: advice_color(search.outcome) })
-}
-
-table advice_color(outcome: Outcome) -> tui.Color {
-  :not_tried or :already_traced => :usual
-  :traced or :solved            => :green
-  :not_next or :wrong(_)        => :yellow
+fn show_question(state: Kiosk) {
+  line(words.ask(state.hunt.question), tui.Style { bold: true })
+  given = advice.of(state)
+  line(given.text, tui.Style { color: given.color })
 }
 
 fn show_scroll(state: Kiosk, medium: Medium) {

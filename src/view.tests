@@ -1,20 +1,23 @@
 // A Session runs the view with no terminal.
 import random
+import ./advice { Advice }
 import ./color { Color }
 import ./eye
 import ./picture { Picture }
 
 const up = "\x1b[A"
+const down = "\x1b[B"
 const right = "\x1b[C"
 const left = "\x1b[D"
 const home = "\x1b[H"
 const end = "\x1b[F"
+const page_up = "\x1b[5~"
 const page_down = "\x1b[6~"
 
 type Screen { state: Kiosk, session: ui.Session }
 
-fn Screen.new(size: (Int, Int) = (80, 24)) -> Screen {
-  Screen { state: Kiosk(random.new(1)), session: ui.Session.new(size) }
+fn Screen.new(size: (Int, Int) = (80, 24), seed: Int = 1) -> Screen {
+  Screen { state: Kiosk(random.new(seed)), session: ui.Session.new(size) }
 }
 
 fn Screen.render(edit self) -> tui.Frame {
@@ -167,13 +170,11 @@ test "no question is asked in a window that's too small for a scene" {
   expect screen.render().text().contains("Where did the baker's lost key end up?")
 }
 
-// The line under the question, as a visitor sees it.
-data Advice { text: Text, color: tui.Color }
-
 fn usual(text: Str) -> Advice { Advice { text, color: :usual } }
 fn green(text: Str) -> Advice { Advice { text, color: :green } }
 fn yellow(text: Str) -> Advice { Advice { text, color: :yellow } }
 
+// Types the keys, and reads the line under the question back from the screen.
 fn Screen.advice_after(edit self, keys: Str) -> Advice {
   rows = @press(keys).runs()
   [run] = rows[1].filter(part => not part.text.is_blank()) else panic("the line has one style")
@@ -223,4 +224,46 @@ test "the reply to a wrong answer goes along with the visitor" {
   wrong = key_for("shrine", screen.render())
   expect screen.advice_after(wrong + right)
     == yellow("No, not the shrine. Follow it from hand to hand, or press h for a hint.")
+}
+
+// Hints and Space come up most often, so that trails get finished.
+fn any_key(edit rng: random.Rng) -> Str {
+  if rng.chance(0.03) { return "n" }
+  if rng.chance(0.04) { return ["1", "2", "3", "4"][rng.below(4)] }
+  if rng.chance(0.5) { return ["h", " "][rng.below(2)] }
+  others = [left, right, page_up, page_down, home, end, up, down, "b"]
+  others[rng.below(others.size)]
+}
+
+// All that the line may say at a scene that a visitor has just come to.
+fn what_to_look_for(search: Hunt, has_tried: Bool) -> Text {
+  clue = search.next_clue() else return "The trail is complete, so choose your answer from 1 to 4."
+  kind = search.question.thing.kind.name
+  match (has_tried, search.question.ask) {
+    (false, :ending) => "There are two {kind}s in town. Press Space where this one moves on."
+    (false, :owner) => "There are two {kind}s in town. Press Space where this one arrives."
+    (true, :ending) => "Press Space where the {kind} leaves the {clue.from.name()}."
+    (true, :owner) => "Press Space where the {kind} reaches the {clue.from.name()}."
+  }
+}
+
+test "whatever keys are pressed, a remark lasts just as long as the visitor stays at its scene" {
+  seed = each(0..4)
+  var screen = Screen(seed: seed), rng = random.new(seed)
+  var shown = screen.advice_after(""), has_tried = false
+  for _ in 0..200 {
+    (before, lens, key) = (copy shown, screen.state.camera, any_key(edit rng))
+    shown = screen.advice_after(key)
+    match key {
+      "n" => has_tried = false
+      "1" | "2" | "3" | "4" => has_tried = true
+      " " if lens.zoom == :close => has_tried = true
+      else => {
+        is_reply = before.text.starts_with("No, not") or before.text.starts_with("Right,")
+        stays = is_reply or screen.state.camera.stage == lens.stage
+        expect shown
+          == if stays { before } else { usual(what_to_look_for(screen.state.hunt, has_tried)) }
+      }
+    }
+  }
 }
