@@ -15,6 +15,9 @@
 5. If I follow the pictures from hand to hand, I reach the answer that the kiosk accepts, and it's
    one of the choices.
 6. Moving right is always later in the day, from dawn to night.
+7. The kiosk never says "Not here." while I'm at the next handover.
+8. Walking alone gives nothing away: the advice reads the same at the right scene as at any other
+   that I walk to.
 
 ## Other rules
 - A scroll has 72 scenes, a quarter of an hour apart, from 5:00 to 22:45. Everyone is in at least two.
@@ -26,6 +29,11 @@
 - One wrong choice is always the answer for the thing's twin.
 - Handovers are marked in order, but a visitor may answer without marking any. A wrong answer is
   crossed off, and costs nothing. The right one reveals the whole trail.
+- "Yes!", "Not here.", "Got that one." and the arrow belong to the scene where they were given. Once
+  ▲ goes to another scene, by any key, they go for good. Zooming, or pushing against an end of the
+  street, leaves them. The reply to a wrong or right answer stays wherever ▲ goes.
+- Once they've gone, the advice says only what to look for, in the usual color, or that the trail is
+  complete. Until the first try, it also warns that there are two of the thing.
 - After two minutes without use, the kiosk takes the next question and drifts along the scroll. The
   key that wakes it does nothing else. The key q always quits, so leave it off a public keypad.
 - A window that's too small for a whole scene shows no question.

@@ -13,9 +13,9 @@ pub fn of(state: Kiosk) -> Advice {
 }
 
 table color_for(outcome: Outcome) -> tui.Color {
-  :not_tried or :already_traced => :usual
-  :traced or :solved            => :green
-  :not_next or :wrong(_)        => :yellow
+  :not_tried or :set_off or :already_traced or :moved_on => :usual
+  :traced or :solved                                     => :green
+  :not_next or :wrong(_)                                 => :yellow
 }
 
 // The line is the same whichever scene a visitor goes to, and wherever they go on to from there.

@@ -18,9 +18,9 @@ pub fn Camera.new(stage: Stage, zoom: Zoom) -> Camera {
   Camera { stage, zoom, x: layout.stage_center(stage) }
 }
 
-// Moves by some stages, and stops at either end of the scroll.
-pub fn Camera.pan(edit self, stages: Int) {
-  @stage = (@stage + stages).clamp(0, story.scene_count - 1)
+// Returns where a pan by some stages would end. It stops at either end of the scroll.
+pub fn Camera.stage_after(self, stages: Int) -> Stage {
+  (@stage + stages).clamp(0, story.scene_count - 1)
 }
 
 pub fn Camera.is_gliding(self) -> Bool { @x != layout.stage_center(@stage) }
@@ -66,11 +66,8 @@ fn keep_on_scroll(start: Int, view_size: Int, scroll_size: Int) -> Int {
 }
 
 test "panning stops at both ends" {
-  var lens = Camera(1, :town)
-  lens.pan(-2)
-  expect lens.stage == 0
-  lens.pan(500)
-  expect lens.stage == 71
+  expect Camera(1, :town).stage_after(-2) == 0
+  expect Camera(0, :town).stage_after(500) == 71
 }
 
 test "a glide comes to rest within 25 steps" (from: Stage, to: Stage) {

@@ -6,8 +6,16 @@ import ./trail { Handover }
 
 pub type Choice = Int where 0 <= it < question.choice_count
 
-// What came of the visitor's latest try.
-pub type Outcome = not_tried | traced | already_traced | not_next | wrong(Place) | solved
+// What came of the visitor's latest try, and whether they've walked away since.
+pub type Outcome =
+  | not_tried       // They're still where the question opened.
+  | set_off         // They've left there, and haven't tried yet.
+  | traced          // They marked this scene, and it was the next handover.
+  | already_traced  // They marked this scene, and it was an earlier one.
+  | not_next        // They marked this scene, and it was neither.
+  | moved_on        // They've left the scene that they marked.
+  | wrong(Place)
+  | solved
 
 pub type Hunt {
   pub readonly question: Question,
@@ -51,6 +59,15 @@ pub fn Hunt.mark(edit self, stage: Stage) {
     @outcome = :traced
   } else {
     @outcome = if @traced().any(clue => clue.stage == stage) { :already_traced } else { :not_next }
+  }
+}
+
+// The visitor goes to another scene. Only the reply to an answer holds wherever they are.
+pub fn Hunt.leave_scene(edit self) {
+  match @outcome {
+    :not_tried => @outcome = :set_off
+    :traced | :already_traced | :not_next => @outcome = :moved_on
+    :set_off | :moved_on | :wrong(_) | :solved => {}
   }
 }
 

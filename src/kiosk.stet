@@ -54,12 +54,12 @@ pub fn Kiosk.new(take rng: Rng) -> Kiosk {
 pub fn Kiosk.act(edit self, action: Action) {
   @action_count += 1
   match action {
-    :earlier => @camera.pan(-@camera.zoom.stride)
-    :later => @camera.pan(@camera.zoom.stride)
-    :hour_earlier => @camera.pan(-stages_per_hour)
-    :hour_later => @camera.pan(stages_per_hour)
-    :dawn => @camera.stage = 0
-    :night => @camera.stage = story.scene_count - 1
+    :earlier => @walk(-@camera.zoom.stride)
+    :later => @walk(@camera.zoom.stride)
+    :hour_earlier => @walk(-stages_per_hour)
+    :hour_later => @walk(stages_per_hour)
+    :dawn => @go_to(0)
+    :night => @go_to(story.scene_count - 1)
     :zoom_in => @camera.zoom = @camera.zoom.closer
     :zoom_out => @camera.zoom = @camera.zoom.further
     :mark if @camera.zoom == :close => @hunt.mark(@camera.stage)
@@ -81,27 +81,40 @@ pub fn Kiosk.leave_unattended(edit self) {
 // A visitor has come, and is taken to the start of the trail.
 pub fn Kiosk.wake(edit self) {
   @is_unattended = false
-  @look_closely(@hunt.question.start)
+  @open(@hunt.question)
 }
 
 pub fn Kiosk.is_moving(self) -> Bool { @is_unattended or @camera.is_gliding() }
 
 // Advances the picture by one frame.
 pub fn Kiosk.animate(edit self) {
-  if @is_unattended { @camera.drift() } else { @camera.glide() }
+  if @is_unattended {
+    @hunt.leave_scene()
+    @camera.drift()
+  } else {
+    @camera.glide()
+  }
 }
 
-fn Kiosk.look_closely(edit self, stage: Stage) {
+fn Kiosk.go_to(edit self, stage: Stage) {
+  if stage != @camera.stage { @hunt.leave_scene() }
   @camera.stage = stage
+}
+
+fn Kiosk.walk(edit self, stages: Int) { @go_to(@camera.stage_after(stages)) }
+
+fn Kiosk.look_closely(edit self, stage: Stage) {
+  @go_to(stage)
   @camera.zoom = :close
+}
+
+// The camera moves first, so that going to the start doesn't count as setting off from it.
+fn Kiosk.open(edit self, take posed: Question) {
+  @look_closely(posed.start)
+  @hunt = Hunt(posed)
 }
 
 // A scroll and its questions are only ever replaced together.
 fn Kiosk.ask_next(edit self) {
-  if @unasked.is_empty() {
-    self = Kiosk(@rng)
-  } else {
-    @hunt = Hunt(@unasked.remove(0))
-    @look_closely(@hunt.question.start)
-  }
+  if @unasked.is_empty() { self = Kiosk(@rng) } else { @open(@unasked.remove(0)) }
 }

@@ -267,3 +267,11 @@ test "whatever keys are pressed, a remark lasts just as long as the visitor stay
     }
   }
 }
+
+test "waking the kiosk opens its question, however far it has drifted" {
+  var screen = Screen(), attended = Screen()
+  _ = screen.press(right)
+  expect screen.wait(2m).contains("A DAY ALONG THE SCROLL")
+  for _ in 0..each(0, 100) { screen.state.animate() }
+  expect screen.advice_after(right) == attended.advice_after("n")
+}

@@ -50,34 +50,39 @@ pub fn ask(posed: Question) -> Text {
 
 // Says how the visitor's latest try went, and what to do next.
 pub fn advice(search: Hunt) -> Text {
+  claim if search.outcome != :not_next { not result.contains("Not here.") }
+
+  walk = "Walk {if search.question.ask == :ending { "→" } else { "←" }} and press Space"
   match search.outcome {
-    :not_tried => first_step(search.question)
-    :traced => "Yes! {next_step(search)}"
-    :already_traced => "Got that one. {next_step(search)}"
-    :not_next => "Not here. {next_step(search)}"
+    :not_tried => first_step(search.question, walk)
+    :set_off => first_step(search.question, "Press Space")
+    :traced => "Yes! {next_step(search, walk)}"
+    :already_traced => "Got that one. {next_step(search, walk)}"
+    :not_next => "Not here. {next_step(search, walk)}"
+    :moved_on => next_step(search, "Press Space")
     :wrong(place) =>
       "No, not the {place.name()}. Follow it from hand to hand, or press h for a hint."
     :solved => "Right, the {search.question.answer.name()}! Press n for the next question, or h to retrace it."
   }
 }
 
-fn first_step(posed: Question) -> Text {
+fn first_step(posed: Question, prompt: Str) -> Text {
   warning = "There are two {posed.thing.kind.name}s in town."
   match posed.ask {
-    :ending => "{warning} Walk → and press Space where this one moves on."
-    :owner => "{warning} Walk ← and press Space where this one arrives."
+    :ending => "{warning} {prompt} where this one moves on."
+    :owner => "{warning} {prompt} where this one arrives."
   }
 }
 
-fn next_step(search: Hunt) -> Text {
+fn next_step(search: Hunt, prompt: Str) -> Text {
   if search.next_clue() is none {
     return "The trail is complete, so choose your answer from 1 to 4."
   }
 
   (kind, place) = (search.question.thing.kind.name, search.last_known_place())
   match search.question.ask {
-    :ending => "Walk → and press Space where the {kind} leaves the {place.name()}."
-    :owner => "Walk ← and press Space where the {kind} reaches the {place.name()}."
+    :ending => "{prompt} where the {kind} leaves the {place.name()}."
+    :owner => "{prompt} where the {kind} reaches the {place.name()}."
   }
 }
 
