@@ -183,7 +183,8 @@ fn Screen.advice_after(edit self, keys: Str) -> Advice {
 
 test "Not here doesn't follow a visitor to the handover" {
   var screen = Screen()
-  expect screen.advice_after(up + up + right.repeat(5) + " ").text.starts_with("Not here.")
+  expect screen.advice_after(up + up + right.repeat(5) + " ")
+    == yellow("Not here. Walk ← and press Space where the key leaves the baker.")
   expect screen.advice_after(left) == usual("Press Space where the key leaves the baker.")
   expect screen.advice_after(" ")
     == green("Yes! Walk → and press Space where the key leaves the donkey.")
@@ -224,6 +225,31 @@ test "the reply to a wrong answer goes along with the visitor" {
   wrong = key_for("shrine", screen.render())
   expect screen.advice_after(wrong + right)
     == yellow("No, not the shrine. Follow it from hand to hand, or press h for a hint.")
+}
+
+test "the arrow points back from the end of the street, and stays through a push or a zoom" {
+  var screen = Screen()
+  go_back = yellow("Not here. Walk ← and press Space where the key leaves the baker.")
+  expect screen.advice_after(up + up + end + " ") == go_back
+  expect screen.advice_after(right) == go_back
+  expect screen.advice_after(down) == go_back
+}
+
+test "a question that opens on its first handover says so" {
+  var screen = Screen()
+  expect screen.advice_after("nnnnn")
+    == usual("There are two keys in town. This one arrives here, so press Space.")
+  expect screen.advice_after(" ")
+    == green("Yes! Walk ← and press Space where the key reaches the drummer.")
+}
+
+test "on a trail toward dawn, the arrow turns round for a visitor who has gone too far" {
+  var screen = Screen()
+  expect screen.advice_after("nn")
+    == usual("There are two teapots in town. Walk ← and press Space where this one arrives.")
+  expect screen.advice_after(home + " ")
+    == yellow("Not here. Walk → and press Space where the teapot reaches the cart.")
+  expect screen.advice_after("h") == usual("Press Space where the teapot reaches the cart.")
 }
 
 // Hints and Space come up most often, so that trails get finished.
