@@ -7,7 +7,10 @@ import ./words
 pub data Advice { text: Text, color: tui.Color }
 
 pub fn of(state: Kiosk) -> Advice {
-  claim if result.text.contains("Not here.") { state.hunt.next_clue()?.stage != state.camera.stage }
+  spec next = state.hunt.next_clue()?.stage
+  claim if result.text.contains("←") { next is some(stage) and stage < state.camera.stage }
+  claim if result.text.contains("→") { next is some(stage) and stage > state.camera.stage }
+  claim if result.text.contains("Not here.") { next != state.camera.stage }
 
   Advice { text: words.advice(state.hunt), color: color_for(state.hunt.outcome) }
 }

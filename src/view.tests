@@ -294,6 +294,20 @@ test "whatever keys are pressed, a remark lasts just as long as the visitor stay
   }
 }
 
+test "whatever keys are pressed, a new question or Space up close shows the way" {
+  seed = each(0..4)
+  var screen = Screen(seed: seed), rng = random.new(seed)
+  for _ in 0..200 {
+    (zoom, key) = (screen.state.camera.zoom, any_key(edit rng))
+    text = screen.advice_after(key).text
+    if key == "n" or (key == " " and zoom == :close) {
+      (next, here) = (screen.state.hunt.next_clue(), screen.state.camera.stage)
+      expect text.contains("←") == (next is some(clue) and clue.stage < here)
+      expect text.contains("→") == (next is some(clue) and clue.stage > here)
+    }
+  }
+}
+
 test "waking the kiosk opens its question, however far it has drifted" {
   var screen = Screen(), attended = Screen()
   _ = screen.press(right)
