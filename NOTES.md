@@ -18,6 +18,7 @@
 7. The kiosk never says "Not here." while I'm at the next handover.
 8. Walking alone gives nothing away: the advice reads the same at the right scene as at any other
    that I walk to.
+9. Whatever keys I've pressed, an arrow in the advice points toward the next handover.
 
 ## Other rules
 - A scroll has 72 scenes, a quarter of an hour apart, from 5:00 to 22:45. Everyone is in at least two.
@@ -29,6 +30,9 @@
 - One wrong choice is always the answer for the thing's twin.
 - Handovers are marked in order, but a visitor may answer without marking any. A wrong answer is
   crossed off, and costs nothing. The right one reveals the whole trail.
+- When a question opens, and after Space up close, the advice has an arrow from the scene at ▲ toward
+  the next handover. A question that opens on its first handover says instead that the thing arrives
+  here. Waking the kiosk counts as opening its question.
 - "Yes!", "Not here.", "Got that one." and the arrow belong to the scene where they were given. Once
   ▲ goes to another scene, by any key, they go for good. Zooming, or pushing against an end of the
   street, leaves them. The reply to a wrong or right answer stays wherever ▲ goes.

@@ -12,7 +12,10 @@ pub fn of(state: Kiosk) -> Advice {
   claim if result.text.contains("→") { next is some(stage) and stage > state.camera.stage }
   claim if result.text.contains("Not here.") { next != state.camera.stage }
 
-  Advice { text: words.advice(state.hunt), color: color_for(state.hunt.outcome) }
+  Advice {
+    text: words.advice(state.hunt, state.camera.stage),
+    color: color_for(state.hunt.outcome),
+  }
 }
 
 table color_for(outcome: Outcome) -> tui.Color {

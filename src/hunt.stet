@@ -17,6 +17,8 @@ pub type Outcome =
   | wrong(Place)
   | solved
 
+pub type Way = left | here | right
+
 pub type Hunt {
   pub readonly question: Question,
   pub readonly traced_count: Size = 0,
@@ -32,6 +34,12 @@ pub fn Hunt.is_solved(self) -> Bool { @outcome == :solved }
 pub fn Hunt.traced(self) -> List<Handover> { copy @question.clues()[..@traced_count] }
 
 pub fn Hunt.next_clue(self) -> Handover? { @question.clues().get(@traced_count) }
+
+// Where the next clue is, as seen from a stage. Returns none once no clue is left.
+pub fn Hunt.way_from(self, stage: Stage) -> Way? {
+  clue = try @next_clue()
+  if clue.stage < stage { :left } else if clue.stage > stage { :right } else { :here }
+}
 
 // Where the thing is, as far as the visitor has traced it.
 pub fn Hunt.last_known_place(self) -> Place { @next_clue()?.from else @question.answer }

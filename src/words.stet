@@ -1,6 +1,7 @@
 // What the kiosk says. Each line fits in 80 columns.
 import ./cast { Cast, Person }
-import ./hunt { Hunt }
+import ./hunt { Hunt, Way }
+import ./layout { Stage }
 import ./question { Question }
 import ./scene { Scene, Spot }
 
@@ -48,41 +49,53 @@ pub fn ask(posed: Question) -> Text {
   }
 }
 
-// Says how the visitor's latest try went, and what to do next.
-pub fn advice(search: Hunt) -> Text {
-  claim if search.outcome != :not_next { not result.contains("Not here.") }
+// Tells a visitor who is at `stage` how their latest try went, and what to do next. One who has
+// just walked there isn't told the way, or they could find a handover by watching the arrow turn.
+pub fn advice(search: Hunt, stage: Stage) -> Text {
+  claim if result.contains("←") { search.way_from(stage) == :left }
+  claim if result.contains("→") { search.way_from(stage) == :right }
+  claim if result.contains("Not here.") { search.outcome == :not_next }
 
-  walk = "Walk {if search.question.ask == :ending { "→" } else { "←" }} and press Space"
+  way = search.way_from(stage)
   match search.outcome {
-    :not_tried => first_step(search.question, walk)
-    :set_off => first_step(search.question, "Press Space")
-    :traced => "Yes! {next_step(search, walk)}"
-    :already_traced => "Got that one. {next_step(search, walk)}"
-    :not_next => "Not here. {next_step(search, walk)}"
-    :moved_on => next_step(search, "Press Space")
+    :not_tried => first_step(search.question, way)
+    :set_off => first_step(search.question, none)
+    :traced => "Yes! {next_step(search, way)}"
+    :already_traced => "Got that one. {next_step(search, way)}"
+    :not_next => "Not here. {next_step(search, way)}"
+    :moved_on => next_step(search, none)
     :wrong(place) =>
       "No, not the {place.name()}. Follow it from hand to hand, or press h for a hint."
     :solved => "Right, the {search.question.answer.name()}! Press n for the next question, or h to retrace it."
   }
 }
 
-fn first_step(posed: Question, prompt: Str) -> Text {
-  warning = "There are two {posed.thing.kind.name}s in town."
-  match posed.ask {
-    :ending => "{warning} {prompt} where this one moves on."
-    :owner => "{warning} {prompt} where this one arrives."
-  }
+table prompt(way: Way?) -> Str {
+  :left         => "Walk ← and press Space"
+  :right        => "Walk → and press Space"
+  :here or none => "Press Space"
 }
 
-fn next_step(search: Hunt, prompt: Str) -> Text {
+fn first_step(posed: Question, way: Way?) -> Text {
+  warning = "There are two {posed.thing.kind.name}s in town."
+  verb = match posed.ask {
+    :ending => "moves on"
+    :owner => "arrives"
+  }
+
+  if way == :here { return "{warning} This one {verb} here, so press Space." }
+  "{warning} {prompt(way)} where this one {verb}."
+}
+
+fn next_step(search: Hunt, way: Way?) -> Text {
   if search.next_clue() is none {
     return "The trail is complete, so choose your answer from 1 to 4."
   }
 
   (kind, place) = (search.question.thing.kind.name, search.last_known_place())
   match search.question.ask {
-    :ending => "{prompt} where the {kind} leaves the {place.name()}."
-    :owner => "{prompt} where the {kind} reaches the {place.name()}."
+    :ending => "{prompt(way)} where the {kind} leaves the {place.name()}."
+    :owner => "{prompt(way)} where the {kind} reaches the {place.name()}."
   }
 }
 

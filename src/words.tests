@@ -19,17 +19,19 @@ test "every line fits in 80 columns" {
   var lines = painted.day.scenes.map(shown => caption(shown, painted.cast))
   for posed in question.pose_all(painted, edit rng) {
     var search = Hunt(posed)
-    lines.extend([ask(posed), advice(search)])
+    lines.extend([ask(posed), advice(search, posed.start)])
     for clue in posed.clues() {
       for stage in [0, clue.stage, clue.stage] {
+        search.leave_scene()
+        lines.push(advice(search, stage))
         search.mark(stage)
-        lines.extend([advice(search), trail_so_far(search)])
+        lines.extend([advice(search, stage), trail_so_far(search)])
       }
     }
 
     for choice in 0..4 {
       search.choose(choice)
-      lines.push(advice(search))
+      lines.push(advice(search, posed.start))
     }
   }
 
