@@ -153,6 +153,19 @@ test "after two minutes without a key, the kiosk invites the next visitor with a
   expect screen.wait(2m).contains("A DAY ALONG THE SCROLL")
 }
 
+test "the n that brings a new scroll starts the two minutes again" {
+  var screen = Screen()
+  _ = screen.render()
+  for _ in 0..7 {
+    _ = screen.wait(2m)
+    _ = screen.press(" ")
+  }
+
+  _ = screen.wait(119s)
+  _ = screen.press("n")
+  expect screen.wait(119s).contains("Trail:")
+}
+
 test "q quits even while the kiosk is unattended" {
   var screen = Screen()
   _ = screen.render()
