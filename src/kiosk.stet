@@ -52,6 +52,9 @@ pub fn Kiosk.new(take rng: Rng) -> Kiosk {
 }
 
 pub fn Kiosk.act(edit self, action: Action) {
+  // The idle timer starts again whenever this count changes.
+  claim @action_count > old @action_count
+
   @action_count += 1
   match action {
     :earlier => @walk(-@camera.zoom.stride)
