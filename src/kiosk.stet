@@ -119,5 +119,9 @@ fn Kiosk.open(edit self, take posed: Question) {
 
 // A scroll and its questions are only ever replaced together.
 fn Kiosk.ask_next(edit self) {
-  if @unasked.is_empty() { self = Kiosk(@rng) } else { @open(@unasked.remove(0)) }
+  if @unasked.is_empty() {
+    self = Kiosk { ..Kiosk(@rng), action_count: @action_count }
+  } else {
+    @open(@unasked.remove(0))
+  }
 }
