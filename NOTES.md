@@ -1,16 +1,10 @@
 # Notes
 
-## Open questions about the spec
-- Where can a dropped object be found, if every place on the street is seen at just one time? Here,
-  whatever is found again has fallen on something that moves along the street, such as a cart. An
-  object that's left at a fixed place, such as the well, stays there.
-- What counts as looking alike? Here, two people look alike if they have the same hat or the same
-  bundle. Colors don't count, since not every visitor or terminal can tell them apart.
-
 ## Rules that must always hold
 1. Each object has exactly one holder or resting place at a time.
 2. An object never changes hands out of sight: every handover is pictured on the scroll.
-3. No two people in a question look alike up close.
+3. No two people in a question look alike up close. To look alike is to share a hat or a bundle.
+   Colors don't count, since not every visitor or terminal can tell them apart.
 4. I'm only asked a question if I can see its whole trail on the scroll.
 5. If I follow the pictures from hand to hand, I reach the answer that the kiosk accepts, and it's
    one of the choices.
@@ -24,6 +18,8 @@
 - A scroll has 72 scenes, a quarter of an hour apart, from 5:00 to 22:45. Everyone is in at least two.
 - There are two keys, two fans, two books and two teapots. Each is first seen with its owner, changes
   place three to five times, and never returns to a place that it has left.
+- A dropped thing is found again only on something that moves along the street, such as a cart. One
+  that's left at a fixed place, such as the well, stays there.
 - Whoever holds a thing is always pictured with it. A caption never says whose it is.
 - A scroll has one question for each thing: where it ended up, or whose it was at dawn. The first is
   always about the baker's lost key. After the last, a new scroll is painted.

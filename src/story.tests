@@ -20,6 +20,8 @@ fn expect_a_full_day(made: Day) {
     expect Set.of(moves.map(move => move.to)).size == handovers + 1  // It never goes back.
   }
 
+  expect not made.scenes.any(next => next is :find(spot, _, _) and not spot.moves)
+
   // A well can't be at two places in the street.
   for spot in Spot.all {
     expect spot.moves or made.scenes.count(next => next.has(:resting(spot))) <= 1
