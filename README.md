@@ -6,7 +6,9 @@ again and again, carrying, giving, selling, trading, dropping and finding things
 specks in a crowd, and up close you know them by their hats and bundles.
 
 The kiosk asks a question, such as *Where did the baker's lost key end up?* There are two of every
-thing in town, so the way to know is to follow it from hand to hand.
+thing in town, so the way to know is to follow it from hand to hand. The line under the question
+says what to look for. It points the way when a question opens and after Space up close, but not as
+you walk.
 
     stet build
     tmp/main              # a new town each time
@@ -39,6 +41,10 @@ It needs a UTF-8 terminal of at least 80 by 21 (or 56 by 28), and looks best in 
   was posed for. The trail leads to the answer without a break, the answer is one of the choices,
   and that choice alone is accepted.
 - **Right is later.** Of two scenes, the one on the right has the later time.
+- **The advice doesn't mislead.** Whatever a visitor has done, an arrow in the advice points toward
+  the next handover, and the line never says "Not here." at that handover.
+- **Walking gives nothing away.** The advice has the same words and color whichever scene a visitor
+  moves to, and keeps them as they move on.
 
 ## What's only tested
 - That a scene's drawing shows the right people and things, that all hats and all bundles differ in
@@ -46,6 +52,9 @@ It needs a UTF-8 terminal of at least 80 by 21 (or 56 by 28), and looks best in 
   the pixels.
 - That the question on the screen is about the scroll on the screen, that it starts from the right
   scene, and that a visitor who can't tell twin things apart still reaches its answer.
+- That the advice does give an arrow when one is due, that it stays as it is through a zoom or a push
+  against an end of the street, and that it reaches the screen.
+- That a dropped thing is found again only on something that moves.
 - That scenes reach the terminal whole, and the light, wording, keys and timers.
 - That a seed gives a full day of stories (on over 2,000 seeds), and that drawing doesn't panic.
   Each scene that's made up is checked at run time, and an impossible one would cause a panic.
@@ -57,4 +66,4 @@ It needs a UTF-8 terminal of at least 80 by 21 (or 56 by 28), and looks best in 
 | color, picture, art, figure, tableau | Pixels, and scenes up close. The drawings are in art/ |
 | layout, daylight, sky, buildings, crowd, river, town, scroll | Painting the scroll |
 | trail, question, hunt, words | Questions, and a visitor's progress |
-| kiosk, camera, panorama, ribbon, view, main | The screen and the keys |
+| kiosk, advice, camera, panorama, ribbon, view, main | The screen and the keys |

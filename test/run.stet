@@ -29,6 +29,8 @@ fn visit(columns: u16, rows: u16) {
   wait_for(terminal, edit screen, "Where did the baker's lost key end up?")
   steps = [
     ("\x1b[F", "22:45 night"),
+    ("++ ", "Not here. Walk ← and press Space where the key leaves the baker."),
+    ("\x1b[D", "Press Space where the key leaves the baker."),
     ("h ", "baker → donkey → ?"),
     ("1", "Right, the roofer!"),
     ("nnnnnnnn", "There are two keys in town."),
