@@ -1,20 +1,27 @@
 // Recognizes sprites in a picture from its pixels alone, for the tests of several modules.
-import ./cast { Look }
-import ./color { Color, ink }
+import ./art
+import ./cast { Cast, Look, Person }
+import ./color { Color, ink, rgb }
 import ./figure { Pose }
 import ./picture { Picture }
+import ./scene { Kind, Place, Spot }
+
+const things: [u8] = embed "art/things.txt"
+const spots: [u8] = embed "art/spots.txt"
+
+// The eye knows these signs for itself, so it notices if one is turned round on the sheet.
+const rightward_arrow = ".....#..\n.....##.\n########\n.....##.\n.....#.."
+const rightward_tumble = "........##..##\n....##........\n..............\n.#............"
+const sign_red = rgb(0x9e2228)
 
 pub data Point { x: Int, y: Int }
 
+// All that a visitor can know of a move. They can't tell twins apart, so the thing is just a kind.
+pub data Pass { from: Place, kind: Kind, to: Place }
+
 // Finds a place where all of a sprite can be seen. Outlines are ignored, since they may overlap.
 pub fn find(whole: Picture, sprite: Picture) -> Point? {
-  var painted = List<(Int, Int, Color)>()
-  for y in 0..sprite.height {
-    for x in 0..sprite.width {
-      if sprite.at(x, y) is some(paint) and paint != ink { painted.push((x, y, paint)) }
-    }
-  }
-
+  painted = painted_pixels(sprite)
   for y in 0..=whole.height - sprite.height {
     for x in 0..=whole.width - sprite.width {
       if painted.all(((dx, dy, paint)) => whole.at(x + dx, y + dy) == paint) {
@@ -26,6 +33,21 @@ pub fn find(whole: Picture, sprite: Picture) -> Point? {
   none
 }
 
+pub fn sees_at(whole: Picture, sprite: Picture, x: Int, y: Int) -> Bool {
+  painted_pixels(sprite).all(((dx, dy, paint)) => whole.at(x + dx, y + dy) == paint)
+}
+
+fn painted_pixels(sprite: Picture) -> List<(Int, Int, Color)> {
+  var painted = List<(Int, Int, Color)>()
+  for y in 0..sprite.height {
+    for x in 0..sprite.width {
+      if sprite.at(x, y) is some(paint) and paint != ink { painted.push((x, y, paint)) }
+    }
+  }
+
+  painted
+}
+
 // Returns how far to the right someone is, in any pose and facing either way.
 pub fn find_person(whole: Picture, look: Look) -> Int? {
   for pose in Pose.all {
@@ -34,4 +56,46 @@ pub fn find_person(whole: Picture, look: Look) -> Int? {
   }
 
   none
+}
+
+// Returns the people and spots in a close-up of one scene, from left to right.
+pub fn places(close_up: Picture, people: Cast) -> List<Place> {
+  held = Person.all.filter_map(person => {
+    (try find_person(close_up, people.look(person)), Place.held(person))
+  })
+
+  resting = Spot.all.filter_map(spot => {
+    ((try find(close_up, art.drawing(spots, spot.name))).x, Place.resting(spot))
+  })
+
+  (held + resting).sorted_by(found => found.0).map(found => found.1)
+}
+
+// Returns what goes where in a close-up of one scene, from top to bottom. Between two places, a
+// thing goes the way of the sign that's nearest its height. At one place, it stays there.
+pub fn passes(close_up: Picture, people: Cast) -> List<Pass> {
+  (present, signs) = (places(close_up, people), find_signs(close_up))
+  seen = Kind.all.filter_map(kind => ((try find(close_up, art.drawing(things, kind.name))).y, kind))
+  seen.sorted_by(found => found.0).map(((y, kind)) => {
+    match (present[..], signs.min_by(sign => (sign.y - y).abs())?.is_rightward) {
+      ([only], none) => Pass { from: only, kind, to: only }
+      ([left, right], some(true)) => Pass { from: left, kind, to: right }
+      ([left, right], some(false)) => Pass { from: right, kind, to: left }
+      else => panic("nobody could tell where the {kind.name} goes")
+    }
+  })
+}
+
+data Sign { y: Int, is_rightward: Bool }
+
+fn find_signs(close_up: Picture) -> List<Sign> {
+  var signs = List<Sign>()
+  for shape in [rightward_arrow, rightward_tumble] {
+    sprite = Picture.from_art(shape, _ => sign_red)
+    for (turned, is_rightward) in [(sprite, true), (sprite.mirrored(), false)] {
+      if find(close_up, turned) is some(point) { signs.push(Sign { y: point.y, is_rightward }) }
+    }
+  }
+
+  signs
 }

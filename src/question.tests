@@ -1,19 +1,8 @@
-import ./scene { Kind, Scene }
+import ./eye { Pass }
+import ./samples
+import ./scene { Scene }
 
 // A visitor can't tell twins apart. They see only what kind of thing goes from whom to whom.
-fn passes_seen(shown: Scene) -> List<(Place, Kind, Place)> {
-  match shown {
-    :give(from, thing, to) | :sell(from, thing, to) => [(:held(from), thing.kind, :held(to))]
-    :trade(left, given, right, taken) => [
-      (:held(left), given.kind, :held(right)),
-      (:held(right), taken.kind, :held(left)),
-    ]
-    :drop(from, thing, to) => [(:held(from), thing.kind, :resting(to))]
-    :find(from, thing, to) => [(:resting(from), thing.kind, :held(to))]
-    :stroll(_) | :search(_) | :carry(_, _) => []
-  }
-}
-
 fn visitors_answer(scenes: [Scene], posed: Question) -> Place {
   (left, right) = scenes[posed.start].places()
   var place = right else left
@@ -24,7 +13,7 @@ fn visitors_answer(scenes: [Scene], posed: Question) -> Place {
   }
 
   for shown in ahead {
-    for (from, kind, to) in passes_seen(shown) {
+    for Pass { from, kind, to } in samples.passes_in(shown) {
       if kind != posed.thing.kind { continue }
       if posed.ask == :ending and from == place { place = to }
       if posed.ask == :owner and to == place { place = from }

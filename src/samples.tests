@@ -1,7 +1,9 @@
-// Days that are written by hand, for the tests of several modules.
-import ./cast { Person }
+// Days, scenes and casts that are chosen by hand, for the tests of several modules.
+import random
+import ./cast { Cast, Hat, Person }
 import ./day { Day, Whereabouts }
-import ./scene { Place, Scene }
+import ./eye { Pass }
+import ./scene { Place, Scene, Spot, Thing }
 
 // At dawn the baker and the fisher have keys, the potter and the weaver have fans, the logger and
 // the florist have books, and the miller and the drummer have teapots.
@@ -10,4 +12,48 @@ pub fn day_of(scenes: [Scene]) -> Day {
   var built = Day.new(Whereabouts { places }) else panic("the owners are all different")
   for next in scenes { expect built.add(next) }
   built
+}
+
+pub fn cast_with(person: Person, hat: Hat) -> Cast {
+  var rng = random.new(1)
+  loop {
+    people = Cast.new(edit rng)
+    if people.look(person).hat == hat { return people }
+  }
+}
+
+// Returns every sort of scene, at every spot. In each of them, `one` is the first person named.
+pub fn scenes_with(one: Person, other: Person, thing: Thing) -> List<Scene> {
+  var scenes: List<Scene> = [
+    :stroll(one),
+    :search(one),
+    :carry(:held(one), thing),
+    :give(one, thing, other),
+    :sell(one, thing, other),
+    :trade(one, thing, other, Thing.all[(Int(thing) + 2) % 8]),
+  ]
+
+  for spot in Spot.all {
+    scenes.extend([:carry(:resting(spot), thing), :drop(one, thing, spot), :find(spot, thing, one)])
+  }
+
+  scenes
+}
+
+// What a scene means to a visitor. It's written apart from `move_of`, so that each checks the
+// other.
+pub fn passes_in(shown: Scene) -> List<Pass> {
+  match shown {
+    :stroll(_) | :search(_) => []
+    :carry(place, thing) => [Pass { from: place, kind: thing.kind, to: place }]
+    :give(from, thing, to) | :sell(from, thing, to) => [
+      Pass { from: :held(from), kind: thing.kind, to: :held(to) },
+    ]
+    :trade(left, given, right, taken) => [
+      Pass { from: :held(left), kind: given.kind, to: :held(right) },
+      Pass { from: :held(right), kind: taken.kind, to: :held(left) },
+    ]
+    :drop(from, thing, to) => [Pass { from: :held(from), kind: thing.kind, to: :resting(to) }]
+    :find(from, thing, to) => [Pass { from: :resting(from), kind: thing.kind, to: :held(to) }]
+  }
 }

@@ -1,6 +1,7 @@
 // These tests look for sprites in the finished pixels, as a visitor's eye would.
 import random
 import ./eye
+import ./samples
 
 fn sample_cast() -> Cast {
   var rng = random.new(1)
@@ -15,26 +16,9 @@ fn position(place: scene.Place, drawn: Picture) -> Int? {
   }
 }
 
-fn sample_scenes(one: Person, other: Person, thing: Thing) -> List<Scene> {
-  var scenes: List<Scene> = [
-    :stroll(one),
-    :search(one),
-    :carry(:held(one), thing),
-    :give(one, thing, other),
-    :sell(one, thing, other),
-    :trade(one, thing, other, Thing.all[(Int(thing) + 2) % 8]),
-  ]
-
-  for spot in Spot.all {
-    scenes.extend([:carry(:resting(spot), thing), :drop(one, thing, spot), :find(spot, thing, one)])
-  }
-
-  scenes
-}
-
 test "a scene shows its people, spots and things in full, and no other things" {
   i = each(0..12)
-  for shown in sample_scenes(Person.all[i], Person.all[(i + 1) % 12], Thing.all[i % 8]) {
+  for shown in samples.scenes_with(Person.all[i], Person.all[(i + 1) % 12], Thing.all[i % 8]) {
     drawn = draw(shown, sample_cast())
     (first, second) = shown.places()
     left = position(first, drawn) else panic("{first} is missing from {shown}")
@@ -59,4 +43,23 @@ test "in a trade, each thing is next to the arrow that shows its way" {
     sign("arrow").mirrored(),
   ]
   expect from_top.map(sprite => eye.find(drawn, sprite)?.y else panic("it's drawn")).is_sorted()
+}
+
+test "in every sort of scene, an eye sees each thing go the way that it really does" {
+  i = each(0..12)
+  for shown in samples.scenes_with(Person.all[i], Person.all[(i + 5) % 12], Thing.all[i % 8]) {
+    expect eye.passes(draw(shown, sample_cast()), sample_cast()) == samples.passes_in(shown)
+  }
+}
+
+test "whoever wears whichever hat, no part of a scene is covered or cut off" {
+  (person, hat) = (each(Person.all), each(cast.Hat.all))
+  people = samples.cast_with(person, hat)
+  other = Person.all[(Int(person) + 1) % 12]
+  for shown in samples.scenes_with(person, other, Thing.all[Int(hat) % 8]) {
+    drawn = draw(shown, people)
+    for piece in pieces(shown, people) {
+      expect eye.sees_at(drawn, piece.sprite, piece.left, piece.top())
+    }
+  }
 }
