@@ -8,6 +8,7 @@ import ./scene { Kind, Place, Spot }
 
 const things: [u8] = embed "art/things.txt"
 const spots: [u8] = embed "art/spots.txt"
+const sign_sheet: [u8] = embed "art/signs.txt"
 
 // The eye knows these signs for itself, so it notices if one is turned round on the sheet.
 const rightward_arrow = ".....#..\n.....##.\n########\n.....##.\n.....#.."
@@ -84,6 +85,10 @@ pub fn passes(close_up: Picture, people: Cast) -> List<Pass> {
       else => panic("nobody could tell where the {kind.name} goes")
     }
   })
+}
+
+pub fn sees_coins(close_up: Picture) -> Bool {
+  find(close_up, art.drawing(sign_sheet, "coins")) is not none
 }
 
 data Sign { y: Int, is_rightward: Bool }
