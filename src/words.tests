@@ -101,3 +101,50 @@ test "every line fits in 80 columns" {
 
   for line in lines { expect line.char_count() <= 80 }
 }
+
+// Everywhere that a thing has been, from dawn to night. This makes no use of the question's trail.
+fn history(painted: Scroll, thing: Thing) -> List<Place> {
+  var places = painted.day.moments.map(moment => moment.place(thing))
+  places.dedup()
+  places
+}
+
+test "a question says only what's true of the day, and doesn't give its answer away" {
+  var rng = random.new(each(0..6))
+  painted = Scroll.new(edit rng)
+  for thing in Thing.all {
+    (places, kind) = (history(painted, thing), thing.kind.name)
+    lost = if places[1] is :resting(_) { "lost " } else { "" }
+    expect ask(question.pose(painted, thing, :ending, edit rng))
+      == "Where did the {places[0].name()}'s {lost}{kind} end up?"
+
+    by_night = match places[places.size - 1] {
+      :held(person) => "the {person.name} has a {kind}"
+      :resting(spot) => "a {kind} lies {where_in(spot)}"
+    }
+
+    expect ask(question.pose(painted, thing, :owner, edit rng))
+      == "By night {by_night}. Whose was it at dawn?"
+  }
+}
+
+test "the trail reads from dawn to night, and fills in from the end where the tracing starts" {
+  var rng = random.new(each(0..6))
+  painted = Scroll.new(edit rng)
+  for thing in Thing.all {
+    names = history(painted, thing).map(place => "{place.name()}")
+    for sort in question.Ask.all {
+      var search = Hunt(question.pose(painted, thing, sort, edit rng))
+      for known in 1..=names.size {
+        unknown = List<Text>.filled(names.size - known, "?")
+        expected = match sort {
+          :ending => names.first_items(known) + unknown
+          :owner => unknown + names.last_items(known)
+        }
+
+        expect trail_so_far(search) == "Trail: {expected.join(" → ")}"
+        search.mark(search.hint(0))
+      }
+    }
+  }
+}
