@@ -53,7 +53,11 @@ pub fn Camera.corner(self, width: Size, height: Size) -> (Int, Int) {
   scale = @zoom.scale
   (across, down) = (width * scale, height * scale)
   left = keep_on_scroll(@x - across / 2, across, layout.width)
-  top = keep_on_scroll(layout.tableau_top - (down - tableau.height) / 2, down, layout.height)
+
+  // The scene is in the middle, unless that would take the two pixels under it from the pointer.
+  spare = down - tableau.height
+  above = if spare < 4 { 0 } else { spare / 2 }
+  top = keep_on_scroll(layout.tableau_top - above, down, layout.height)
 
   // Moving by whole pixels of the screen stops a distant view from shimmering.
   (left - left.floor_mod(scale), top)

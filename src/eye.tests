@@ -1,4 +1,5 @@
 // Recognizes sprites in a picture from its pixels alone, for the tests of several modules.
+import extra/tui
 import ./art
 import ./cast { Cast, Look, Person }
 import ./color { Color, ink, rgb }
@@ -103,4 +104,45 @@ fn find_signs(close_up: Picture) -> List<Sign> {
   }
 
   signs
+}
+
+fn color_of(shown: tui.Color) -> Color {
+  :rgb(red, green, blue) = shown else panic("the picture is in full color")
+  Color { red, green, blue }
+}
+
+// Turns the half blocks of a frame back into pixels.
+pub fn pixels(frame: tui.Frame) -> Picture {
+  var seen = Picture(frame.columns, 2 * frame.rows)
+  for row, runs in frame.runs() {
+    var column = 0
+    for run in runs {
+      for glyph in run.text.chars {
+        if glyph == '▀' {
+          seen.set(column, 2 * row, color_of(run.style.color))
+          seen.set(column, 2 * row + 1, color_of(run.style.background))
+        }
+
+        column += 1
+      }
+    }
+  }
+
+  seen
+}
+
+// Returns the pixel at the top of the picture's ▲. The ribbon has one too, but that's never on red.
+pub fn find_pointer(frame: tui.Frame) -> Point? {
+  for row, runs in frame.runs() {
+    var column = 0
+    for run in runs {
+      if run.text == "▲" and run.style.background == :rgb(0xb0, 0x28, 0x28) {
+        return Point { x: column, y: 2 * row }
+      }
+
+      column += run.text.char_count()
+    }
+  }
+
+  none
 }

@@ -1,9 +1,7 @@
 // A Session runs the view with no terminal.
 import random
 import ./advice { Advice }
-import ./color { Color }
 import ./eye
-import ./picture { Picture }
 
 const up = "\x1b[A"
 const down = "\x1b[B"
@@ -34,31 +32,6 @@ fn Screen.press(edit self, keys: Str) -> tui.Frame {
   @render()
 }
 
-fn color_of(shown: tui.Color) -> Color {
-  :rgb(red, green, blue) = shown else panic("the picture is in full color")
-  Color { red, green, blue }
-}
-
-// Turns the half blocks of a frame back into pixels.
-fn pixels(frame: tui.Frame) -> Picture {
-  var seen = Picture(frame.columns, 2 * frame.rows)
-  for row, runs in frame.runs() {
-    var column = 0
-    for run in runs {
-      for glyph in run.text.chars {
-        if glyph == '▀' {
-          seen.set(column, 2 * row, color_of(run.style.color))
-          seen.set(column, 2 * row + 1, color_of(run.style.background))
-        }
-
-        column += 1
-      }
-    }
-  }
-
-  seen
-}
-
 test "walking along the street moves through the day" {
   var screen = Screen()
   expect screen.press(home).text().contains("5:00 dawn")
@@ -83,7 +56,31 @@ test "up close, every scene of the day reaches the screen whole" {
   _ = screen.press(home + up + up)
   for shown in copy screen.state.scroll.day.scenes {
     drawn = tableau.draw(shown, screen.state.scroll.cast)
-    expect eye.find(pixels(screen.render()), drawn) is not none
+    expect eye.find(eye.pixels(screen.render()), drawn) is not none
+    _ = screen.press(right)
+  }
+}
+
+test "the clock, the caption and Space are all about the scene at ▲" {
+  var screen = Screen(each((80, 21), (80, 22), (80, 24), (56, 28), (220, 21), (220, 30)))
+  _ = screen.press(home + up + up)
+  (painted, clues) = (screen.state.scroll, screen.state.hunt.question.clues())
+  for stage, shown in painted.day.scenes {
+    frame = screen.press(" ")
+    pointer = eye.find_pointer(frame) else panic("there's no ▲ at stage {stage}")
+
+    // The ▲ is under the middle of the scene, or at its corner in the lowest window there can be.
+    (seen, drawn) = (eye.pixels(frame), tableau.draw(shown, painted.cast))
+    if frame.rows == 21 {
+      expect eye.sees_at(seen, drawn, pointer.x + 1, pointer.y - 26)
+    } else {
+      expect [28, 29].any(rise => eye.sees_at(seen, drawn, pointer.x - 28, pointer.y - rise))
+    }
+
+    text = frame.text().words().list().join(" ")
+    expect text.contains(" {5 + stage / 4}:{(stage % 4 * 15).zero_pad(2)} ")
+    expect text.contains(words.caption(shown, painted.cast))
+    expect text.contains("Yes!") == clues.any(clue => clue.stage == stage)
     _ = screen.press(right)
   }
 }
@@ -91,8 +88,8 @@ test "up close, every scene of the day reaches the screen whole" {
 test "people can be recognized up close, but not from further away" {
   var screen = Screen()
   baker = screen.state.scroll.cast.look(:baker)
-  expect eye.find_person(pixels(screen.press(home + "++")), baker) is not none
-  expect eye.find_person(pixels(screen.press("-")), baker) is none
+  expect eye.find_person(eye.pixels(screen.press(home + "++")), baker) is not none
+  expect eye.find_person(eye.pixels(screen.press("-")), baker) is none
 }
 
 test "a window of any size can be drawn at any zoom" {
