@@ -9,13 +9,12 @@ import ./layout
 import ./panorama { Medium }
 import ./ribbon
 import ./tableau
-import ./words
+import ./words { line_width }
 
 const frame_time = 33ms
 const drift_frame_time = 150ms
 const idle_time = 2m
 
-const line_width = 80
 const text_lines = 7
 const scene_rows = tableau.height / 2
 

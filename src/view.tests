@@ -2,6 +2,7 @@
 import random
 import ./advice { Advice }
 import ./eye
+import ./picture { Picture }
 
 const up = "\x1b[A"
 const down = "\x1b[B"
@@ -61,27 +62,60 @@ test "up close, every scene of the day reaches the screen whole" {
   }
 }
 
+// The ▲ is under the middle of a scene, or at its corner in the lowest window there can be.
+fn is_whole_at_pointer(drawn: Picture, frame: tui.Frame) -> Bool {
+  (seen, some(pointer)) = (eye.pixels(frame), eye.find_pointer(frame)) else return false
+  if frame.rows == 21 {
+    return eye.sees_at(seen, drawn, pointer.x + 1, pointer.y - 26)
+  }
+
+  [28, 29].any(rise => eye.sees_at(seen, drawn, pointer.x - 28, pointer.y - rise))
+}
+
+fn unwrapped(frame: tui.Frame) -> Text { frame.text().words().list().join(" ") }
+
 test "the clock, the caption and Space are all about the scene at ▲" {
   var screen = Screen(each((80, 21), (80, 22), (80, 24), (56, 28), (220, 21), (220, 30)))
   _ = screen.press(home + up + up)
   (painted, clues) = (screen.state.scroll, screen.state.hunt.question.clues())
   for stage, shown in painted.day.scenes {
     frame = screen.press(" ")
-    pointer = eye.find_pointer(frame) else panic("there's no ▲ at stage {stage}")
-
-    // The ▲ is under the middle of the scene, or at its corner in the lowest window there can be.
-    (seen, drawn) = (eye.pixels(frame), tableau.draw(shown, painted.cast))
-    if frame.rows == 21 {
-      expect eye.sees_at(seen, drawn, pointer.x + 1, pointer.y - 26)
-    } else {
-      expect [28, 29].any(rise => eye.sees_at(seen, drawn, pointer.x - 28, pointer.y - rise))
-    }
-
-    text = frame.text().words().list().join(" ")
+    expect is_whole_at_pointer(tableau.draw(shown, painted.cast), frame)
+    text = unwrapped(frame)
     expect text.contains(" {5 + stage / 4}:{(stage % 4 * 15).zero_pad(2)} ")
     expect text.contains(words.caption(shown, painted.cast))
     expect text.contains("Yes!") == clues.any(clue => clue.stage == stage)
     _ = screen.press(right)
+  }
+}
+
+fn Screen.expect_all_on_show_after(edit self, keys: Str) {
+  frame = @press(keys)
+  (painted, search, text) = (@state.scroll, @state.hunt, unwrapped(frame))
+  shown = painted.day.scenes[@state.camera.stage]
+  expect is_whole_at_pointer(tableau.draw(shown, painted.cast), frame)
+
+  expect text.starts_with("{words.ask(search.question)} {advice.of(@state).text} ")
+  expect text.contains("{words.caption(shown, painted.cast)} {words.trail_so_far(search)} [")
+  for place in search.question.choices { expect text.contains("] {place.name()} ") }
+  expect text.ends_with(key_help.words().list().join(" "))
+}
+
+test "in the smallest windows, the scene and all the words stay on show through every question" {
+  var screen = Screen(each((56, 28), (67, 28), (79, 28), (80, 21)), seed: each(1..4))
+  screen.expect_all_on_show_after(up + up)
+  for _ in 0..8 {
+    screen.expect_all_on_show_after(home + " ")
+    for _ in 0..screen.state.hunt.question.handovers.size {
+      for keys in ["h", " ", " "] { screen.expect_all_on_show_after(keys) }
+    }
+
+    posed = screen.state.hunt.question
+    for place in posed.choices.sorted_by(place => place == posed.answer) {
+      screen.expect_all_on_show_after(key_for(place.name(), screen.render()))
+    }
+
+    screen.expect_all_on_show_after("n" + up + up)  // A new scroll opens on the whole town.
   }
 }
 

@@ -1,9 +1,13 @@
-// What the kiosk says. Each line fits in 80 columns.
+// What the kiosk says.
 import ./cast { Cast, Person }
 import ./hunt { Hunt, Way }
 import ./layout { Stage }
 import ./question { Question }
 import ./scene { Scene, Spot }
+
+// No line is wider than this, so none can squeeze the picture. The claims count bytes, and no
+// character here takes fewer bytes than columns.
+pub const line_width = 80
 
 table where_in(spot: Spot) -> Str {
   :cart   => "on the hay cart"
@@ -18,6 +22,8 @@ fn who(person: Person, people: Cast) -> Text { "{person.name} ({people.look(pers
 
 // A caption says no more than the picture shows, so it never says whose thing it is.
 pub fn caption(shown: Scene, people: Cast) -> Text {
+  claim result.size <= line_width
+
   match shown {
     :stroll(person) => "The {who(person, people)} strolls by with empty hands."
     :search(person) => "The {who(person, people)} is looking for something."
@@ -38,6 +44,8 @@ pub fn caption(shown: Scene, people: Cast) -> Text {
 }
 
 pub fn ask(posed: Question) -> Text {
+  claim result.size <= line_width
+
   (kind, first) = (posed.thing.kind.name, posed.clues()[0])
   match (posed.ask, first.from) {
     (:ending, owner) => {
@@ -55,6 +63,7 @@ pub fn advice(search: Hunt, stage: Stage) -> Text {
   claim if result.contains("←") { search.way_from(stage) == :left }
   claim if result.contains("→") { search.way_from(stage) == :right }
   claim if result.contains("Not here.") { search.outcome == :not_next }
+  claim result.size <= line_width
 
   way = search.way_from(stage)
   match search.outcome {
