@@ -7,11 +7,13 @@ pub data Whereabouts { places: List<Place> } where places.size == Thing.all.size
 pub fn Whereabouts.place(self, thing: Thing) -> Place { @places[Int(thing)] }
 
 pub fn Whereabouts.thing_at(self, place: Place) -> Thing? {
+  claim (result is none) == not @places.has(place)
+
   Thing.all.first_where(thing => @place(thing) == place)
 }
 
 // Nobody holds two things at once, so two that look the same can't be mixed up in someone's hands.
-spec fn are_apart(now: Whereabouts) -> Bool {
+pub spec fn are_apart(now: Whereabouts) -> Bool {
   every one: Thing {
     every other: Thing { one == other or now.place(one) != now.place(other) }
   }
@@ -34,7 +36,19 @@ pub spec fn is_true_to(scene: Scene, before: Whereabouts, after: Whereabouts) ->
   }
 }
 
+// A scene can happen if the things that it shows are where it picks them up, and no other is in it.
+pub spec fn can_happen(scene: Scene, before: Whereabouts) -> Bool {
+  every thing: Thing {
+    match scene.move_of(thing) {
+      some(move) => before.place(thing) == move.from
+      none => not scene.has(before.place(thing))
+    }
+  }
+}
+
 fn Whereabouts.allows(self, scene: Scene) -> Bool {
+  claim result == can_happen(scene, self)
+
   Thing.all.all(thing => match scene.move_of(thing) {
     some(move) => @place(thing) == move.from
     none => not scene.has(@place(thing))
@@ -57,6 +71,9 @@ pub type Day { pub readonly scenes: List<Scene>, pub readonly moments: List<Wher
 
 // Returns none if two things start in the same place.
 pub fn Day.new(take dawn: Whereabouts) -> Day? {
+  claim (result is not none) == are_apart(dawn)
+  claim if result is some(made) { made.scenes.is_empty() and made.moments == [dawn] }
+
   if dawn.is_one_to_a_place() { Day { scenes: [], moments: [dawn] } } else { none }
 }
 
@@ -66,7 +83,9 @@ pub fn Day.latest(self) -> read Whereabouts { @moments[@scenes.size] }
 
 // Adds the next scene. Returns false, and changes nothing, if it couldn't happen now.
 pub fn Day.add(edit self, scene: Scene) -> Bool {
+  claim result == can_happen(scene, (old self).latest())
   claim @scenes == if result { old @scenes + [scene] } else { old @scenes }
+  claim @moments == if result { old @moments + [@latest()] } else { old @moments }
 
   if not @latest().allows(scene) { return false }
   next = @latest().after(scene)
@@ -75,4 +94,14 @@ pub fn Day.add(edit self, scene: Scene) -> Bool {
   @scenes.push(scene)
   @moments.push(next)
   true
+}
+
+// Twins look the same, but they can't lead a visitor astray. Going toward night, whatever a scene
+// shows leaving a thing's place is that very thing, and so, going back, is whatever arrives there.
+pub proof fn twins_cannot_be_confused(today: Day, stage: Size, followed: Thing, seen: Thing) {
+  require stage < today.scenes.size
+  claim if today.scenes[stage].move_of(seen) is some(move) {
+    (move.from == today.moments[stage].place(followed)) == (seen == followed)
+      and (move.to == today.moments[stage + 1].place(followed)) == (seen == followed)
+  }
 }
