@@ -81,6 +81,10 @@ pub fn Day.dawn(self) -> read Whereabouts { @moments[0] }
 
 pub fn Day.latest(self) -> read Whereabouts { @moments[@scenes.size] }
 
+pub spec fn Day.places_left_by(self, thing: Thing) -> [Place] {
+  @scenes.filter_map(shown => shown.departure_of(thing))
+}
+
 // Adds the next scene. Returns false, and changes nothing, if it couldn't happen now.
 pub fn Day.add(edit self, scene: Scene) -> Bool {
   claim result == can_happen(scene, (old self).latest())

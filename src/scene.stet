@@ -35,6 +35,8 @@ pub fn Place.name(self) -> Str {
   }
 }
 
+pub fn Place.is_fixed(self) -> Bool { self is :resting(spot) and not spot.moves }
+
 // A thing as one scene shows it. If it's only being carried along, `from` and `to` are equal.
 pub data Move { from: Place, to: Place }
 
@@ -59,6 +61,12 @@ pub fn Scene.move_of(self, thing: Thing) -> Move? {
     :find(from, shown, to) if shown == thing => Move { from: :resting(from), to: :held(to) }
     else => none
   }
+}
+
+// Returns the place that a thing leaves in this scene, or none if it stays where it is.
+pub fn Scene.departure_of(self, thing: Thing) -> Place? {
+  move = try @move_of(thing)
+  if move.from != move.to { move.from } else { none }
 }
 
 // The people and resting places in the scene, from left to right.
