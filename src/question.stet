@@ -1,9 +1,10 @@
 // The questions that the kiosk can ask about a scroll.
 import random { Rng }
-import ./day { Whereabouts }
+import ./day { Day, Whereabouts }
 import ./layout { Stage }
 import ./scene { Place, Thing }
 import ./scroll { Scroll }
+import ./story
 import ./tableau
 import ./trail { Handover }
 
@@ -21,13 +22,47 @@ pub type Question {
   pub readonly answer: Place,
   pub readonly choices: List<Place>,
 }
+  claim 3 <= @handovers.size <= 5 and trail.is_in_order(@handovers)
+  // The trail has no break, and the answer is at the end that the tracing heads for.
+  claim match @ask {
+    :ending => trail.leads(@handovers, @handovers[0].from, @answer)
+    :owner => trail.leads(@handovers, @answer, @handovers[@handovers.size - 1].to)
+  }
+  // No handover is behind a visitor who sets off from the start.
+  claim every step in @handovers {
+    step.stage < story.scene_count and (step.stage == @start or is_beyond(step.stage, @start, @ask))
+  }
+  claim @choices.size == 4 and @choices.all_distinct(place => place) and @choices.has(@answer)
+
+// One stage is further than another, in the direction that this sort of question is traced.
+pub spec fn is_beyond(stage: Int, other: Int, ask: Ask) -> Bool {
+  match ask {
+    :ending => stage > other
+    :owner => stage < other
+  }
+}
+
+pub spec fn Question.is_about(self, today: Day) -> Bool {
+  (dawn, night) = (today.dawn(), today.latest())
+  asked = if @ask == :ending { night } else { dawn }
+
+  // The trail is the thing's own, all of it, and the tracing starts at a scene that shows the
+  // thing.
+  trail.is_complete(@handovers, today, @thing, today.scenes.size)
+    and trail.is_pictured(@handovers, today, @thing)
+    and trail.leads(@handovers, dawn.place(@thing), night.place(@thing))
+    and @start < today.scenes.size
+    and today.scenes[@start].move_of(@thing) is not none
+    // The answer is true, and that for the thing's twin is on offer too.
+    and @answer == asked.place(@thing)
+    and every twin: Thing { twin.kind != @thing.kind or @choices.has(asked.place(twin)) }
+}
 
 pub fn pose(painted: Scroll, thing: Thing, ask: Ask, edit rng: Rng) -> Question {
-  claim result.thing == thing and result.ask == ask
+  claim never panics
+  claim result.thing == thing and result.ask == ask and result.is_about(painted.day)
 
-  // The whole trail can be seen: no handover is left out, and each is in the picture.
-  claim trail.is_complete(result.handovers, painted.day, thing, painted.day.scenes.size)
-  claim trail.is_pictured(result.handovers, painted.day, thing)
+  // The whole trail can be seen, since each handover is in the picture.
   claim every step in result.handovers {
     scroll.is_on_stage(
       painted.picture,
@@ -35,14 +70,6 @@ pub fn pose(painted: Scroll, thing: Thing, ask: Ask, edit rng: Rng) -> Question 
       step.stage,
     )
   }
-
-  // Following the trail leads to the answer, which is on offer.
-  claim match ask {
-    :ending => trail.leads(result.handovers, painted.day.dawn().place(thing), result.answer)
-    :owner => trail.leads(result.handovers, result.answer, painted.day.latest().place(thing))
-  }
-
-  claim result.choices.has(result.answer)
 
   today = painted.day
   (start, moment) = match ask {
@@ -63,18 +90,44 @@ pub fn pose(painted: Scroll, thing: Thing, ask: Ask, edit rng: Rng) -> Question 
 
 // One wrong choice is where the thing's twin is, so spotting a key at night doesn't settle it.
 fn choices(moment: Whereabouts, thing: Thing, edit rng: Rng) -> List<Place> {
-  claim result.has(moment.place(thing))
+  proved require day.are_apart(moment)
+  claim never panics
+  claim result.size == choice_count and result.all_distinct(place => place)
+  claim every twin: Thing { twin.kind != thing.kind or result.has(moment.place(twin)) }
 
   twin = Thing.all.filter(other => other != thing and other.kind == thing.kind)
   others = rng.sample(Thing.all.filter(other => other.kind != thing.kind), choice_count - 2)
-  var places = (twin + others).map(decoy => moment.place(decoy))
-  places.push(moment.place(thing))
+  prove twin.size == 1 and others.size == 2
+  prove twin[0].kind == thing.kind and twin[0] != thing
+  prove others[0] != others[1] and others[0].kind != thing.kind and others[1].kind != thing.kind
+  offered = twin + others + [thing]
+  prove offered.all_distinct(shown => shown)
+  prove every other: Thing {
+    other.kind != thing.kind or other == offered[0] or other == offered[3]
+  }
+
+  var places = offered.map(shown => moment.place(shown))
+  prove places.all_distinct(place => place)
+  prove places.has(moment.place(offered[0])) and places.has(moment.place(offered[3]))
   rng.shuffle(edit places)
   places
 }
 
 // The handovers in the order that a visitor traces them. Going back toward dawn, each is reversed.
 pub fn Question.clues(self) -> List<Handover> {
+  claim result.size == @handovers.size
+  claim every at, clue in result {
+    step = @handovers[if @ask == :ending { at } else { result.size - 1 - at }]
+    clue.stage == step.stage
+      and (clue.from, clue.to)
+        == if @ask == :ending { (step.from, step.to) } else { (step.to, step.from) }
+  }
+
+  // A visitor who follows them from the start never has to turn round, and comes to the answer.
+  claim not is_beyond(@start, result[0].stage, @ask)
+  claim every at in 1..result.size { is_beyond(result[at].stage, result[at - 1].stage, @ask) }
+  claim trail.leads(result, result[0].from, @answer)
+
   match @ask {
     :ending => @handovers
     :owner => @handovers.reversed().map(step => Handover { ..step, from: step.to, to: step.from })
@@ -83,6 +136,12 @@ pub fn Question.clues(self) -> List<Handover> {
 
 // Returns one question about each thing. The first is always where the baker's key ended up.
 pub fn pose_all(painted: Scroll, edit rng: Rng) -> List<Question> {
+  claim never panics
+  claim result.size == Thing.all.size
+    and every thing: Thing { result.any(posed => posed.thing == thing) }
+  claim result[0].thing == :first_key and result[0].ask == :ending
+  claim every posed in result { posed.is_about(painted.day) }
+
   var things: List<Thing> = copy Thing.all, questions = List<Question>()
   rng.shuffle(edit things[1..])
   for at, thing in things {

@@ -9,11 +9,15 @@ pub fn of(today: Day, thing: Thing) -> List<Handover> {
   claim is_pictured(result, today, thing)
   claim is_complete(result, today, thing, today.scenes.size)
   claim leads(result, today.dawn().place(thing), today.latest().place(thing))
+  claim is_in_order(result)
+  claim result.size == today.places_left_by(thing).size
 
   var found = List<Handover>()
   for stage, shown in today.scenes {
     invariant is_complete(found, today, thing, stage)
     invariant leads(found, today.dawn().place(thing), today.moments[stage].place(thing))
+    invariant is_in_order(found) and every step in found { step.stage < stage }
+    invariant found.size == today.scenes[..stage].filter_map(past => past.departure_of(thing)).size
 
     if shown.move_of(thing) is some(move) and move.from != move.to {
       found.push(Handover { stage, from: move.from, to: move.to })
@@ -46,4 +50,11 @@ pub spec fn leads(steps: [Handover], start: Place, end: Place) -> Bool {
   steps[0].from == start
     and steps[steps.size - 1].to == end
     and every i in 1..steps.size { steps[i - 1].to == steps[i].from }
+}
+
+// Each handover is further toward night than all those before it.
+pub spec fn is_in_order(steps: [Handover]) -> Bool {
+  every i in 0..steps.size {
+    every j in 0..i { steps[j].stage < steps[i].stage }
+  }
 }
