@@ -6,6 +6,8 @@ import ./layout { Stage }
 import ./question { Question }
 import ./scroll { Scroll }
 import ./story
+import ./tableau
+import ./trail { Handover }
 
 pub type Action =
   | earlier
@@ -36,9 +38,27 @@ pub type Kiosk {
 }
   // A miss is never on record while the camera is at the next handover.
   claim if @hunt.outcome == :not_next { @hunt.next_clue()?.stage != @camera.stage }
+  // The question that's open, and each that's still to come, is about the scroll on show.
+  claim @hunt.question.is_about(@scroll.day)
+  claim every posed in @unasked { posed.is_about(@scroll.day) }
+
+// However the kiosk came to be in this state, the question's whole trail is in the picture.
+pub proof fn whole_trail_is_on_show(state: Kiosk, stage: Stage) {
+  (today, posed) = (state.scroll.day, state.hunt.question)
+  (before, after) =
+    (today.moments[stage].place(posed.thing), today.moments[stage + 1].place(posed.thing))
+  claim posed.handovers.has(Handover { stage, from: before, to: after }) == (before != after)
+  claim scroll.is_on_stage(
+    state.scroll.picture,
+    tableau.draw(today.scenes[stage], state.scroll.cast),
+    stage,
+  )
+}
 
 // Paints a scroll, and opens on its first question with the whole town in view.
 pub fn Kiosk.new(take rng: Rng) -> Kiosk {
+  claim result.has_just_opened() and result.hunt.question.thing == :first_key
+
   painted = Scroll.new(edit rng)
   var unasked = question.pose_all(painted, edit rng)
   first = unasked.remove(0)
@@ -54,6 +74,13 @@ pub fn Kiosk.new(take rng: Rng) -> Kiosk {
 pub fn Kiosk.act(edit self, action: Action) {
   // The idle timer starts again whenever this count changes.
   claim @action_count > old @action_count
+
+  // Only asking for the next question changes it, and that one is taken from the start.
+  claim if action == :next_question {
+    @has_just_opened()
+  } else {
+    @hunt.question == old @hunt.question
+  }
 
   @action_count += 1
   match action {
@@ -83,8 +110,17 @@ pub fn Kiosk.leave_unattended(edit self) {
 
 // A visitor has come, and is taken to the start of the trail.
 pub fn Kiosk.wake(edit self) {
+  claim @has_just_opened() and @hunt.question == old @hunt.question and not @is_unattended
+
   @is_unattended = false
   @open(@hunt.question)
+}
+
+pub spec fn Kiosk.has_just_opened(self) -> Bool {
+  @camera.stage == @hunt.question.start
+    and @hunt.outcome == :not_tried
+    and @hunt.traced_count == 0
+    and @hunt.ruled_out.is_empty()
 }
 
 pub fn Kiosk.is_moving(self) -> Bool { @is_unattended or @camera.is_gliding() }
@@ -113,6 +149,8 @@ fn Kiosk.look_closely(edit self, stage: Stage) {
 
 // The camera moves first, so that going to the start doesn't count as setting off from it.
 fn Kiosk.open(edit self, take posed: Question) {
+  proved require posed.is_about(@scroll.day)
+
   @look_closely(posed.start)
   @hunt = Hunt(posed)
 }

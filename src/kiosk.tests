@@ -1,4 +1,4 @@
-import ./trail
+import ./scene
 
 test "after eight questions, a new scroll is painted" {
   var state = Kiosk(random.new(1))
@@ -43,4 +43,21 @@ test "whatever visitors do, the question is about the scroll on show" {
     posed = state.hunt.question
     expect posed.handovers == trail.of(state.scroll.day, posed.thing)
   }
+}
+
+test "the question stays with its scroll while the kiosk is left, drifts and is woken" {
+  var state = Kiosk(random.new(1)), rng = random.new(each(0..4))
+  var days = Set<List<scene.Scene>>()
+  for _ in 0..30 {
+    if rng.chance(0.3) { state.act(:next_question) }
+    state.leave_unattended()
+    for _ in 0..rng.below(1_000) { state.animate() }
+    invited = copy state.hunt.question
+    state.wake()
+    expect state.hunt.question == invited and state.camera.stage == invited.start
+    expect invited.handovers == trail.of(state.scroll.day, invited.thing)
+    days.add(state.scroll.day.scenes)
+  }
+
+  expect days.size >= 4
 }

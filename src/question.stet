@@ -5,7 +5,6 @@ import ./layout { Stage }
 import ./scene { Place, Thing }
 import ./scroll { Scroll }
 import ./story
-import ./tableau
 import ./trail { Handover }
 
 // `ending` asks where a thing ended up, and is traced toward night. `owner` asks whose it was at
@@ -61,15 +60,6 @@ pub spec fn Question.is_about(self, today: Day) -> Bool {
 pub fn pose(painted: Scroll, thing: Thing, ask: Ask, edit rng: Rng) -> Question {
   claim never panics
   claim result.thing == thing and result.ask == ask and result.is_about(painted.day)
-
-  // The whole trail can be seen, since each handover is in the picture.
-  claim every step in result.handovers {
-    scroll.is_on_stage(
-      painted.picture,
-      tableau.draw(painted.day.scenes[step.stage], painted.cast),
-      step.stage,
-    )
-  }
 
   today = painted.day
   (start, moment) = match ask {
