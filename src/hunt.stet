@@ -26,6 +26,9 @@ pub type Hunt {
   pub readonly outcome: Outcome = :not_tried,
 }
   claim @traced_count <= @question.handovers.size
+  // The right answer is never crossed off or called wrong, and giving it reveals the whole trail.
+  claim not @ruled_out.has(@question.answer) and @outcome != :wrong(@question.answer)
+  claim if @outcome == :solved { @traced_count == @question.handovers.size }
 
 pub fn Hunt.new(take posed: Question) -> Hunt { Hunt { question: posed } }
 
@@ -49,6 +52,10 @@ pub fn Hunt.last_known_stage(self) -> Stage { @traced().last()?.stage else @ques
 // Returns the stage of the next clue. Once none is left, it's that of the clue after `current`, so
 // that the visitor can step through the whole trail again.
 pub fn Hunt.hint(self, current: Stage) -> Stage {
+  claim never panics
+  claim @question.handovers.any(step => step.stage == result)
+  claim if @next_clue() is some(clue) { result == clue.stage }
+
   if @next_clue() is some(clue) { return clue.stage }
   clues = @question.clues()
   match clues.find_where(clue => clue.stage == current) {
@@ -60,6 +67,11 @@ pub fn Hunt.hint(self, current: Stage) -> Stage {
 // The visitor says that this stage shows the next handover.
 pub fn Hunt.mark(edit self, stage: Stage) {
   claim @is_solved() == (old self).is_solved()
+
+  // The next handover is always accepted, and no other scene ever is.
+  spec is_next = (old self).next_clue()?.stage == stage
+  claim @traced_count == old @traced_count + Int(is_next)
+  claim @is_solved() or (@outcome == :traced) == is_next
 
   if @is_solved() { return }
   if @next_clue()?.stage == stage {
@@ -81,8 +93,11 @@ pub fn Hunt.leave_scene(edit self) {
 
 // The right answer reveals the rest of the trail, and a wrong one is crossed off.
 pub fn Hunt.choose(edit self, choice: Choice) {
+  claim never panics
   claim @is_solved()
     == ((old self).is_solved() or @question.choices.get(choice) == @question.answer)
+  claim @is_solved()
+    or (@traced_count == old @traced_count and @ruled_out.has(@question.choices[choice]))
 
   if @is_solved() { return }
   chosen = @question.choices[choice]

@@ -44,6 +44,7 @@ pub fn caption(shown: Scene, people: Cast) -> Text {
 }
 
 pub fn ask(posed: Question) -> Text {
+  claim never panics
   claim result.size <= line_width
 
   (kind, first) = (posed.thing.kind.name, posed.clues()[0])
@@ -110,9 +111,13 @@ fn next_step(search: Hunt, way: Way?) -> Text {
 
 // The trail in the order of the scroll, with a question mark for each place that's still unknown.
 pub fn trail_so_far(search: Hunt) -> Text {
+  claim result.size <= line_width
+
   clues = search.question.clues()
   var names: List<Text> = [clues[0].from.name()]
   for at, clue in clues {
+    invariant names.size == at + 1 and every name in names { name.size <= 7 }
+
     names.push(if at < search.traced_count { clue.to.name() } else { "?" })
   }
 
