@@ -1,6 +1,7 @@
 // A Session runs the view with no terminal.
 import random
 import ./advice { Advice }
+import ./cast
 import ./eye
 import ./picture { Picture }
 
@@ -358,4 +359,44 @@ test "waking the kiosk opens its question, however far it has drifted" {
   expect screen.wait(2m).contains("A DAY ALONG THE SCROLL")
   for _ in 0..each(0, 100) { screen.state.animate() }
   expect screen.advice_after(right) == attended.advice_after("n")
+}
+
+// Looks at the scene above ▲.
+fn passes_at_pointer(frame: tui.Frame, people: cast.Cast) -> List<eye.Pass> {
+  pointer = eye.find_pointer(frame) else panic("there's no ▲")
+  var close_up = Picture(60, 32)
+  close_up.stamp(eye.pixels(frame), close_up.width / 2 - pointer.x, close_up.height - pointer.y)
+  eye.passes(close_up, people)
+}
+
+// This visitor ignores the captions and the advice, and never asks for a hint.
+test "a visitor who goes by the pictures alone marks every handover, and is told they're right" (
+  seed: Int,
+) {
+  set_time_limit(120s)
+  var screen = Screen(seed: seed)
+  people = screen.state.scroll.cast
+  _ = screen.press(up + up + "n".repeat(seed.floor_mod(8)))
+  opening = screen.render()
+  asked = copy opening.text().lines()[0]
+  is_going_back = asked.contains("Whose was it at dawn?")
+  [first] = passes_at_pointer(opening, people) else panic("the question opens on one thing")
+  expect asked.contains(" {first.kind.name}") and asked.contains(" {first.to.name()}")
+
+  var place = first.to, frame = opening
+  loop {
+    for pass in passes_at_pointer(frame, people) {
+      (near, far) = if is_going_back { (pass.to, pass.from) } else { (pass.from, pass.to) }
+      if pass.kind == first.kind and near == place and far != place {
+        place = far
+        expect screen.press(" ").text().contains("Yes!")
+      }
+    }
+
+    if frame.text().contains(if is_going_back { "5:00 dawn" } else { "22:45 night" }) { break }
+    frame = screen.press(if is_going_back { left } else { right })
+  }
+
+  expect screen.render().text().contains("The trail is complete")
+  expect screen.press(key_for(place.name(), frame)).text().contains("Right, the {place.name()}!")
 }
