@@ -42,6 +42,14 @@ test "walking along the street moves through the day" {
   expect screen.press(end + right).text().contains("22:45 night")
 }
 
+test "Page Up goes back an hour, Enter marks, and a key with no job changes nothing" {
+  var screen = Screen()
+  expect screen.press(end + page_up).text().contains("21:45 night")
+  marked = screen.press("h\r").text()
+  expect marked.contains("Trail: baker → donkey → ?")
+  expect screen.press("x5\t").text() == marked
+}
+
 test "the camera glides to rest by itself" {
   var screen = Screen()
   screen.session.send_keys(end)
@@ -183,6 +191,18 @@ test "after two minutes without a key, the kiosk invites the next visitor with a
   expect screen.state.hunt.outcome == :not_tried
   expect screen.state.camera.stage == screen.state.hunt.question.start
   expect screen.wait(2m).contains("A DAY ALONG THE SCROLL")
+}
+
+test "the question that invites a visitor is the one that they get, even on a new scroll" {
+  var screen = Screen()
+  _ = screen.render()
+  for _ in 0..9 {
+    invitation = screen.wait(2m)
+    asked = screen.press(" ").text().lines()[0].trim()
+    expect invitation.contains("A DAY ALONG THE SCROLL") and invitation.contains(asked)
+    expect asked.ends_with("?")
+    screen.expect_all_on_show_after("h")
+  }
 }
 
 test "the n that brings a new scroll starts the two minutes again" {
