@@ -167,6 +167,26 @@ test "a visitor traces the baker's key, and answers" {
   expect not screen.press("n").text().contains("baker's lost key")
 }
 
+test "the ribbon shows where the visitor is, and no handover that they haven't marked" {
+  // In this window, the ribbon has one column for each stage.
+  var screen = Screen((88, 24)), expected = List<Text>.filled(72, "─")
+  _ = screen.press("n".repeat(each(0, 2)))
+  for clue in screen.state.hunt.question.clues() {
+    var shown = copy expected
+    shown[clue.stage] = "▲"
+    expect screen.press("h").text().contains(" {shown.join("")}\n")
+    _ = screen.press(" ")
+    expected[clue.stage] = "•"
+  }
+}
+
+test "a wrong answer gets a cross, and only the right one gets a tick, once it's given" {
+  var screen = Screen()
+  expect unwrapped(screen.press("h h h h ")).contains("[1] roofer [2] weaver [3] shrine [4] sweep")
+  expect unwrapped(screen.press("3")).contains("[1] roofer [2] weaver [×] shrine [4] sweep")
+  expect unwrapped(screen.press("12")).contains("[✓] roofer [2] weaver [×] shrine [4] sweep")
+}
+
 fn Screen.wait(edit self, time: Duration) -> Text {
   @session.advance(time)
   @render().text()
