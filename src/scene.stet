@@ -35,7 +35,7 @@ pub fn Place.name(self) -> Str {
   }
 }
 
-pub fn Place.is_fixed(self) -> Bool { self is :resting(spot) and not spot.moves }
+pub spec fn Place.is_fixed(self) -> Bool { self is :resting(spot) and not spot.moves }
 
 // A thing as one scene shows it. If it's only being carried along, `from` and `to` are equal.
 pub data Move { from: Place, to: Place }

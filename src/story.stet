@@ -98,9 +98,12 @@ fn Author.record(edit self, turn: Thing?, next: Scene) {
   }
 
   prove every thing: Thing {
-    @day.places_left_by(thing)
-      == before.places_left_by(thing)
-        + if next.departure_of(thing) is some(place) { [place] } else { [] }
+    @plots[Int(thing)].former_places == @day.places_left_by(thing)
+  } by {
+    // The plot and the day each gain the place that the thing has just left, if any.
+    spec gained = if next.departure_of(thing) is some(place) { [place] } else { [] }
+    prove @plots[Int(thing)].former_places == (old @plots)[Int(thing)].former_places + gained
+    prove @day.places_left_by(thing) == before.places_left_by(thing) + gained
   }
 }
 

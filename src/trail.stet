@@ -17,7 +17,6 @@ pub fn of(today: Day, thing: Thing) -> List<Handover> {
     invariant is_complete(found, today, thing, stage)
     invariant leads(found, today.dawn().place(thing), today.moments[stage].place(thing))
     invariant is_in_order(found) and every step in found { step.stage < stage }
-    invariant found.size == today.scenes[..stage].filter_map(past => past.departure_of(thing)).size
 
     if shown.move_of(thing) is some(move) and move.from != move.to {
       found.push(Handover { stage, from: move.from, to: move.to })
