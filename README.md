@@ -33,36 +33,56 @@ It needs a UTF-8 terminal of at least 80 by 21 (or 56 by 28), and looks best in 
 ## What's proved
 - **One place at a time.** Each thing has one holder or resting place at each moment, which it
   shares with no other thing. It moves only in a scene about that move, and only from where it was.
+  So whatever a scene shows leaving that place is the thing itself, and never its twin.
+- **Every seed makes a day.** Making up the scenes and posing the questions never panic. Each thing
+  starts with a person, changes place three to five times, never goes back to a place, and is never
+  taken from a fixed one such as the well.
 - **Every handover is pictured.** Each scene's drawing is on the finished scroll, pixel for pixel,
   with nothing in front of it. When the camera rests on a scene, all of it is inside any view that's
   large enough.
+- **The ▲ is at the camera's scene,** and hides none of it. At rest, it's inside any view that has a
+  row or two columns more than a scene.
 - **No look-alikes.** No two of the twelve townspeople have the same hat or the same bundle.
-- **Fair questions.** A question's trail leaves out no handover, and each is on the scroll that it
-  was posed for. The trail leads to the answer without a break, the answer is one of the choices,
-  and that choice alone is accepted.
+- **Fair questions.** Whatever visitors do, and however often the kiosk is left and woken, the open
+  question is about the scroll that the kiosk holds. Its trail has every handover of its thing and
+  no others, in order. It opens on a scene that shows the thing, and from there the clues lead to
+  the answer without a break, and without turning round.
+- **Fair answers.** There are four different choices, among them the answer and that for the thing's
+  twin. The answer alone is accepted, and it's never crossed off. Marking a scene traces one more
+  handover just when that scene is the next, and a hint names that scene.
 - **Right is later.** Of two scenes, the one on the right has the later time.
 - **The advice doesn't mislead.** Whatever a visitor has done, an arrow in the advice points toward
   the next handover, and the line never says "Not here." at that handover.
 - **Walking gives nothing away.** The advice has the same words and color whichever scene a visitor
   moves to, and keeps them as they move on.
+- **Lines are short.** No caption, question, advice or trail is more than 80 characters long.
+
+The proofs stop at the kiosk's state, the scroll's pixels, the cell for the ▲ and the text of a line.
+None is about putting those on the terminal, or about what a drawing or a sentence means. Apart from
+making up a day and posing its questions, they're about calls that don't panic.
 
 ## What's only tested
-- That a scene's drawing shows the right people and things, that all hats and all bundles differ in
-  silhouette, and that nobody in the crowd can be taken for one of the twelve. These tests look at
-  the pixels.
-- That the question on the screen is about the scroll on the screen, that it starts from the right
-  scene, and that a visitor who can't tell twin things apart still reaches its answer.
+- That a scene's drawing shows the right people and things, each going the right way, and that its
+  caption says the same. That all hats and all bundles differ in silhouette, and that nobody in the
+  crowd can be taken for one of the twelve. These tests look at the pixels.
+- That a question's words are true of the day, and that its trail reads from dawn to night.
+- That the screen shows the kiosk's scroll and question, and that the clock, the caption, the ribbon
+  and Space are about the scene at ▲. That the scene, the ▲ and every line stay whole in the smallest
+  windows, through every question of three scrolls.
+- That a visitor who goes by the pixels on the screen alone marks every handover and is told that
+  they're right, on generated seeds.
 - That the advice does give an arrow when one is due, that it stays as it is through a zoom or a push
   against an end of the street, and that it reaches the screen.
-- That a dropped thing is found again only on something that moves.
-- That scenes reach the terminal whole, and the light, wording, keys and timers.
-- That a seed gives a full day of stories (on over 2,000 seeds), and that drawing doesn't panic.
-  Each scene that's made up is checked at run time, and an impossible one would cause a panic.
+- That everyone is in at least two scenes, that each thing is first seen with its owner, that the
+  baker loses the first key, and that a fixed place is pictured only once (on over 2,000 seeds).
+- The light, keys and timers.
+- That painting the town and drawing the screen don't panic. Their arithmetic and their lookups of
+  drawings are checked at run time.
 
 ## Where things are in src/
 | Modules | Their job |
 |-|-|
-| cast, scene, day, story | Who's who, and what happens in a day |
+| cast, scene, day, story | Who's who, and what happens in a day. story_proof says why making one up can't fail |
 | color, picture, art, figure, tableau | Pixels, and scenes up close. The drawings are in art/ |
 | layout, daylight, sky, buildings, crowd, river, town, scroll | Painting the scroll |
 | trail, question, hunt, words | Questions, and a visitor's progress |
