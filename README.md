@@ -40,8 +40,8 @@ It needs a UTF-8 terminal of at least 80 by 21 (or 56 by 28), and looks best in 
 - **Every handover is pictured.** Each scene's drawing is on the finished scroll, pixel for pixel,
   with nothing in front of it. When the camera rests on a scene, all of it is inside any view that's
   large enough.
-- **The ▲ is at the camera's scene,** and hides none of it. At rest, it's inside any view that has a
-  row or two columns more than a scene.
+- **The ▲ is at the camera's scene,** and hides none of it. At rest, it's inside any view that holds
+  a scene with one row to spare, or with two columns.
 - **No look-alikes.** No two of the twelve townspeople have the same hat or the same bundle.
 - **Fair questions.** Whatever visitors do, and however often the kiosk is left and woken, the open
   question is about the scroll that the kiosk holds. Its trail has every handover of its thing and
