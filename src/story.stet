@@ -53,7 +53,12 @@ pub fn make_up(edit rng: Rng) -> Day {
   claim is_full_day(result)
 
   plots = Thing.all.map(_ => Plot { handovers_left: rng.between(min_handovers, max_handovers) })
-  var author = Author { day: Day.new(deal_things(edit rng)) else panic("owners differ"), plots }
+  blank = Day.new(deal_things(edit rng)) else panic("owners differ")
+
+  // Without these steps, the proof needs a long search.
+  prove every plot in plots { plot.former_places.size == 0 }
+  prove every thing: Thing { blank.places_left_by(thing).size == 0 }
+  var author = Author { day: blank, plots }
   turns = schedule(edit rng)
   for at, turn in turns {
     invariant author.day.scenes.size == at
@@ -102,8 +107,6 @@ fn Author.record(edit self, turn: Thing?, next: Scene) {
   } by {
     // The plot and the day each gain the place that the thing has just left, if any.
     spec gained = if next.departure_of(thing) is some(place) { [place] } else { [] }
-
-    // Without this step, the proof needs a long search.
     prove @plots[Int(thing)].former_places == (old @plots)[Int(thing)].former_places + gained
     prove @day.places_left_by(thing) == before.places_left_by(thing) + gained
   }
