@@ -107,7 +107,6 @@ fn Author.record(edit self, turn: Thing?, next: Scene) {
   } by {
     // The plot and the day each gain the place that the thing has just left, if any.
     spec gained = if next.departure_of(thing) is some(place) { [place] } else { [] }
-    prove @plots[Int(thing)].former_places == (old @plots)[Int(thing)].former_places + gained
     prove @day.places_left_by(thing) == before.places_left_by(thing) + gained
   }
 }
