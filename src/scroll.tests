@@ -12,3 +12,10 @@ test "on each stage, an eye finds the people of its scene and nobody else from t
     }
   }
 }
+
+// On each of these days, so many things are traded or dropped that someone is never handed one.
+test "everyone turns up again, even on a day with few things to go round" {
+  var rng = random.new(each(25_710_656, 35_557_259, 42_401_362))
+  scenes = Scroll.new(edit rng).day.scenes
+  for person in cast.Person.all { expect scenes.count(shown => shown.has(:held(person))) >= 2 }
+}
