@@ -48,9 +48,14 @@ pub spec fn goes_onward(left: [Place], now: Place) -> Bool {
     and every place in left { not place.is_fixed() }
 }
 
+pub spec fn everyone_recurs(made: Day) -> Bool {
+  every person: Person { made.scenes.count(shown => shown.has(:held(person))) >= 2 }
+}
+
 pub fn make_up(edit rng: Rng) -> Day {
   claim never panics
   claim is_full_day(result)
+  claim everyone_recurs(result)
 
   plots = Thing.all.map(_ => Plot { handovers_left: rng.between(min_handovers, max_handovers) })
   blank = Day.new(deal_things(edit rng)) else panic("owners differ")
