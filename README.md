@@ -34,9 +34,11 @@ It needs a UTF-8 terminal of at least 80 by 21 (or 56 by 28), and looks best in 
 - **One place at a time.** Each thing has one holder or resting place at each moment, which it
   shares with no other thing. It moves only in a scene about that move, and only from where it was.
   So whatever a scene shows leaving that place is the thing itself, and never its twin.
-- **Every seed makes a day.** Making up the scenes and posing the questions never panic. Each thing
+- **Every thing has a story.** Making up the scenes and posing the questions never panic. Each thing
   starts with a person, changes place three to five times, never goes back to a place, and is never
   taken from a fixed one such as the well.
+- **Everyone is in at least two scenes.** That's checked each time a day is made up, and a day that
+  leaves someone out is made up again. That the retries come to an end is only tested.
 - **Every handover is pictured.** Each scene's drawing is on the finished scroll, pixel for pixel,
   with nothing in front of it. When the camera rests on a scene, all of it is inside any view that's
   large enough.
@@ -73,8 +75,8 @@ making up a day and posing its questions, they're about calls that don't panic.
   they're right, on generated seeds.
 - That the advice does give an arrow when one is due, that it stays as it is through a zoom or a push
   against an end of the street, and that it reaches the screen.
-- That everyone is in at least two scenes, that each thing is first seen with its owner, that the
-  baker loses the first key, and that a fixed place is pictured only once (on over 2,000 seeds).
+- That each thing is first seen with its owner, that the baker loses the first key, and that a fixed
+  place is pictured only once (on over 2,000 seeds).
 - The light, keys and timers.
 - That painting the town and drawing the screen don't panic. Their arithmetic and their lookups of
   drawings are checked at run time.

@@ -57,6 +57,21 @@ pub fn make_up(edit rng: Rng) -> Day {
   claim is_full_day(result)
   claim everyone_recurs(result)
 
+  // Very rarely, so many things are traded or dropped that a draft leaves someone out.
+  loop {
+    made = draft(edit rng)
+    if Person.all.all(person => appearances(person, made) >= 2) { return made }
+  }
+}
+
+fn appearances(person: Person, today: Day) -> Int {
+  today.scenes.count(shown => shown.has(:held(person)))
+}
+
+fn draft(edit rng: Rng) -> Day {
+  claim never panics
+  claim is_full_day(result)
+
   plots = Thing.all.map(_ => Plot { handovers_left: rng.between(min_handovers, max_handovers) })
   blank = Day.new(deal_things(edit rng)) else panic("owners differ")
 
@@ -281,13 +296,12 @@ fn Author.empty_spots(self) -> List<Spot> {
   Spot.all.filter(spot => @day.latest().thing_at(:resting(spot)) is none)
 }
 
-// Preferring whoever has been pictured least makes everyone recur.
+// Preferring whoever has been pictured least shares out the scenes.
 fn Author.least_seen(self, take people: List<Person>, edit rng: Rng) -> Person {
   proved require people.size > 0
   claim never panics
   claim (old people).has(result)
 
   rng.shuffle(edit people)
-  people.min_by(person => @day.scenes.count(past => past.has(:held(person))))
-    else panic("there are more people than things")
+  people.min_by(person => appearances(person, @day)) else panic("there are more people than things")
 }
