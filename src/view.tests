@@ -255,6 +255,13 @@ test "no question is asked in a window that's too small for a scene" {
   expect screen.render().text().contains("Where did the baker's lost key end up?")
 }
 
+test "a question that isn't on show can't be answered" {
+  var screen = Screen((80, 20))
+  _ = screen.press("31")
+  screen.session.resize((80, 24))
+  expect unwrapped(screen.render()).contains("[1] roofer [2] weaver [3] shrine [4] sweep")
+}
+
 fn usual(text: Str) -> Advice { Advice { text, color: :usual } }
 fn green(text: Str) -> Advice { Advice { text, color: :green } }
 fn yellow(text: Str) -> Advice { Advice { text, color: :yellow } }
