@@ -262,6 +262,30 @@ test "a question that isn't on show can't be answered" {
   expect unwrapped(screen.render()).contains("[1] roofer [2] weaver [3] shrine [4] sweep")
 }
 
+test "whatever is typed in a window that's too small, a visitor comes back to what they left" {
+  (size, is_unattended) = (each((80, 20), (55, 40), (79, 27)), each(false, true))
+  var screen = Screen(), rng = random.new(size.0)
+  _ = screen.press("h ")
+  if is_unattended { expect screen.wait(2m).contains("A DAY ALONG THE SCROLL") }
+  for _ in 0..100 {
+    before = copy screen.state
+    screen.session.resize(size)
+    _ = screen.render()
+    screen.session.send_keys(any_key(edit rng))
+    expect screen.render().text().contains("enlarge")
+    screen.session.resize((80, 24))
+    _ = screen.render()
+    expect screen.state.hunt == before.hunt and screen.state.camera == before.camera
+    expect screen.state.is_unattended == is_unattended
+    if not is_unattended { _ = screen.press(any_key(edit rng)) }
+  }
+}
+
+test "q quits in a window that's too small, as the screen says" {
+  var screen = Screen((80, 20))
+  expect screen.press("q").text().contains("press q to quit") and screen.session.has_quit()
+}
+
 fn usual(text: Str) -> Advice { Advice { text, color: :usual } }
 fn green(text: Str) -> Advice { Advice { text, color: :green } }
 fn yellow(text: Str) -> Advice { Advice { text, color: :yellow } }
