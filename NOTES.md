@@ -38,5 +38,5 @@
   key that wakes it does nothing else. The key q always quits, so leave it off a public keypad.
 - The ▲ in the picture is under the scene that the clock, the caption and Space are about. In a window
   that's only 21 rows high there's no row for it, so up close it stands at that scene's left corner.
-- A window that's too small for a whole scene shows no question.
+- A window that's too small for a whole scene shows no question, and no key but q does anything there.
 - With 16 colors the picture is in grays, and with none, or with NO_COLOR, in black and white.

@@ -42,7 +42,7 @@ table action_for(key: tui.Key) -> Action? {
 
 // This runs again after every key or timer, so it changes the state only inside a handler.
 pub fn show(edit state: Kiosk, medium: Medium) {
-  handle_keys(edit state)
+  if ui.is_pressed(:char('q')) { ui.quit() }
   handle_timers(edit state)
 
   ui.with_size((columns, rows) => {
@@ -50,7 +50,11 @@ pub fn show(edit state: Kiosk, medium: Medium) {
       ui.text(
         "Please enlarge this window to {line_width} by {text_lines + scene_rows}, or press q to quit."
       )
-    } else if state.is_unattended {
+      return
+    }
+
+    handle_keys(edit state)
+    if state.is_unattended {
       show_invitation(state, medium)
     } else {
       show_question(state)
@@ -74,8 +78,6 @@ fn handle_keys(edit state: Kiosk) {
     if state.is_unattended { state.wake() } else { state.act(action_for(key) else return false) }
     true
   })
-
-  if ui.is_pressed(:char('q')) { ui.quit() }
 }
 
 fn handle_timers(edit state: Kiosk) {
