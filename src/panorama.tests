@@ -1,5 +1,7 @@
+import random
 import ./camera { Zoom }
 import ./eye
+import ./scroll { Scroll }
 import ./story
 
 // Returns the first cell of a view in which a red arrow's pixel is above the street at dawn.
@@ -19,6 +21,61 @@ test "with 16 colors, an arrow stands out from the street" {
 test "with no colors, an arrow stands out by its shape" {
   cell = arrow_cell(medium_for(:no_color))
   expect cell.text.starts_with("▄███") and cell.style == tui.Style {}
+}
+
+// What the terminal shows for each pixel, a row at a time. The ▲'s two have its background.
+fn tones(frame: tui.Frame) -> List<List<tui.Color>> {
+  var rows = List<List<tui.Color>>()
+  for runs in frame.runs() {
+    var upper = List<tui.Color>(), lower = List<tui.Color>()
+    for run in runs {
+      light: tui.Color = if run.style.color == :usual { :white } else { run.style.color }
+      for glyph in run.text.chars {
+        upper.push(if glyph is '▀' | '█' { light } else { run.style.background })
+        lower.push(if glyph is '▄' | '█' { light } else { run.style.background })
+      }
+    }
+
+    rows.extend([upper, lower])
+  }
+
+  rows
+}
+
+// Returns each pixel at the edge of a scene's drawing that looks the same as the town beside it.
+fn lost_edges(
+  page: Picture,
+  drawn: Picture,
+  stage: layout.Stage,
+  medium: Medium,
+  columns: Int = 60,
+) -> List<(Int, Int)> {
+  var frame = tui.Frame.new((columns, 17)), lost = List<(Int, Int)>()
+  lens = Camera(stage, :close)
+  draw(edit frame, page, lens, medium)
+  (seen, corner) = (tones(frame), lens.corner(frame.columns, 2 * frame.rows))
+  (left, top) = (layout.tableau_left(stage) - corner.0, layout.tableau_top - corner.1)
+  for y in 0..drawn.height {
+    for x in 0..drawn.width {
+      if drawn.at(x, y) is none { continue }
+      is_lost = [(x - 1, y), (x + 1, y), (x, y - 1), (x, y + 1)].any(((across, down)) => {
+        drawn.at(across, down) is none
+          and seen[top + down][left + across] == seen[top + y][left + x]
+      })
+
+      if is_lost { lost.push((x, y)) }
+    }
+  }
+
+  lost
+}
+
+test "with few colors or none, the upper arrow of an evening's trade can be made out" {
+  var rng = random.new(1)
+  painted = Scroll.new(edit rng)
+  expect painted.day.scenes[54] is :trade(_, _, _, _)
+  drawn = tableau.draw(painted.day.scenes[54], painted.cast)
+  expect lost_edges(painted.picture, drawn, 54, each(:ink_wash, :woodcut)) == []
 }
 
 test "at every zoom, the ▲ stands among the pixels of the camera's stage" {
