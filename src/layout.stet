@@ -14,6 +14,9 @@ pub const tableau_top = 103
 pub const quay_top = 150
 pub const river_top = 158
 
+// Scenes have plain paving all round them, clear of the curb that's the street's first row.
+claim street_top + 1 < tableau_top and tableau_top + tableau.height < quay_top
+
 const dawn_minute = 5 * 60
 const minutes_per_stage = 15
 

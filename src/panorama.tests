@@ -1,8 +1,11 @@
 import random
 import ./camera { Zoom }
+import ./cast { Cast }
 import ./eye
+import ./samples
 import ./scroll { Scroll }
 import ./story
+import ./town
 
 // Returns the first cell of a view in which a red arrow's pixel is above the street at dawn.
 fn arrow_cell(medium: Medium) -> tui.Run {
@@ -76,6 +79,24 @@ test "with few colors or none, the upper arrow of an evening's trade can be made
   expect painted.day.scenes[54] is :trade(_, _, _, _)
   drawn = tableau.draw(painted.day.scenes[54], painted.cast)
   expect lost_edges(painted.picture, drawn, 54, each(:ink_wash, :woodcut)) == []
+}
+
+// Hatching depends on the column, so this tries a scene at both an even and an odd one.
+test "with few colors or none, every sort of scene stands out from the town at every hour" {
+  set_time_limit(120s)
+  (medium, columns): (Medium, Int) = (each(:ink_wash, :woodcut), each(60, 62))
+  var rng = random.new(columns)
+  (people, backdrop) = (Cast.new(edit rng), town.paint(edit rng))
+  for shown in samples.scenes_with(:roofer, :sweep, :first_key) {
+    if shown is :find(spot, _, _) and not spot.moves { continue }  // No day has such a scene.
+
+    drawn = tableau.draw(shown, people)
+    var page = copy backdrop
+    for stage in 0..story.scene_count {
+      page.stamp(drawn, layout.tableau_left(stage), layout.tableau_top)
+      expect (stage, shown, lost_edges(page, drawn, stage, medium, columns)) == (stage, shown, [])
+    }
+  }
 }
 
 test "at every zoom, the ▲ stands among the pixels of the camera's stage" {
