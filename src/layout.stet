@@ -9,7 +9,7 @@ pub const stage_width = 72
 pub const width = story.scene_count * stage_width
 pub const height = 204
 
-pub const street_top = 104
+pub const street_top = 101
 pub const tableau_top = 103
 pub const quay_top = 150
 pub const river_top = 158

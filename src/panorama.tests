@@ -1,8 +1,9 @@
 import random
 import ./camera { Zoom }
-import ./cast { Cast }
+import ./cast { Cast, Person }
 import ./eye
 import ./samples
+import ./scene { Thing }
 import ./scroll { Scroll }
 import ./story
 import ./town
@@ -85,9 +86,10 @@ test "with few colors or none, the upper arrow of an evening's trade can be made
 test "with few colors or none, every sort of scene stands out from the town at every hour" {
   set_time_limit(120s)
   (medium, columns): (Medium, Int) = (each(:ink_wash, :woodcut), each(60, 62))
-  var rng = random.new(columns)
+  i = each(0..12)
+  var rng = random.new(columns + i)
   (people, backdrop) = (Cast.new(edit rng), town.paint(edit rng))
-  for shown in samples.scenes_with(:roofer, :sweep, :first_key) {
+  for shown in samples.scenes_with(Person.all[i], Person.all[(i + 1) % 12], Thing.all[i % 8]) {
     if shown is :find(spot, _, _) and not spot.moves { continue }  // No day has such a scene.
 
     drawn = tableau.draw(shown, people)

@@ -47,8 +47,8 @@ fn paint_street(edit land: Picture, edit rng: Rng) {
 // A pool of lamplight lies on each stage, so that scenes are as easy to see at night as by day.
 fn lamp_strength(x: Int, y: Int) -> Int {
   if not street_top <= y < quay_top { return 0 }
-  (dx, dy) = (x % layout.stage_width - layout.stage_width / 2, y - street_top - 15)
-  (130 - dx * dx / 14 - dy * dy / 8).clamp(10, 90)
+  (dx, dy) = (x % layout.stage_width - layout.stage_width / 2, y - layout.tableau_top - 16)
+  (130 - dx * dx / 16 - dy * dy / 8).clamp(10, 90)
 }
 
 fn lit(unlit: Color, light: Daylight, lamp: Int) -> Color {
