@@ -66,7 +66,7 @@ pub fn Hunt.hint(self, current: Stage) -> Stage {
 
 // The visitor says that this stage shows the next handover.
 pub fn Hunt.mark(edit self, stage: Stage) {
-  claim @is_solved() == (old self).is_solved()
+  claim @is_solved() == (old self).is_solved() and @ruled_out == old @ruled_out
 
   // The next handover is always accepted, and no other scene ever is.
   spec is_next = (old self).next_clue()?.stage == stage
@@ -96,8 +96,13 @@ pub fn Hunt.choose(edit self, choice: Choice) {
   claim never panics
   claim @is_solved()
     == ((old self).is_solved() or @question.choices.get(choice) == @question.answer)
-  claim @is_solved()
-    or (@traced_count == old @traced_count and @ruled_out.has(@question.choices[choice]))
+  claim @is_solved() or @traced_count == old @traced_count
+
+  // A wrong answer is crossed off, and no other cross comes or goes.
+  claim every place: Place {
+    @ruled_out.has(place)
+      == ((old @ruled_out).has(place) or (not @is_solved() and place == @question.choices[choice]))
+  }
 
   if @is_solved() { return }
   chosen = @question.choices[choice]

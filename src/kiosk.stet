@@ -82,6 +82,25 @@ pub fn Kiosk.act(edit self, action: Action) {
     @hunt.question == old @hunt.question
   }
 
+  // Until then, only the right answer solves it, and only that or a mark up close at the next
+  // handover adds to the trail. Nothing that a visitor has found out is lost.
+  spec before = old @hunt
+  spec is_right =
+    action is :choose(choice) and before.question.choices[choice] == before.question.answer
+  spec is_next = action == :mark
+    and old @camera.zoom == :close
+    and before.next_clue()?.stage == old @camera.stage
+  claim if action != :next_question {
+    @hunt.is_solved() == (before.is_solved() or is_right)
+      and (is_right or @hunt.traced_count == before.traced_count + Int(is_next))
+      and @hunt.ruled_out.has_all(before.ruled_out)
+  }
+
+  // A hint shows the next handover up close.
+  claim if action == :hint and before.next_clue() is some(clue) {
+    @camera.stage == clue.stage and @camera.zoom == :close
+  }
+
   @action_count += 1
   match action {
     :earlier => @walk(-@camera.zoom.stride)
