@@ -50,11 +50,14 @@ It needs a UTF-8 terminal of at least 80 by 21 (or 56 by 28), and looks best in 
   no others, in order. It opens on a scene that shows the thing, and from there the clues lead to
   the answer without a break, and without turning round.
 - **Fair answers.** There are four different choices, among them the answer and that for the thing's
-  twin. The answer alone is accepted, and it's never crossed off. Marking a scene traces one more
-  handover just when that scene is the next, and a hint names that scene.
+  twin. The answer alone is accepted, and it's never crossed off. A wrong one is, and stays so.
+  Marking a scene up close traces one more handover just when that scene is the next, and a hint
+  goes to that scene.
 - **Right is later.** Of two scenes, the one on the right has the later time.
 - **The advice doesn't mislead.** Whatever a visitor has done, an arrow in the advice points toward
-  the next handover, and the line never says "Not here." at that handover.
+  the next handover, and the line never says "Not here." at that handover. The arrow is there when a
+  question opens and after Space up close, if the next handover is at another scene. Any action
+  that stays at the same scene leaves the remark, unless it marks, answers or changes the question.
 - **Walking gives nothing away.** The advice has the same words and color whichever scene a visitor
   moves to, and keeps them as they move on.
 - **Lines are short.** No caption, question, advice or trail is more than 80 characters long.
@@ -75,8 +78,7 @@ making up a day and posing its questions, they're about calls that don't panic.
   windows, through every question of three scrolls.
 - That a visitor who goes by the pixels on the screen alone marks every handover and is told that
   they're right, on generated seeds.
-- That the advice does give an arrow when one is due, that it stays as it is through a zoom or a push
-  against an end of the street, and that it reaches the screen.
+- That the advice names the right thing and place, and that it reaches the screen.
 - That each thing is first seen with its owner, that the baker loses the first key, and that a fixed
   place is pictured only once (on over 2,000 seeds).
 - The light, keys and timers.

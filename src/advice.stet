@@ -12,6 +12,12 @@ pub fn of(state: Kiosk) -> Advice {
   claim if result.text.contains("→") { next is some(stage) and stage > state.camera.stage }
   claim if result.text.contains("Not here.") { next != state.camera.stage }
 
+  // An arrow is there whenever one is due.
+  claim if state.hunt.outcome.is_fresh() and next is some(stage) {
+    (stage >= state.camera.stage or result.text.contains("←"))
+      and (stage <= state.camera.stage or result.text.contains("→"))
+  }
+
   Advice {
     text: words.advice(state.hunt, state.camera.stage),
     color: color_for(state.hunt.outcome),

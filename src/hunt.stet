@@ -17,6 +17,11 @@ pub type Outcome =
   | wrong(Place)
   | solved
 
+// The visitor is still at the scene where the question opened, or at the one that they just marked.
+pub spec fn Outcome.is_fresh(self) -> Bool {
+  self is :not_tried | :traced | :already_traced | :not_next
+}
+
 pub type Way = left | here | right
 
 pub type Hunt {

@@ -96,6 +96,17 @@ pub fn Kiosk.act(edit self, action: Action) {
       and @hunt.ruled_out.has_all(before.ruled_out)
   }
 
+  // Space up close always gets a remark, which lasts for as long as the visitor only looks about
+  // at that scene.
+  claim if action == :mark and old @camera.zoom == :close {
+    @hunt.is_solved() or @hunt.outcome.is_fresh()
+  }
+
+  claim if @camera.stage == old @camera.stage
+      and action is not :mark | :choose(_) | :next_question {
+    @hunt == before
+  }
+
   // A hint shows the next handover up close.
   claim if action == :hint and before.next_clue() is some(clue) {
     @camera.stage == clue.stage and @camera.zoom == :close

@@ -64,6 +64,8 @@ pub fn advice(search: Hunt, stage: Stage) -> Text {
   claim if result.contains("←") { search.way_from(stage) == :left }
   claim if result.contains("→") { search.way_from(stage) == :right }
   claim if result.contains("Not here.") { search.outcome == :not_next }
+  claim if search.outcome.is_fresh() and search.way_from(stage) == :left { result.contains("←") }
+  claim if search.outcome.is_fresh() and search.way_from(stage) == :right { result.contains("→") }
   claim result.size <= line_width
 
   way = search.way_from(stage)
