@@ -68,11 +68,13 @@ making up a day and posing its questions, they're about calls that don't panic.
 
 ## What's only tested
 - That a scene's drawing shows the right people and things, each going the right way, and that its
-  caption says the same. That all hats and all bundles differ in silhouette, and that nobody in the
-  crowd can be taken for one of the twelve. These tests look at the pixels.
+  caption says the same. That all hats, bundles, kinds of thing and resting places differ in
+  silhouette, and that nobody in the crowd has a townsperson's hat or bundle. These tests look at
+  the pixels.
 - That with 16 colors or none, every outline and arrow of a scene stands out from the town behind it,
   at every hour. No test covers how the picture is rounded to 256 colors.
-- That a question's words are true of the day, and that its trail reads from dawn to night.
+- That a question's words are true of the day, that its trail reads from dawn to night, and that its
+  answer may be any of the four choices.
 - That the screen shows the kiosk's scroll and question, and that the clock, the caption, the ribbon
   and Space are about the scene at ▲. That the scene, the ▲ and every line stay whole in the smallest
   windows, through every question of three scrolls.

@@ -50,6 +50,18 @@ fn painted_pixels(sprite: Picture) -> List<(Int, Int, Color)> {
   painted
 }
 
+// Counts the pixels that one silhouette has and the other doesn't.
+pub fn difference_in_shape(one: Picture, other: Picture) -> Int {
+  var count = 0
+  for y in 0..max(one.height, other.height) {
+    for x in 0..max(one.width, other.width) {
+      if (one.at(x, y) is none) != (other.at(x, y) is none) { count += 1 }
+    }
+  }
+
+  count
+}
+
 // Returns how far to the right someone is, in any pose and facing either way.
 pub fn find_person(whole: Picture, look: Look) -> Int? {
   for pose in Pose.all {

@@ -1,14 +1,7 @@
-// Counts the pixels that one silhouette has and the other doesn't.
-fn difference_in_shape(one: Look, other: Look, pose: Pose) -> Int {
-  (first, second) = (draw(one, pose), draw(other, pose))
-  var count = 0
-  for y in 0..first.height {
-    for x in 0..first.width {
-      if (first.at(x, y) is none) != (second.at(x, y) is none) { count += 1 }
-    }
-  }
+import ./eye
 
-  count
+fn difference_in_shape(one: Look, other: Look, pose: Pose) -> Int {
+  eye.difference_in_shape(draw(one, pose), draw(other, pose))
 }
 
 test "every hat has its own silhouette, whatever bundle is behind it" {
@@ -29,4 +22,10 @@ test "every bundle has its own silhouette, whatever hat is above it" {
       expect difference_in_shape(look, Look { ..look, bundle: other }, pose) >= 6
     }
   }
+}
+
+test "nobody in the crowd has a townsperson's hat or bundle" {
+  bystander = draw_bystander(rgb(0x606c90), each(Pose.all))
+  for hat in Hat.all { expect eye.find(bystander, draw_hat(hat)) is none }
+  for bundle in Bundle.all { expect eye.find(bystander, draw_bundle(bundle)) is none }
 }

@@ -44,3 +44,16 @@ test "a scroll has a question about each thing, beginning with the baker's key" 
   expect questions.any(posed => posed.ask == :owner)
   for posed in questions { expect posed.clues().last()?.to == posed.answer }
 }
+
+test "where a choice stands in the row says nothing about whether it's right" {
+  var rng = random.new(1)
+  painted = Scroll.new(edit rng)
+  (thing, ask) = (each(Thing.all), each(Ask.all))
+  var times_right = List.filled(choice_count, 0)
+  for _ in 0..400 {
+    posed = pose(painted, thing, ask, edit rng)
+    times_right[posed.choices.find(posed.answer) else panic("the answer is a choice")] += 1
+  }
+
+  for count in times_right { expect 60 <= count <= 140 }
+}

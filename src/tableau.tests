@@ -34,6 +34,24 @@ test "a scene shows its people, spots and things in full, and no other things" {
   }
 }
 
+test "twins look the same, and every other thing and spot has its own silhouette" {
+  for one in Thing.all {
+    for other in Thing.all {
+      if one.kind == other.kind {
+        expect draw_thing(one) == draw_thing(other)
+      } else {
+        expect eye.difference_in_shape(draw_thing(one), draw_thing(other)) >= 6
+      }
+    }
+  }
+
+  for i, spot in Spot.all {
+    for other in Spot.all[..i] {
+      expect eye.difference_in_shape(draw_spot(spot), draw_spot(other)) >= 6
+    }
+  }
+}
+
 test "in a trade, each thing is next to the arrow that shows its way" {
   drawn = draw(:trade(:baker, :first_key, :sweep, :first_fan), sample_cast())
   from_top = [
