@@ -19,6 +19,29 @@ test "q quits, and the terminal is put back" {
   expect Stdout.out.contains("dawn")
 }
 
+// Returns all that's written to the terminal in a visit of one second.
+fn output_of_a_visit() -> Text {
+  before = Stdout.out.size
+  Stdin.after(1s, "q")
+  expect main() == 0
+  Stdout.out[before..].utf8_lossy()
+}
+
+test "with NO_COLOR, the picture is made of shapes, and otherwise of colors" {
+  run_as_written()
+  Env.vars["TERM"] = "xterm-256color"
+  has_color = each(true, false)
+  if not has_color { Env.vars["NO_COLOR"] = "1" }
+  expect output_of_a_visit().contains("█") != has_color
+}
+
+test "each run paints a new town, unless it's given a seed" {
+  run_as_written()
+  has_seed = each(true, false)
+  if has_seed { Env.arguments = ["--seed", "7"] }
+  expect (output_of_a_visit() == output_of_a_visit()) == has_seed
+}
+
 test "Ctrl-C isn't a success" {
   run_as_written()
   Stdin.after(1s, "\x03")

@@ -50,6 +50,24 @@ test "Page Up goes back an hour, Enter marks, and a key with no job changes noth
   expect screen.press("x5\t").text() == marked
 }
 
+test "an arrow passes two scenes from furthest away, and one from nearer" {
+  var screen = Screen()
+  for (keys, time) in [("", "5:30"), ("=", "5:45"), ("=", "6:00"), ("-", "6:15"), ("-", "6:45")] {
+    frame = screen.press(keys + right)
+    expect frame.text().contains("\n{time} ")
+
+    // Only up close does the caption say who's who.
+    expect frame.text().contains("Press ↑ to come closer") == (time != "6:00")
+  }
+}
+
+test "from afar, h and b each show their handover up close" {
+  var screen = Screen()
+  dropped = "The baker (winged cap) drops a key in the donkey's basket."
+  expect screen.press("h").text().contains(dropped)
+  expect screen.press(" --" + end + "b").text().contains(dropped)
+}
+
 test "the camera glides to rest by itself" {
   var screen = Screen()
   screen.session.send_keys(end)
