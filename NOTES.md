@@ -1,5 +1,16 @@
 # Notes
 
+## Open questions
+1. May the baker lose both keys? On about 1 scroll in 40 the baker is later handed the other key and
+   drops that too (`--seed 22`, at 5:45 and 12:15). "The baker's lost key" could then mean either,
+   and both endings are among the choices. For now it means the key that the baker had at dawn, which
+   the question opens on. The alternative is never to give an owner their thing's twin, which would
+   change most seeds' days.
+2. May the same scene stand twice side by side? On about 1 scroll in 100 it does (`--seed 102`). No
+   trail is affected, so it's allowed for now. Ruling it out would change those seeds' days.
+3. Will visitors have a full keyboard? For now Ctrl-C quits, Ctrl-Z suspends, and with Caps Lock on,
+   h, b, n and q do nothing. The alternative is to ignore the first two, and accept capitals.
+
 ## Rules that must always hold
 1. Each object has exactly one holder or resting place at a time.
 2. An object never changes hands out of sight: every handover is pictured on the scroll.

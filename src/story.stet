@@ -174,7 +174,7 @@ fn schedule(edit rng: Rng) -> List<Thing?> {
     }
   }
 
-  // Two turns in a row could picture the same scene twice, side by side.
+  // Two turns in a row could picture the same scene twice, side by side. This parts most of them.
   var order = turns.sorted_by(turn => turn.0).map(turn => turn.1)
   for at in 1..order.size - 1 {
     invariant every thing: Thing { order.count(turn => turn == thing) == rounds }
