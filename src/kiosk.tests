@@ -1,3 +1,5 @@
+import crc
+import ./cast { Person }
 import ./scene
 
 test "after eight questions, a new scroll is painted" {
@@ -60,4 +62,24 @@ test "the question stays with its scroll while the kiosk is left, drifts and is 
   }
 
   expect days.size >= 4
+}
+
+// Only a first scroll with a fault may change. On 102 a scene stood twice in a row, and on the
+// others an owner lost both things of a kind.
+const remade_seeds = [5, 13, 14, 15, 16, 21, 22, 40, 42, 59, 70, 72, 80, 83, 90, 102, 113]
+
+test "a seed keeps its first scroll's scenes, hats, questions and choices" {
+  set_time_limit(120s)
+  var record = ""
+  for seed in 0..120 {
+    if remade_seeds.has(seed) { continue }
+    state = Kiosk(random.new(seed))
+    for shown in state.scroll.day.scenes { record.add("{shown}\n") }
+    for person in Person.all { record.add("{state.scroll.cast.look(person).hat.name}\n") }
+    for posed in [state.hunt.question] + state.unasked {
+      record.add("{posed.thing.name} {posed.ask.name} {posed.choices}\n")
+    }
+  }
+
+  expect crc.crc32(0, record) == 1_377_009_333
 }
