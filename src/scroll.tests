@@ -1,4 +1,5 @@
 import ./eye
+import ./scene { Thing }
 
 test "on each stage, an eye finds the people of its scene and nobody else from the cast" {
   var rng = random.new(1)
@@ -18,4 +19,17 @@ test "everyone turns up again, even on a day with few things to go round" {
   var rng = random.new(each(25_710_656, 35_557_259, 42_401_362))
   scenes = Scroll.new(edit rng).day.scenes
   for person in cast.Person.all { expect scenes.count(shown => shown.has(:held(person))) >= 2 }
+}
+
+test "no owner drops or leaves both fans, both books or both keys" {
+  var rng = random.new(each(5, 16, 21))
+  today = Scroll.new(edit rng).day
+  for thing in Thing.all {
+    :held(owner) = today.dawn().place(thing) else panic("each thing has an owner")
+    losses = today.scenes.filter(shown => {
+      shown is :drop(loser, lost, _) and loser == owner and lost.kind == thing.kind
+    })
+
+    expect losses.size <= 1
+  }
 }

@@ -489,3 +489,35 @@ test "a visitor who goes by the pictures alone marks every handover, and is told
   expect screen.render().text().contains("The trail is complete")
   expect screen.press(key_for(place.name(), frame)).text().contains("Right, the {place.name()}!")
 }
+
+// Walks from 5:00 to 22:45 up close, and reads the line under the clock at each scene.
+fn Screen.captions(edit self) -> List<Text> {
+  var seen = List<Text>(), frame = @press(up + up + home)
+  for _ in 0..72 {
+    seen.push(frame.text().lines()[20].trim())
+    frame = @press(right)
+  }
+
+  seen
+}
+
+test "a visitor who's asked about the baker's lost key sees the baker lose just one" {
+  var screen = Screen(seed: 22)
+  expect screen.render().text().contains("Where did the baker's lost key end up?")
+  losses = screen.captions().filter(caption => {
+    caption.starts_with("The baker ")
+      and (caption.contains(" drops a key ") or caption.contains(" leaves a key "))
+  })
+
+  expect losses.size == 1
+}
+
+test "an owner who has lost a book may still find the other, and pass it on" {
+  var screen = Screen()
+  expect unwrapped(screen.render()).contains("[1] roofer [2] weaver [3] shrine [4] sweep")
+  captions = screen.captions()
+  expect captions[13] == "The drummer (tricorn) drops a book in the cabbage barrow."        // 8:15
+  expect captions[35] == "The drummer (tricorn) finds a book in the donkey's basket."       // 13:45
+  expect captions[54] == "The weaver (fool's cap) trades a key to the drummer for a book."  // 18:30
+  expect screen.press("1").text().contains("Right, the roofer!")
+}
