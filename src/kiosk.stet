@@ -4,10 +4,12 @@ import ./camera { Camera }
 import ./hunt { Choice, Hunt }
 import ./layout { Stage }
 import ./question { Question }
+import ./scene { Thing }
 import ./scroll { Scroll }
 import ./story
 import ./tableau
 import ./trail { Handover }
+import ./words
 
 pub type Action =
   | earlier
@@ -53,6 +55,20 @@ pub proof fn whole_trail_is_on_show(state: Kiosk, stage: Stage) {
     tableau.draw(today.scenes[stage], state.scroll.cast),
     stage,
   )
+}
+
+// A question that speaks of someone's lost thing can only mean one. Wherever the scroll shows them
+// putting down a thing of that kind, it's the very thing, at the first handover of its trail.
+pub proof fn lost_thing_is_unmistakable(state: Kiosk, stage: Stage, seen: Thing) {
+  posed = state.hunt.question
+  first = posed.handovers[0]
+  claim if words.ask(posed).contains(" lost ")
+      and seen.kind == posed.thing.kind
+      and state.scroll.day.scenes[stage].move_of(seen) is some(move)
+      and move.from == first.from
+      and move.to is :resting(_) {
+    seen == posed.thing and stage == first.stage
+  }
 }
 
 // Paints a scroll, and opens on its first question with the whole town in view.

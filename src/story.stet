@@ -52,10 +52,24 @@ pub spec fn everyone_recurs(made: Day) -> Bool {
   every person: Person { made.scenes.count(shown => shown.has(:held(person))) >= 2 }
 }
 
+// An owner who drops or leaves the thing that they had at dawn loses nothing else of its kind.
+pub spec fn owners_lose_only_one(made: Day) -> Bool {
+  every stage, shown in made.scenes {
+    if shown is :drop(owner, own, _) and made.dawn().place(own) == :held(owner) {
+      every other_stage, other in made.scenes {
+        if other is :drop(loser, lost, _) and loser == owner and lost.kind == own.kind {
+          other_stage == stage
+        }
+      }
+    }
+  }
+}
+
 pub fn make_up(edit rng: Rng) -> Day {
   claim never panics
   claim is_full_day(result)
   claim everyone_recurs(result)
+  claim owners_lose_only_one(result)
 
   // Very rarely, so many things are traded or dropped that a draft leaves someone out.
   loop {

@@ -46,6 +46,9 @@ pub fn caption(shown: Scene, people: Cast) -> Text {
 pub fn ask(posed: Question) -> Text {
   claim never panics
   claim result.size <= line_width
+  claim if result.contains(" lost ") {
+    posed.ask == :ending and posed.handovers[0].to is :resting(_)
+  }
 
   (kind, first) = (posed.thing.kind.name, posed.clues()[0])
   match (posed.ask, first.from) {
