@@ -1,14 +1,9 @@
 # Notes
 
 ## Open questions
-1. May the baker lose both keys? On about 1 scroll in 40 the baker is later handed the other key and
-   drops that too (`--seed 22`, at 5:45 and 12:15). "The baker's lost key" could then mean either,
-   and both endings are among the choices. For now it means the key that the baker had at dawn, which
-   the question opens on. The alternative is never to give an owner their thing's twin, which would
-   change most seeds' days.
-2. May the same scene stand twice side by side? On about 1 scroll in 100 it does (`--seed 102`). No
+1. May the same scene stand twice side by side? On about 1 scroll in 100 it does (`--seed 102`). No
    trail is affected, so it's allowed for now. Ruling it out would change those seeds' days.
-3. Will visitors have a full keyboard? For now Ctrl-C quits, Ctrl-Z suspends, and with Caps Lock on,
+2. Will visitors have a full keyboard? For now Ctrl-C quits, Ctrl-Z suspends, and with Caps Lock on,
    h, b, n and q do nothing. The alternative is to ignore the first two, and accept capitals.
 
 ## Rules that must always hold
@@ -24,6 +19,8 @@
 8. Walking alone gives nothing away: the advice reads the same at the right scene as at any other
    that I walk to.
 9. Whatever keys I've pressed, an arrow in the advice points toward the next handover.
+10. When I'm asked about someone's lost thing, the scroll shows them losing only one thing of that
+    kind.
 
 ## Other rules
 - A scroll has 72 scenes, a quarter of an hour apart, from 5:00 to 22:45. Everyone is in at least two.
@@ -31,6 +28,9 @@
   place three to five times, and never returns to a place that it has left.
 - A dropped thing is found again only on something that moves along the street, such as a cart. One
   that's left at a fixed place, such as the well, stays there.
+- An owner who drops or leaves the thing that they had at dawn never drops or leaves its twin that
+  day, whichever question is asked. They may still get the twin, and keep, give, sell or trade it.
+  One who parts with their own thing in another way may drop or leave the twin.
 - Whoever holds a thing is always pictured with it. A caption never says whose it is.
 - A scroll has one question for each thing: where it ended up, or whose it was at dawn. The first is
   always about the baker's lost key. After the last, a new scroll is painted.

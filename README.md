@@ -37,8 +37,11 @@ It needs a UTF-8 terminal of at least 80 by 21 (or 56 by 28), and looks best in 
 - **Every thing has a story.** Making up the scenes and posing the questions never panic. Each thing
   starts with a person, changes place three to five times, never goes back to a place, and is never
   taken from a fixed one such as the well.
-- **Everyone is in at least two scenes.** That's checked each time a day is made up, and a day that
-  leaves someone out is made up again. That the retries come to an end is only tested.
+- **No faulty days.** These are checked each time a day is made up, and a day that breaks one is
+  made up again. That the retries come to an end is only tested.
+  - Everyone is in at least two scenes.
+  - An owner who drops or leaves the thing that they had at dawn loses nothing else of its kind. So
+    when a question calls a thing "lost", just one scene has its owner losing a thing of that kind.
 - **Every handover is pictured.** Each scene's drawing is on the finished scroll, pixel for pixel,
   with nothing in front of it. When the camera rests on a scene, all of it is inside any view that's
   large enough.
@@ -83,6 +86,8 @@ making up a day and posing its questions, they're about calls that don't panic.
 - That the advice names the right thing and place, and that it reaches the screen.
 - That each thing is first seen with its owner, that the baker loses the first key, and that a fixed
   place is pictured only once (on over 2,000 seeds).
+- That an owner who has lost their thing may still get its twin, and keep, give, sell or trade it.
+- That a seed's first scroll is made up again only if it's faulty (on the first 120 seeds).
 - The light, keys and timers.
 - That painting the town and drawing the screen don't panic. Their arithmetic and their lookups of
   drawings are checked at run time.

@@ -4,7 +4,7 @@ part story_proof
 import random { Rng }
 import ./cast { Person }
 import ./day { Day, Whereabouts, can_happen }
-import ./scene { Move, Place, Scene, Spot, Thing }
+import ./scene { Kind, Move, Place, Scene, Spot, Thing }
 
 // Each thing has this many turns to be pictured. The first shows it with its owner, and the last
 // shows where it ends up. Each round of turns also has an interlude, in which no thing appears.
@@ -71,15 +71,28 @@ pub fn make_up(edit rng: Rng) -> Day {
   claim everyone_recurs(result)
   claim owners_lose_only_one(result)
 
-  // Very rarely, so many things are traded or dropped that a draft leaves someone out.
+  // Faulty drafts are thrown away. Steering around a fault would change the days that have none.
   loop {
     made = draft(edit rng)
-    if Person.all.all(person => appearances(person, made) >= 2) { return made }
+    if Person.all.any(person => appearances(person, made) < 2) { continue }
+    if Thing.all.any(thing => owner_loses_both(thing, made)) { continue }
+    return made
   }
 }
 
 fn appearances(person: Person, today: Day) -> Int {
   today.scenes.count(shown => shown.has(:held(person)))
+}
+
+// The first scene in which a thing's owner loses one of its kind isn't also the last.
+fn owner_loses_both(thing: Thing, today: Day) -> Bool {
+  owner = today.dawn().place(thing)
+  today.scenes.find_where(shown => is_loss(shown, owner, thing.kind))
+    != today.scenes.find_last_where(shown => is_loss(shown, owner, thing.kind))
+}
+
+fn is_loss(shown: Scene, holder: Place, kind: Kind) -> Bool {
+  shown is :drop(person, thing, _) and holder == :held(person) and thing.kind == kind
 }
 
 fn draft(edit rng: Rng) -> Day {

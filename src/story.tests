@@ -49,6 +49,30 @@ test "people carry, give, sell, trade, drop, search for and find things" {
   expect scenes.any(next => next is :find(_, _, _))
 }
 
+// Returns each scene in which an owner who has lost their own thing has its twin.
+fn scenes_with_a_losers_twin(made: Day) -> List<Scene> {
+  var found = List<Scene>()
+  for loss in made.scenes {
+    :drop(owner, own, _) = loss else continue
+    if made.dawn().place(own) != :held(owner) { continue }
+    for twin in Thing.all.filter(other => other != own and other.kind == own.kind) {
+      found.extend(made.scenes.filter(shown => shown.move_of(twin)?.from == :held(owner)))
+    }
+  }
+
+  found
+}
+
+test "an owner who has lost their thing may keep, give, sell or trade its twin, but never lose it" {
+  var scenes = List<Scene>()
+  for seed in 0..200 { scenes.extend(scenes_with_a_losers_twin(day_from(seed))) }
+  expect scenes.any(next => next is :carry(_, _))
+  expect scenes.any(next => next is :give(_, _, _))
+  expect scenes.any(next => next is :sell(_, _, _))
+  expect scenes.any(next => next is :trade(_, _, _, _))
+  expect not scenes.any(next => next is :drop(_, _, _))
+}
+
 test "a seed decides the day" {
   expect day_from(1).scenes == day_from(1).scenes
   expect day_from(1).scenes != day_from(2).scenes
