@@ -521,3 +521,9 @@ test "an owner who has lost a book may still find the other, and pass it on" {
   expect captions[54] == "The weaver (fool's cap) trades a key to the drummer for a book."  // 18:30
   expect screen.press("1").text().contains("Right, the roofer!")
 }
+
+test "no caption is the same as the one before it" {
+  var screen = Screen(seed: 102)
+  captions = screen.captions()
+  for stage in 1..72 { expect captions[stage] != captions[stage - 1] }
+}
