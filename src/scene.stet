@@ -86,6 +86,21 @@ pub fn Scene.has(self, place: Place) -> Bool {
   left == place or right == place
 }
 
+// A visitor couldn't tell these apart, since twins look the same.
+pub spec fn Scene.looks_like(self, other: Scene) -> Bool {
+  @places() == other.places() and match (self, other) {
+    (:stroll(_), :stroll(_)) | (:search(_), :search(_)) => true
+    (:carry(_, shown), :carry(_, like))
+      | (:give(_, shown, _), :give(_, like, _))
+      | (:sell(_, shown, _), :sell(_, like, _))
+      | (:drop(_, shown, _), :drop(_, like, _))
+      | (:find(_, shown, _), :find(_, like, _)) => shown.kind == like.kind
+    (:trade(_, given, _, taken), :trade(_, like_given, _, like_taken)) =>
+      given.kind == like_given.kind and taken.kind == like_taken.kind
+    else => false
+  }
+}
+
 test "a trade moves two things in opposite directions" {
   trade = Scene.trade(:baker, :first_key, :sweep, :first_fan)
   expect trade.move_of(:first_key) == Move { from: :held(:baker), to: :held(:sweep) }

@@ -10,7 +10,7 @@ import ./town
 
 pub type Scroll { pub readonly cast: Cast, pub readonly day: Day, pub readonly picture: Picture }
   claim story.is_full_day(@day) and story.everyone_recurs(@day)
-  claim story.owners_lose_only_one(@day)
+  claim story.owners_lose_only_one(@day) and story.neighbors_differ(@day)
   // Every scene of the day is in the picture, on its own stage, with nothing in front of it.
   claim every stage in 0..story.scene_count {
     is_on_stage(@picture, tableau.draw(@day.scenes[stage], @cast), stage)

@@ -65,11 +65,16 @@ pub spec fn owners_lose_only_one(made: Day) -> Bool {
   }
 }
 
+pub spec fn neighbors_differ(made: Day) -> Bool {
+  every stage in 1..made.scenes.size { not made.scenes[stage].looks_like(made.scenes[stage - 1]) }
+}
+
 pub fn make_up(edit rng: Rng) -> Day {
   claim never panics
   claim is_full_day(result)
   claim everyone_recurs(result)
   claim owners_lose_only_one(result)
+  claim neighbors_differ(result)
 
   // Faulty drafts are thrown away. Steering around a fault would change the days that have none.
   loop {

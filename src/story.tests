@@ -1,3 +1,6 @@
+import ./tableau
+import ./words
+
 fn day_from(seed: Int) -> Day {
   var rng = random.new(seed)
   make_up(edit rng)
@@ -36,6 +39,23 @@ test "any seed makes a full day, in which everyone recurs and everything changes
 
 test "the first 2,000 seeds each make a full day" {
   for seed in 0..2_000 { expect_a_full_day(day_from(seed)) }
+}
+
+test "at each step along the street, both the picture and the caption change" {
+  var rng = random.new(1)
+  people = cast.Cast.new(edit rng)
+  for seed in 0..300 {
+    scenes = day_from(seed).scenes
+    (pictures, captions) = (
+      scenes.map(shown => tableau.draw(shown, people)),
+      scenes.map(shown => words.caption(shown, people)),
+    )
+
+    for stage in 1..72 {
+      expect captions[stage] != captions[stage - 1]
+      expect pictures[stage] != pictures[stage - 1]
+    }
+  }
 }
 
 test "people carry, give, sell, trade, drop, search for and find things" {
