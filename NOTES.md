@@ -1,9 +1,7 @@
 # Notes
 
 ## Open questions
-1. May the same scene stand twice side by side? On about 1 scroll in 100 it does (`--seed 102`). No
-   trail is affected, so it's allowed for now. Ruling it out would change those seeds' days.
-2. Will visitors have a full keyboard? For now Ctrl-C quits, Ctrl-Z suspends, and with Caps Lock on,
+1. Will visitors have a full keyboard? For now Ctrl-C quits, Ctrl-Z suspends, and with Caps Lock on,
    h, b, n and q do nothing. The alternative is to ignore the first two, and accept capitals.
 
 ## Rules that must always hold
@@ -21,9 +19,12 @@
 9. Whatever keys I've pressed, an arrow in the advice points toward the next handover.
 10. When I'm asked about someone's lost thing, the scroll shows them losing only one thing of that
     kind.
+11. A step along the street always brings me to a different scene.
 
 ## Other rules
 - A scroll has 72 scenes, a quarter of an hour apart, from 5:00 to 22:45. Everyone is in at least two.
+- No two neighboring scenes are the same, but a scene may come again further along. So a key that
+  passes several, as an arrow does from furthest away, may land on one like the scene that it left.
 - There are two keys, two fans, two books and two teapots. Each is first seen with its owner, changes
   place three to five times, and never returns to a place that it has left.
 - A dropped thing is found again only on something that moves along the street, such as a cart. One

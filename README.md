@@ -42,6 +42,7 @@ It needs a UTF-8 terminal of at least 80 by 21 (or 56 by 28), and looks best in 
   - Everyone is in at least two scenes.
   - An owner who drops or leaves the thing that they had at dawn loses nothing else of its kind. So
     when a question calls a thing "lost", just one scene has its owner losing a thing of that kind.
+  - No two neighboring scenes are the same, even to someone who can't tell twins apart.
 - **Every handover is pictured.** Each scene's drawing is on the finished scroll, pixel for pixel,
   with nothing in front of it. When the camera rests on a scene, all of it is inside any view that's
   large enough.
@@ -87,6 +88,7 @@ making up a day and posing its questions, they're about calls that don't panic.
 - That each thing is first seen with its owner, that the baker loses the first key, and that a fixed
   place is pictured only once (on over 2,000 seeds).
 - That an owner who has lost their thing may still get its twin, and keep, give, sell or trade it.
+- That neighboring scenes differ in both their pixels and their captions (on 300 days).
 - That a seed's first scroll is made up again only if it's faulty (on the first 120 seeds).
 - The light, keys and timers.
 - That painting the town and drawing the screen don't panic. Their arithmetic and their lookups of

@@ -21,7 +21,7 @@ pub const scene_count = rounds * (Thing.all.size + 1)
 data Plot { turns_left: Int = rounds, handovers_left: Int, former_places: List<Place> = [] }
 
 type Author { day: Day, plots: List<Plot> }
-  claim @plots.size == Thing.all.size and has_owners(@day.dawn())
+  claim @plots.size == Thing.all.size and has_owners(@day.dawn()) and never_swaps_twins(@day)
   claim every thing: Thing {
     @plots[Int(thing)].former_places == @day.places_left_by(thing)
   }
@@ -81,6 +81,7 @@ pub fn make_up(edit rng: Rng) -> Day {
     made = draft(edit rng)
     if Person.all.any(person => appearances(person, made) < 2) { continue }
     if Thing.all.any(thing => owner_loses_both(thing, made)) { continue }
+    if repeats_a_scene(made) { continue }
     return made
   }
 }
@@ -100,9 +101,21 @@ fn is_loss(shown: Scene, holder: Place, kind: Kind) -> Bool {
   shown is :drop(person, thing, _) and holder == :held(person) and thing.kind == kind
 }
 
+fn repeats_a_scene(today: Day) -> Bool {
+  proved require never_swaps_twins(today)
+  claim result == not neighbors_differ(today)
+
+  for stage in 1..today.scenes.size {
+    proof neighbors_alike_are_equal(today, stage)
+    if today.scenes[stage] == today.scenes[stage - 1] { return true }
+  }
+
+  false
+}
+
 fn draft(edit rng: Rng) -> Day {
   claim never panics
-  claim is_full_day(result)
+  claim is_full_day(result) and never_swaps_twins(result)
 
   plots = Thing.all.map(_ => Plot { handovers_left: rng.between(min_handovers, max_handovers) })
   blank = Day.new(deal_things(edit rng)) else panic("owners differ")
@@ -206,7 +219,8 @@ fn schedule(edit rng: Rng) -> List<Thing?> {
     }
   }
 
-  // Two turns in a row could picture the same scene twice, side by side. This parts most of them.
+  // Two turns in a row could picture the same scene twice, side by side. This parts most of them,
+  // and `make_up` refuses a draft with any that remain.
   var order = turns.sorted_by(turn => turn.0).map(turn => turn.1)
   for at in 1..order.size - 1 {
     invariant every thing: Thing { order.count(turn => turn == thing) == rounds }
@@ -246,8 +260,13 @@ fn Author.handover(self, thing: Thing, edit rng: Rng) -> Scene {
   claim @may_write(thing, result)
 
   proof someone_is_left(@plots[Int(thing)].former_places + @day.latest().places)
-  receiver =
-    @least_seen(@empty_handed().filter(person => not @has_had(:held(person), thing)), edit rng)
+  newcomers = @empty_handed().filter(person => not @has_had(:held(person), thing))
+  prove every person: Person {
+    newcomers.has(person)
+      or (@plots[Int(thing)].former_places + @day.latest().places).has(:held(person))
+  }
+
+  receiver = @least_seen(newcomers, edit rng)
   prove not @day.latest().places.has(:held(receiver)) and not @has_had(:held(receiver), thing)
   holder = match @day.latest().place(thing) {
     :resting(spot) => return :find(spot, thing, receiver)

@@ -20,7 +20,7 @@ spec fn has_time(handovers: Int, turns: Int) -> Bool {
 
 // This scene can happen now, and keeps every thing on course.
 spec fn Author.may_write(self, turn: Thing?, next: Scene) -> Bool {
-  can_happen(next, @day.latest()) and every thing: Thing {
+  can_happen(next, @day.latest()) and not swaps_twins(next) and every thing: Thing {
     may_follow(@plots[Int(thing)], next.move_of(thing), turn == thing)
   }
 }
@@ -39,6 +39,22 @@ proof fn stays_on_course(plot: Plot, next: Plot, first: Place, move: Move, is_it
   require is_on_course(plot, first, move.from), may_follow(plot, move, is_its_turn)
   require next == plot.after(if move.from != move.to { move.from } else { none }, is_its_turn)
   claim is_on_course(next, first, move.to)
+}
+
+spec fn swaps_twins(shown: Scene) -> Bool {
+  shown is :trade(_, given, _, taken) and given.kind == taken.kind
+}
+
+spec fn never_swaps_twins(made: Day) -> Bool {
+  every shown in made.scenes { not swaps_twins(shown) }
+}
+
+// A scene can't be followed by itself with a twin put in, because the twin is somewhere else. The
+// exception would be two people who swap twins, and then swap them back.
+proof fn neighbors_alike_are_equal(made: Day, stage: Int) {
+  require never_swaps_twins(made), 1 <= stage < made.scenes.size
+  claim made.scenes[stage].looks_like(made.scenes[stage - 1])
+    == (made.scenes[stage] == made.scenes[stage - 1])
 }
 
 // Eight things and three former places rule out no more than eleven of the twelve people.
