@@ -10,11 +10,12 @@ with Env = FakeEnv.new(),
   Stdout, Console = FakeStdout.new(),
   Terminal = FakeTerminal.new()
 
-test "q quits, and the terminal is put back" {
+test "q or Q quits, and the terminal is put back" {
   // If the q were lost, the program would rightly keep running.
   run_as_written()
   Stdin.after(1s, "+")
-  Stdin.after(2s, "q")
+  Stdin.after(2s, each("q", "Q"))
+  Stdin.after(3s, "\x03")  // This ends a run that didn't quit.
   expect main() == 0 and Terminal.mode is :normal
   expect Stdout.out.contains("dawn")
 }

@@ -527,3 +527,39 @@ test "no caption is the same as the one before it" {
   captions = screen.captions()
   for stage in 1..72 { expect captions[stage] != captions[stage - 1] }
 }
+
+test "with Caps Lock on, a visitor can take a hint, go back, ask the next question and quit" {
+  var screen = Screen()
+  hinted = screen.press("H").text()
+  expect hinted.contains("\n6:00 ") and hinted.contains("The baker (winged cap) drops a key")
+  expect screen.press(" ").text().contains("baker → donkey → ? → ? → ?")
+  expect screen.press(right.repeat(3)).text().contains("\n6:45 ")
+  expect screen.press("B").text().contains("\n6:00 ")
+  expect screen.press("N").text().contains("Where did the fowler's fan end up?")
+  expect not screen.session.has_quit()
+  _ = screen.press("Q")
+  expect screen.session.has_quit()
+}
+
+test "while the kiosk drifts, N only wakes it, and Q quits" {
+  var screen = Screen()
+  _ = screen.render()
+  expect screen.wait(2m).contains("A DAY ALONG THE SCROLL")
+  woken = screen.press("N").text()
+  expect woken.contains("Where did the fowler's fan end up?") and woken.contains("Trail:")
+  expect screen.wait(2m).contains("A DAY ALONG THE SCROLL") and not screen.session.has_quit()
+  _ = screen.press("Q")
+  expect screen.session.has_quit()
+}
+
+test "in a window that's too small, H and N do nothing, and Q quits" {
+  var screen = Screen((80, 20))
+  _ = screen.press("HN")
+  screen.session.resize((80, 24))
+  enlarged = screen.render().text()
+  expect enlarged.contains("baker's lost key") and enlarged.contains("\n5:00 ")
+  screen.session.resize((80, 20))
+  expect screen.render().text().contains("enlarge") and not screen.session.has_quit()
+  _ = screen.press("Q")
+  expect screen.session.has_quit()
+}
