@@ -49,6 +49,18 @@ test "Ctrl-C isn't a success" {
   expect main() == 130
 }
 
+test "Ctrl-Z hands the terminal back, and Ctrl-C quits, even adrift or in a small window" {
+  run_as_written()
+  (rows, wait) = each((24, 1s), (24, 121s), (20, 1s))
+  Terminal.rows = rows
+  Stdin.after(wait, "\x1a")
+  Stdin.after(wait + 1s, "\x03")
+  expect main() == 130
+
+  // The full screen is left once for each.
+  expect Stdout.out.utf8_lossy().count("\x1b[?1049l") == 2
+}
+
 test "the terminal is put back after SIGTERM" {
   run_as_written()  // If the signal were lost, the program would rightly keep running.
   Signals.after(1s, :term)

@@ -1,6 +1,7 @@
 // A Session runs the view with no terminal.
 import random
 import ./advice { Advice }
+import ./camera { Camera }
 import ./cast
 import ./eye
 import ./picture { Picture }
@@ -562,4 +563,38 @@ test "in a window that's too small, H and N do nothing, and Q quits" {
   expect screen.render().text().contains("enlarge") and not screen.session.has_quit()
   _ = screen.press("Q")
   expect screen.session.has_quit()
+}
+
+type Situation = in_use | drifting | cramped
+
+data Outcome { shown: Text, search: Hunt, lens: Camera, action_count: Int, has_quit: Bool }
+
+// Returns all that comes of a key, for a visitor who has marked a handover and walked on.
+fn outcome_of(key: Char, situation: Situation, opening: Kiosk) -> Outcome {
+  var screen = Screen { state: opening, session: ui.Session.new((80, 24)) }
+  _ = screen.press("h " + right)
+  match situation {
+    :in_use => {}
+    :drifting => expect screen.wait(2m).contains("A DAY ALONG THE SCROLL")
+    :cramped => screen.session.resize((80, 20))
+  }
+
+  _ = screen.render()
+  screen.session.send_keys("{key}")
+  Outcome {
+    shown: screen.render().text(),
+    search: screen.state.hunt,
+    lens: screen.state.camera,
+    action_count: screen.state.action_count,
+    has_quit: screen.session.has_quit(),
+  }
+}
+
+test "Caps Lock makes no difference to what any letter does" {
+  (situation, opening) = (each(Situation.all), Kiosk(random.new(1)))
+  differing = "ABCDEFGHIJKLMNOPQRSTUVWXYZ".char_list().filter(capital => {
+    outcome_of(capital, situation, opening) != outcome_of(capital.lower_ascii(), situation, opening)
+  })
+
+  expect differing == []
 }
