@@ -1,8 +1,7 @@
 # Notes
 
 ## Open questions
-1. Will visitors have a full keyboard? For now Ctrl-C quits, Ctrl-Z suspends, and with Caps Lock on,
-   h, b, n and q do nothing. The alternative is to ignore the first two, and accept capitals.
+None.
 
 ## Rules that must always hold
 1. Each object has exactly one holder or resting place at a time.
@@ -20,6 +19,7 @@
 10. When I'm asked about someone's lost thing, the scroll shows them losing only one thing of that
     kind.
 11. A step along the street always brings me to a different scene.
+12. Caps Lock makes no difference to what a key does.
 
 ## Other rules
 - A scroll has 72 scenes, a quarter of an hour apart, from 5:00 to 22:45. Everyone is in at least two.
@@ -47,8 +47,11 @@
 - Once they've gone, the advice says only what to look for, in the usual color, or that the trail is
   complete. Until the first try, it also warns that there are two of the thing.
 - After two minutes without use, the kiosk takes the next question and drifts along the scroll. The
-  key that wakes it does nothing else. The key q always quits, so leave it off a public keypad.
+  key that wakes it does nothing else.
+- The keys q, Q and Ctrl-C always quit, and Ctrl-Z always suspends, so leave all four off a public
+  keypad.
 - The ▲ in the picture is under the scene that the clock, the caption and Space are about. In a window
   that's only 21 rows high there's no row for it, so up close it stands at that scene's left corner.
-- A window that's too small for a whole scene shows no question, and no key but q does anything there.
+- A window that's too small for a whole scene shows no question, and no key does anything there
+  but quit or suspend.
 - With 16 colors the picture is in grays, and with none, or with NO_COLOR, in black and white.

@@ -29,6 +29,12 @@ It needs a UTF-8 terminal of at least 80 by 21 (or 56 by 28), and looks best in 
 | b | Go back to the last handover that you marked |
 | n | Ask the next question |
 | q | Quit |
+| Ctrl-C, Ctrl-Z | Quit or suspend, for the staff |
+
+H, B, N and Q do just what h, b, n and q do, so Caps Lock makes no difference.
+
+**Keep q, Q, Ctrl-C and Ctrl-Z from the public.** Each takes the kiosk off the screen, even while it
+drifts or its window is too small.
 
 ## What's proved
 - **One place at a time.** Each thing has one holder or resting place at each moment, which it
@@ -90,7 +96,7 @@ making up a day and posing its questions, they're about calls that don't panic.
 - That an owner who has lost their thing may still get its twin, and keep, give, sell or trade it.
 - That neighboring scenes differ in both their pixels and their captions (on 300 days).
 - That a seed's first scroll is made up again only if it's faulty (on the first 120 seeds).
-- The light, keys and timers.
+- The light, keys and timers, and that every capital does what its small letter does.
 - That painting the town and drawing the screen don't panic. Their arithmetic and their lookups of
   drawings are checked at run time.
 

@@ -42,7 +42,7 @@ table action_for(key: tui.Key) -> Action? {
 
 // This runs again after every key or timer, so it changes the state only inside a handler.
 pub fn show(edit state: Kiosk, medium: Medium) {
-  if ui.is_pressed(:char('q')) { ui.quit() }
+  handle_quit()
   handle_timers(edit state)
 
   ui.with_size((columns, rows) => {
@@ -71,10 +71,23 @@ fn has_room(columns: Int, rows: Int) -> Bool {
   columns >= tableau.width and rows >= scene_rows + text_rows
 }
 
+// A capital counts as its small letter, so Caps Lock makes no difference.
+fn pressed_key(event: tui.Event) -> tui.Key? {
+  :key(key, :plain) = event else return none
+  if key is :char(letter) { :char(letter.lower_ascii()) } else { key }
+}
+
+fn handle_quit() {
+  ui.intercept_keys(event => {
+    if pressed_key(event) != :char('q') { return false }
+    ui.quit()
+    true
+  })
+}
+
 fn handle_keys(edit state: Kiosk) {
   ui.intercept_keys(event => {
-    :key(key, :plain) = event else return false
-    if key == :char('q') { return false }
+    key = pressed_key(event) else return false
     if state.is_unattended { state.wake() } else { state.act(action_for(key) else return false) }
     true
   })
