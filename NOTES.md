@@ -54,4 +54,6 @@ None.
   that's only 21 rows high there's no row for it, so up close it stands at that scene's left corner.
 - A window that's too small for a whole scene shows no question, and no key does anything there
   but quit or suspend.
+- With 256 colors the picture is in color, and every outline and arrow of a scene stands out from the
+  town behind it, at every hour.
 - With 16 colors the picture is in grays, and with none, or with NO_COLOR, in black and white.

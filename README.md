@@ -82,7 +82,8 @@ making up a day and posing its questions, they're about calls that don't panic.
   silhouette, and that nobody in the crowd has a townsperson's hat or bundle. These tests look at
   the pixels.
 - That with 16 colors or none, every outline and arrow of a scene stands out from the town behind it,
-  at every hour. No test covers how the picture is rounded to 256 colors.
+  at every hour. That with 256 it does too, and the picture is in color. The tests of 256 read the
+  bytes that such a terminal is sent, and take its colors to be xterm's.
 - That a question's words are true of the day, that its trail reads from dawn to night, and that its
   answer may be any of the four choices.
 - That the screen shows the kiosk's scroll and question, and that the clock, the caption, the ribbon

@@ -12,7 +12,7 @@ const spots: [u8] = embed "art/spots.txt"
 const sign_sheet: [u8] = embed "art/signs.txt"
 
 // The eye knows these signs for itself, so it notices if one is turned round on the sheet.
-const rightward_arrow = ".....#..\n.....##.\n########\n.....##.\n.....#.."
+pub const rightward_arrow = ".....#..\n.....##.\n########\n.....##.\n.....#.."
 const rightward_tumble = "........##..##\n....##........\n..............\n.#............"
 const sign_red = rgb(0x9e2228)
 
@@ -119,8 +119,46 @@ fn find_signs(close_up: Picture) -> List<Sign> {
 }
 
 fn color_of(shown: tui.Color) -> Color {
-  :rgb(red, green, blue) = shown else panic("the picture is in full color")
-  Color { red, green, blue }
+  match shown {
+    :rgb(red, green, blue) => Color { red, green, blue }
+    :numbered(number) if number >= 16 => xterm_color(number)
+    else => panic("the picture is in full color, or in the 240 colors that no theme changes")
+  }
+}
+
+// After the first 16 of the 256 colors come a cube with six levels a side, and then 24 grays.
+fn xterm_color(number: Int) -> Color {
+  if number >= 232 { return rgb(0x010101 * u32(8 + 10 * (number - 232))) }
+  levels: [u8; 6] = [0, 95, 135, 175, 215, 255]
+  at = number - 16
+  Color { red: levels[at / 36], green: levels[at / 6 % 6], blue: levels[at % 6] }
+}
+
+// At least a third of the pixels aren't gray.
+pub fn is_in_color(seen: Picture) -> Bool {
+  painted = painted_pixels(seen)
+  3 * painted.count(((_, _, paint)) => not paint.red == paint.green == paint.blue) > painted.size
+}
+
+// Returns each pixel at the edge of a drawing whose brightness on the screen is within a quarter of
+// the range of that of the town beside it. Hues don't count, since not every visitor can see them.
+pub fn faint_edges(seen: Picture, drawn: Picture, left: Int, top: Int) -> List<Point> {
+  var faint = List<Point>()
+  for y in 0..drawn.height {
+    for x in 0..drawn.width {
+      if drawn.at(x, y) is none { continue }
+      edge = seen.at(left + x, top + y) else panic("the whole drawing is on the screen")
+      is_faint = [(x - 1, y), (x + 1, y), (x, y - 1), (x, y + 1)].any(((across, down)) => {
+        drawn.at(across, down) is none
+          and seen.at(left + across, top + down) is some(town)
+          and (town.brightness() - edge.brightness()).abs() < 64
+      })
+
+      if is_faint { faint.push(Point { x, y }) }
+    }
+  }
+
+  faint
 }
 
 // Turns the half blocks of a frame back into pixels.

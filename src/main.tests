@@ -2,6 +2,11 @@
 import sockets { FakeSignals }
 import system { FakeEnv, FakeLog, FakeStdin, FakeStdout }
 import unix { FakeTerminal }
+import extra/tui
+import ./color { rgb }
+import ./eye
+import ./picture { Picture }
+import ./tableau
 
 with Env = FakeEnv.new(),
   Log = FakeLog.new(),
@@ -34,6 +39,31 @@ test "with NO_COLOR, the picture is made of shapes, and otherwise of colors" {
   has_color = each(true, false)
   if not has_color { Env.vars["NO_COLOR"] = "1" }
   expect output_of_a_visit().contains("█") != has_color
+}
+
+test "with 256 colors, an evening's trade is in color, and both of its arrows stand out" {
+  run_as_written()
+  Env.vars["TERM"] = "xterm-256color"
+  Env.arguments = ["--seed", "1"]
+  Stdin.after(1s, "++" + "\x1b[C".repeat(54))
+  Stdin.after(5s, "q")
+  expect main() == 0
+
+  // This is what the terminal showed just before it left the full screen.
+  var terminal = tui.Pane.new(80, 24, 0)
+  _ = terminal.push(Stdout.out.cut_bytes("\x1b[?1049l").0)
+  frame = terminal.frame(0)
+  expect frame.text().contains("\n18:30 ") and frame.text().contains(" trades ")
+  expect not frame.runs().any(runs => runs.any(run => run.style.color is :rgb(_, _, _)))
+  seen = eye.pixels(frame)
+  expect eye.is_in_color(seen)
+
+  // Both arrows are whole and red, and the scene has no faint edge, theirs included.
+  arrow = Picture.from_art(eye.rightward_arrow, _ => rgb(0xaf0000))
+  expect eye.find(seen, arrow) is not none and eye.find(seen, arrow.mirrored()) is not none
+  painted = Kiosk(random.new(1)).scroll
+  drawn = tableau.draw(painted.day.scenes[54], painted.cast)
+  expect eye.faint_edges(seen, drawn, left: 12, top: 7) == []
 }
 
 test "each run paints a new town, unless it's given a seed" {

@@ -101,6 +101,35 @@ test "with few colors or none, every sort of scene stands out from the town at e
   }
 }
 
+// Encodes a frame for a terminal with 256 colors, and returns what that terminal then shows.
+fn as_sent_in_256_colors(frame: tui.Frame) -> Picture {
+  var display = tui.Display.new(tui.Modes { palette: :ansi256 })
+  var terminal = tui.Pane.new(frame.columns, frame.rows, 0)
+  _ = terminal.push(display.draw(frame))
+  eye.pixels(terminal.frame(0))
+}
+
+test "with 256 colors, every sort of scene is in color and stands out from the town at every hour" {
+  set_time_limit(120s)
+  i = each(0..12)
+  var rng = random.new(i)
+  (people, backdrop) = (Cast.new(edit rng), town.paint(edit rng))
+  for shown in samples.scenes_with(Person.all[i], Person.all[(i + 1) % 12], Thing.all[i % 8]) {
+    drawn = tableau.draw(shown, people)
+    var page = copy backdrop
+    for stage in 0..story.scene_count {
+      page.stamp(drawn, layout.tableau_left(stage), layout.tableau_top)
+      var frame = tui.Frame.new((60, 17))
+      lens = Camera(stage, :close)
+      draw(edit frame, page, lens, medium_for(:ansi256))
+      (seen, corner) = (as_sent_in_256_colors(frame), lens.corner(60, 34))
+      (left, top) = (layout.tableau_left(stage) - corner.0, layout.tableau_top - corner.1)
+      expect (stage, shown, eye.faint_edges(seen, drawn, left, top)) == (stage, shown, [])
+      expect (stage, shown, eye.is_in_color(seen)) == (stage, shown, true)
+    }
+  }
+}
+
 test "at every zoom, the ▲ stands among the pixels of the camera's stage" {
   (zoom, size) = (each(Zoom.all), each((56, 15), (80, 14), (133, 34)))
   var page = Picture(layout.width, layout.height)
