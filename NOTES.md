@@ -1,7 +1,10 @@
 # Notes
 
 ## Open questions
-None.
+1. Should an arrow move just one scene from furthest away too? It passes two there, and nearly 9
+   scrolls in 10 have a scene that comes again two along (`--seed 3`, at 6:30 and 7:00). For now, a
+   step in rule 11 is one to the next scene, since from afar there's no caption and the whole town is
+   seen to move. The alternative would double the presses that it takes to cross the town.
 
 ## Rules that must always hold
 1. Each object has exactly one holder or resting place at a time.

@@ -43,8 +43,8 @@ drifts or its window is too small.
 - **Every thing has a story.** Making up the scenes and posing the questions never panic. Each thing
   starts with a person, changes place three to five times, never goes back to a place, and is never
   taken from a fixed one such as the well.
-- **No faulty days.** These are checked each time a day is made up, and a day that breaks one is
-  made up again. That the retries come to an end is only tested.
+- **Three rules for every day.** These are checked each time a day is made up, and a day that breaks
+  one is made up again. That the retries come to an end is only tested.
   - Everyone is in at least two scenes.
   - An owner who drops or leaves the thing that they had at dawn loses nothing else of its kind. So
     when a question calls a thing "lost", just one scene has its owner losing a thing of that kind.
