@@ -1,10 +1,7 @@
 # Notes
 
 ## Open questions
-1. Should an arrow move just one scene from furthest away too? It passes two there, and nearly 9
-   scrolls in 10 have a scene that comes again two along (`--seed 3`, at 6:30 and 7:00). For now, a
-   step in rule 11 is one to the next scene, since from afar there's no caption and the whole town is
-   seen to move. The alternative would double the presses that it takes to cross the town.
+None.
 
 ## Rules that must always hold
 1. Each object has exactly one holder or resting place at a time.
@@ -21,13 +18,19 @@
 9. Whatever keys I've pressed, an arrow in the advice points toward the next handover.
 10. When I'm asked about someone's lost thing, the scroll shows them losing only one thing of that
     kind.
-11. A step along the street always brings me to a different scene.
+11. A step to a neighboring scene always brings me to a different one.
 12. Caps Lock makes no difference to what a key does.
+13. When I follow someone from their first scene, → takes me through every scene that shows them, in
+    order, and no other, up to their last. ← does the same backward.
+14. Following gives nothing away: its marks, counts and stops are the same whichever question is
+    open, and single out no handover.
+15. Opening the who's who, choosing someone and stopping never change my question, trail or crosses.
 
 ## Other rules
 - A scroll has 72 scenes, a quarter of an hour apart, from 5:00 to 22:45. Everyone is in at least two.
 - No two neighboring scenes are the same, but a scene may come again further along. So a key that
-  passes several, as an arrow does from furthest away, may land on one like the scene that it left.
+  passes several may land on one like the scene that it left. An arrow passes two from furthest
+  away, and any number while following.
 - There are two keys, two fans, two books and two teapots. Each is first seen with its owner, changes
   place three to five times, and never returns to a place that it has left.
 - A dropped thing is found again only on something that moves along the street, such as a cart. One
@@ -49,12 +52,36 @@
   street, leaves them. The reply to a wrong or right answer stays wherever ▲ goes.
 - Once they've gone, the advice says only what to look for, in the usual color, or that the trail is
   complete. Until the first try, it also warns that there are two of the thing.
-- After two minutes without use, the kiosk takes the next question and drifts along the scroll. The
-  key that wakes it does nothing else.
+- The who's who has the twelve townspeople in alphabetical order, then the barrow, the cart and the
+  donkey, leaving out any that the scroll never shows. Each is named, and drawn as on the scroll up
+  close, without a key, fan, book or teapot. A line gives the selected one's name, hat if any, and
+  number of scenes.
+- It shows as many as fit whole, a page at a time. The selected one is always among them, and is
+  marked even without colors. The last page reaches back into the one before, so that it's full too.
+- It opens on whichever of them stands furthest right in the scene at ▲. ← and → wrap round. Another
+  w closes it with everything as it was, and keys that have no job there do nothing.
+- Choosing someone leaves ▲ where it is if they're in that scene, and otherwise takes it to their
+  first. Either way it's up close. It isn't a try, so a remark stays just if ▲ does.
+- While following, ← and → go to their nearest scene on that side, at any zoom, even if that passes
+  the next handover. If there's none, the following ends and the arrow takes its ordinary step.
+  Otherwise only s, a new question or two minutes without use end it.
+- While following, the last line names them and the keys w and s, and in one of their scenes it
+  counts, as in "2 of 5". The ribbon has a ⚑ for each of their scenes. In a shared cell ▲ wins, then
+  a traced handover's •.
+- At both far zooms, a pennant stands above each of their scenes and covers no scene. It can be
+  spotted at every hour, in every color mode. At the edge of the window it moves in as far as it can
+  without standing over a neighbor.
+- After two minutes without use, the kiosk closes the who's who, takes the next question and drifts
+  along the scroll. The key that wakes it does nothing else.
+- Working the who's who counts as use. A key that does nothing doesn't, such as h in the who's who,
+  or s when nobody is followed.
 - The keys q, Q and Ctrl-C always quit, and Ctrl-Z always suspends, so leave all four off a public
   keypad.
 - The ▲ in the picture is under the scene that the clock, the caption and Space are about. In a window
   that's only 21 rows high there's no row for it, so up close it stands at that scene's left corner.
+  Anywhere else it tops a broad red wedge, which keeps clear of the scene.
+- Where the view is larger than the scroll, the ground is a silk mounting. If it has a whole row
+  under the picture, each hour is written there, below the scene that has that time.
 - A window that's too small for a whole scene shows no question, and no key does anything there
   but quit or suspend.
 - With 256 colors the picture is in color, and every outline and arrow of a scene stands out from the
