@@ -1,0 +1,67 @@
+// Who can be followed through a day, and which scenes show them. Nothing here can see a question,
+// so nothing here can give one away.
+import ./day { Day }
+import ./scene { Place, Scene }
+
+const lineup: List<Place> = [
+  :held(:baker),
+  :held(:drummer),
+  :held(:farmer),
+  :held(:fisher),
+  :held(:florist),
+  :held(:fowler),
+  :held(:logger),
+  :held(:miller),
+  :held(:potter),
+  :held(:roofer),
+  :held(:sweep),
+  :held(:weaver),
+  :resting(:barrow),
+  :resting(:cart),
+  :resting(:donkey),
+]
+
+pub spec fn is_listed(today: Day, who: Place) -> Bool {
+  not who.is_fixed() and any shown in today.scenes { shown.has(who) }
+}
+
+// Returns the entries of the who's who, in order.
+pub fn of(today: Day) -> List<Place> {
+  claim every who: Place { result.has(who) == is_listed(today, who) }
+
+  lineup.filter(who => today.scenes.any(shown => shown.has(who)))
+}
+
+// Returns the entry that's this many further on, wrapping round.
+pub fn entry_after(today: Day, who: Place, steps: Int) -> Place {
+  claim is_listed(today, result)
+
+  entries = of(today)
+  at = entries.find(who) else panic("only an entry can be selected")
+  entries[(at + steps).floor_mod(entries.size)]
+}
+
+// Returns whoever stands furthest right in a scene, not counting a fixed place such as the well.
+pub fn rightmost_in(shown: Scene) -> Place {
+  claim shown.has(result) and not result.is_fixed()
+
+  (left, right) = shown.places()
+  if right is some(who) and lineup.has(who) { return who }
+  if lineup.has(left) { left } else { panic("a fixed place is never pictured alone") }
+}
+
+// Returns the stage of each scene that shows someone, from dawn to night.
+pub fn sightings(today: Day, who: Place) -> List<Size> {
+  claim every stage in result { stage < today.scenes.size and today.scenes[stage].has(who) }
+  claim every stage, shown in today.scenes { not shown.has(who) or result.has(stage) }
+  claim every i in 0..result.size {
+    every j in 0..i { result[j] < result[i] }
+  }
+
+  var found = List<Size>()
+  for stage, shown in today.scenes {
+    if shown.has(who) { found.push(stage) }
+  }
+
+  found
+}
