@@ -108,4 +108,4 @@ making up a day and posing its questions, they're about calls that don't panic.
 | color, picture, art, figure, tableau | Pixels, and scenes up close. The drawings are in art/ |
 | layout, daylight, sky, buildings, crowd, river, town, scroll | Painting the scroll |
 | trail, question, hunt, words | Questions, and a visitor's progress |
-| kiosk, advice, camera, panorama, ribbon, view, main | The screen and the keys |
+| kiosk, advice, camera, cells, panorama, ribbon, view, main | The screen and the keys |

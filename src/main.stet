@@ -7,8 +7,8 @@ import random
 import screen_io { ScreenIo }
 import terminal
 import extra/term_ui as ui
+import ./cells
 import ./kiosk { Kiosk }
-import ./panorama
 import ./view
 
 // A Day Along the Scroll: follow things from hand to hand through a riverside town.
@@ -22,7 +22,7 @@ const time_to_stop = 5s
 // Takes over the terminal, runs the view until it ends, and then puts the terminal back.
 fn run_on_screen(edit state: Kiosk) -> ui.Ending {
   (ending, received) = terminal.full_screen(time_to_stop, screen => with ScreenIo = screen.io() {
-    medium = panorama.medium_for(ScreenIo.palette())
+    medium = cells.medium_for(ScreenIo.palette())
     ui.run(edit state, (edit draft, edit provider) => with ui.View = edit provider {
       view.show(edit draft, medium)
     })

@@ -1,24 +1,14 @@
-// Puts the camera's view of the scroll on the terminal, with two pixels in each cell.
-import colors
+// Puts the camera's view of the scroll on the terminal.
 import extra/tui
 import ./camera { Camera }
-import ./color { Color, rgb }
+import ./cells { Medium }
+import ./color { rgb }
 import ./layout
 import ./picture { Picture }
 import ./tableau
 
 // The silk that the scroll is mounted on, which shows if the window is larger than the scroll.
 const mounting = rgb(0x282430)
-
-// Rounding to 16 colors would hide red arrows on the street at dawn, so such a terminal gets four
-// grays. One with no colors gets shapes alone.
-pub type Medium = full_color | ink_wash | woodcut
-
-pub table medium_for(palette: colors.ColorSupport) -> Medium {
-  :true_color or :ansi256 => :full_color
-  :ansi16                 => :ink_wash
-  :no_color or :plain     => :woodcut
-}
 
 pub fn draw(edit frame: tui.Frame, page: Picture, lens: Camera, medium: Medium) {
   scale = lens.zoom.scale
@@ -28,18 +18,12 @@ pub fn draw(edit frame: tui.Frame, page: Picture, lens: Camera, medium: Medium) 
       (x, y) = (left + column * scale, top + 2 * row * scale)
       upper = page.average(x, y, scale) else mounting
       lower = page.average(x, y + scale, scale) else mounting
-      (glyph, paint) = match medium {
-        :full_color => ("▀", style(upper, lower))
-        :ink_wash => ("▀", tui.Style { color: gray(upper), background: gray(lower) })
-        :woodcut => (block(is_light(upper, column), is_light(lower, column + 1)), tui.Style {})
-      }
-
-      frame.put(column, row, glyph, paint)
+      cells.put(edit frame, column, row, upper, lower, medium)
     }
   }
 
   pointer = pointer_cell(lens, frame.columns, frame.rows)
-  frame.put(pointer.0, pointer.1, "▲", style(rgb(0xffffff), rgb(0xb02828)))
+  frame.put(pointer.0, pointer.1, "▲", cells.style(rgb(0xffffff), rgb(0xb02828)))
 }
 
 // The pointer shows which scene the clock, the caption and Space are about. It's under that scene,
@@ -71,31 +55,4 @@ fn pointer_cell(lens: Camera, columns: Size, rows: Size) -> (Int, Int) {
   }
 
   ((layout.tableau_left(lens.stage) - left).floor_div(scale) - 1, rows - 1)
-}
-
-pub fn style(foreground: Color, background: Color) -> tui.Style {
-  tui.Style { color: terminal_color(foreground), background: terminal_color(background) }
-}
-
-fn terminal_color(paint: Color) -> tui.Color { :rgb(paint.red, paint.green, paint.blue) }
-
-fn gray(paint: Color) -> tui.Color {
-  match paint.brightness() {
-    0..=59 => :black
-    60..=134 => :numbered(8)
-    135..=204 => :white
-    else => :numbered(15)
-  }
-}
-
-// Middle tones are hatched, so they're light only at even positions.
-fn is_light(paint: Color, position: Int) -> Bool {
-  paint.brightness() >= if position % 2 == 0 { 85 } else { 135 }
-}
-
-table block(is_upper_light: Bool, is_lower_light: Bool) -> Str {
-  true  | true  => "█"
-  true  | false => "▀"
-  false | true  => "▄"
-  false | false => " "
 }

@@ -18,12 +18,12 @@ fn arrow_cell(medium: Medium) -> tui.Run {
 }
 
 test "with 16 colors, an arrow stands out from the street" {
-  cell = arrow_cell(medium_for(:ansi16))
+  cell = arrow_cell(cells.medium_for(:ansi16))
   expect cell.text == "▀" and cell.style == tui.Style { color: :numbered(8), background: :white }
 }
 
 test "with no colors, an arrow stands out by its shape" {
-  cell = arrow_cell(medium_for(:no_color))
+  cell = arrow_cell(cells.medium_for(:no_color))
   expect cell.text.starts_with("▄███") and cell.style == tui.Style {}
 }
 
@@ -121,7 +121,7 @@ test "with 256 colors, every sort of scene is in color and stands out from the t
       page.stamp(drawn, layout.tableau_left(stage), layout.tableau_top)
       var frame = tui.Frame.new((60, 17))
       lens = Camera(stage, :close)
-      draw(edit frame, page, lens, medium_for(:ansi256))
+      draw(edit frame, page, lens, cells.medium_for(:ansi256))
       (seen, corner) = (as_sent_in_256_colors(frame), lens.corner(60, 34))
       (left, top) = (layout.tableau_left(stage) - corner.0, layout.tableau_top - corner.1)
       expect (stage, shown, eye.faint_edges(seen, drawn, left, top)) == (stage, shown, [])

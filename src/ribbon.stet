@@ -1,9 +1,9 @@
 // A strip under the picture that shows the whole day, with the camera and the traced handovers.
 import extra/tui
+import ./cells
 import ./color { ink, rgb }
 import ./daylight
 import ./layout { Stage }
-import ./panorama
 import ./trail { Handover }
 
 pub fn draw(edit frame: tui.Frame, current: Stage, traced: [Handover]) {
@@ -20,7 +20,7 @@ pub fn draw(edit frame: tui.Frame, current: Stage, traced: [Handover]) {
     }
 
     mark = if sky.brightness() < 120 { rgb(0xffffff) } else { ink }
-    frame.put(column, 0, glyph, panorama.style(if glyph == "─" { sky } else { mark }, sky))
+    frame.put(column, 0, glyph, cells.style(if glyph == "─" { sky } else { mark }, sky))
   }
 }
 

@@ -2,11 +2,12 @@
 import extra/term_ui as ui
 import extra/tui
 import ./advice
+import ./cells { Medium }
 import ./daylight
 import ./hunt { Hunt }
 import ./kiosk { Action, Kiosk }
 import ./layout
-import ./panorama { Medium }
+import ./panorama
 import ./ribbon
 import ./tableau
 import ./words { line_width }
