@@ -2,6 +2,7 @@
 import colors
 import extra/tui
 import ./color { Color }
+import ./picture { Picture }
 
 // Rounding to 16 colors would hide red arrows on the street at dawn, so such a terminal gets four
 // grays. One with no colors gets shapes alone.
@@ -28,6 +29,26 @@ pub fn put(
   }
 
   frame.put(column, row, glyph, paint)
+}
+
+// Covers the frame with a picture that has a column and two rows for each of its cells.
+pub fn fill(edit frame: tui.Frame, shown: Picture, medium: Medium) {
+  for row in 0..frame.rows {
+    for column in 0..frame.columns {
+      (some(upper), some(lower)) = (shown.at(column, 2 * row), shown.at(column, 2 * row + 1))
+        else panic("every pixel is painted")
+      put(edit frame, column, row, upper, lower, medium)
+    }
+  }
+}
+
+// The style for words that are written on a picture. With no colors, a light ground stays light.
+pub fn lettering(letters: Color, ground: Color, medium: Medium) -> tui.Style {
+  match medium {
+    :full_color => style(letters, ground)
+    :ink_wash => tui.Style { color: gray(letters), background: gray(ground) }
+    :woodcut => tui.Style { reverse: ground.brightness() > letters.brightness() }
+  }
 }
 
 pub fn style(foreground: Color, background: Color) -> tui.Style {

@@ -3,7 +3,7 @@ import ./art
 import ./cast { Cast, Person }
 import ./figure
 import ./picture { Picture }
-import ./scene { Scene, Spot, Thing }
+import ./scene { Place, Scene, Spot, Thing }
 
 const things: [u8] = embed "art/things.txt"
 const spots: [u8] = embed "art/spots.txt"
@@ -27,6 +27,14 @@ pub fn draw(shown: Scene, people: Cast) -> Picture {
   var whole = Picture(width, height)
   for piece in pieces(shown, people) { whole.stamp(piece.sprite, piece.left, piece.top()) }
   whole
+}
+
+// Draws a person or a resting place as a scene does, but with no thing.
+pub fn portrait(who: Place, people: Cast) -> Picture {
+  match who {
+    :held(person) => figure.draw(people.look(person), :walking)
+    :resting(spot) => draw_spot(spot)
+  }
 }
 
 fn Piece.top(self) -> Int { height - @lift - @sprite.height }

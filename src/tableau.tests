@@ -9,7 +9,7 @@ fn sample_cast() -> Cast {
 }
 
 // Returns how far to the right a person or a spot is drawn.
-fn position(place: scene.Place, drawn: Picture) -> Int? {
+fn position(place: Place, drawn: Picture) -> Int? {
   match place {
     :held(person) => eye.find_person(drawn, sample_cast().look(person))
     :resting(spot) => eye.find(drawn, draw_spot(spot))?.x
