@@ -4,7 +4,8 @@ import ./camera { Camera }
 import ./hunt { Choice, Hunt }
 import ./layout { Stage }
 import ./question { Question }
-import ./scene { Thing }
+import ./roster
+import ./scene { Place, Thing }
 import ./scroll { Scroll }
 import ./story
 import ./tableau
@@ -25,6 +26,10 @@ pub type Action =
   | hint
   | back_to_trail
   | next_question
+  | open_whos_who
+  | select_previous
+  | select_next
+  | close_whos_who
 
 const stages_per_hour = 4
 
@@ -33,6 +38,7 @@ pub type Kiosk {
   pub readonly scroll: Frozen<Scroll>,
   pub readonly camera: Camera,
   pub readonly hunt: Hunt,
+  pub readonly selected: Place? = none,  // in the who's who, or none while that's closed
   pub readonly is_unattended: Bool = false,
   pub readonly action_count: Int = 0,
   unasked: List<Question>,
@@ -144,6 +150,10 @@ pub fn Kiosk.act(edit self, action: Action) {
     :hint => @look_closely(@hunt.hint(@camera.stage))
     :back_to_trail => @look_closely(@hunt.last_known_stage())
     :next_question => @ask_next()
+    :open_whos_who => @selected = roster.rightmost_in(@scroll.day.scenes[@camera.stage])
+    :select_previous => @move_selection(-1)
+    :select_next => @move_selection(1)
+    :close_whos_who => @selected = none
   }
 }
 
@@ -193,12 +203,17 @@ fn Kiosk.look_closely(edit self, stage: Stage) {
   @camera.zoom = :close
 }
 
+fn Kiosk.move_selection(edit self, steps: Int) {
+  if @selected is some(who) { @selected = roster.entry_after(@scroll.day, who, steps) }
+}
+
 // The camera moves first, so that going to the start doesn't count as setting off from it.
 fn Kiosk.open(edit self, take posed: Question) {
   proved require posed.is_about(@scroll.day)
 
   @look_closely(posed.start)
   @hunt = Hunt(posed)
+  @selected = none
 }
 
 // A scroll and its questions are only ever replaced together.

@@ -4,11 +4,14 @@ import extra/tui
 import ./advice
 import ./cells { Medium }
 import ./daylight
+import ./gallery
 import ./hunt { Hunt }
 import ./kiosk { Action, Kiosk }
 import ./layout
 import ./panorama
 import ./ribbon
+import ./roster
+import ./scene { Place }
 import ./tableau
 import ./words { line_width }
 
@@ -19,7 +22,8 @@ const idle_time = 2m
 const text_lines = 7
 const scene_rows = tableau.height / 2
 
-const key_help = "←→ walk  ↑↓ zoom  Space mark  1-4 answer  h hint  b back  n next  q quit"
+const key_help = "←→ walk  ↑↓ zoom  Space mark  1-4 answer  h hint  b back  n next  w who  q quit"
+const whos_who_help = "←→ select  w close  q quit"
 
 table action_for(key: tui.Key) -> Action? {
   :left                           => :earlier
@@ -38,7 +42,15 @@ table action_for(key: tui.Key) -> Action? {
   :char('h')                      => :hint
   :char('b')                      => :back_to_trail
   :char('n')                      => :next_question
+  :char('w')                      => :open_whos_who
   else                            => none
+}
+
+table whos_who_action_for(key: tui.Key) -> Action? {
+  :left      => :select_previous
+  :right     => :select_next
+  :char('w') => :close_whos_who
+  else       => none
 }
 
 // This runs again after every key or timer, so it changes the state only inside a handler.
@@ -57,6 +69,8 @@ pub fn show(edit state: Kiosk, medium: Medium) {
     handle_keys(edit state)
     if state.is_unattended {
       show_invitation(state, medium)
+    } else if state.selected is some(who) {
+      show_whos_who(state, who, medium)
     } else {
       show_question(state)
       show_scroll(state, medium)
@@ -89,9 +103,14 @@ fn handle_quit() {
 fn handle_keys(edit state: Kiosk) {
   ui.intercept_keys(event => {
     key = pressed_key(event) else return false
-    if state.is_unattended { state.wake() } else { state.act(action_for(key) else return false) }
+    if state.is_unattended { state.wake() } else { state.act(job_of(key, state) else return false) }
     true
   })
+}
+
+// A key that has no job just now doesn't count as use.
+fn job_of(key: tui.Key, state: Kiosk) -> Action? {
+  if state.selected is none { action_for(key) } else { whos_who_action_for(key) }
 }
 
 fn handle_timers(edit state: Kiosk) {
@@ -112,6 +131,13 @@ fn show_invitation(state: Kiosk, medium: Medium) {
   line(words.ask(state.hunt.question), tui.Style { bold: true })
   line("Press Space to find out.")
   line(" ")
+}
+
+fn show_whos_who(state: Kiosk, selected: Place, medium: Medium) {
+  entries = roster.of(state.scroll.day)
+  ui.canvas((edit frame) => gallery.draw(edit frame, entries, selected, state.scroll.cast, medium))
+  line(words.introduce(selected, state.scroll), tui.Style { bold: true })
+  line(whos_who_help, tui.Style { dim: true })
 }
 
 fn show_question(state: Kiosk) {

@@ -598,3 +598,111 @@ test "Caps Lock makes no difference to what any letter does" {
 
   expect differing == []
 }
+
+fn last_line(frame: tui.Frame) -> Text { frame.text().lines()[frame.rows - 1].trim() }
+
+// Reads the line about the selected one, who has to be the one that's marked.
+fn introduction(frame: tui.Frame) -> Text {
+  text = frame.text()
+  said = text.lines()[frame.rows - 2].trim()
+  name = said.words().get(1) else panic("it names someone")
+  expect text.contains("► {name} ◄")
+  said
+}
+
+test "w introduces everyone in turn, ignores other keys, and closes on the screen as it was" {
+  var screen = Screen()
+  start = screen.render()
+  expect last_line(start).contains("w who")
+  baker = "The baker (winged cap) is in 6 scenes."
+  opened = screen.press("w")
+  expect introduction(opened) == baker and last_line(opened) == whos_who_help
+  expect not opened.text().contains("Where did")
+
+  counts: List<(Str, Int)> = [
+    ("drummer (tricorn)", 8),
+    ("farmer", 5),
+    ("fisher", 5),
+    ("florist", 5),
+    ("fowler", 5),
+    ("logger", 11),
+    ("miller", 6),
+    ("potter", 7),
+    ("roofer", 7),
+    ("sweep", 7),
+    ("weaver (fool's cap)", 8),
+    ("barrow is", 6),
+    ("cart is", 5),
+    ("donkey is", 6),
+  ]
+
+  for (name, count) in counts {
+    said = introduction(screen.press(right))
+    expect said.starts_with("The {name} ") and said.ends_with(" in {count} scenes.")
+  }
+
+  expect screen.press(right).runs() == opened.runs()
+  for key in ["1", "h", "n", "b", "s", up, down, home, end, page_up, page_down] {
+    expect screen.press(key).runs() == opened.runs()
+  }
+
+  expect screen.press("w").runs() == start.runs()
+}
+
+test "the who's who opens on whoever is furthest right at ▲" {
+  var screen = Screen()
+  people = screen.state.scroll.cast
+  for shown in copy screen.state.scroll.day.scenes {
+    seen = eye.places(tableau.draw(shown, people), people)
+    names = seen.map(who => who.name()).filter(name => name is not "well" | "shrine" | "nest")
+    expect introduction(screen.press("++w")).starts_with("The {names[names.size - 1]} ")
+    _ = screen.press("w" + right)
+  }
+}
+
+test "a scroll with no donkey has 14 entries, which all show in a large window" {
+  var screen = Screen((160, 48), seed: 17)
+  opened = screen.press("w")
+  expect introduction(opened).starts_with("The baker ") and not opened.text().contains("donkey")
+  expect eye.places(eye.pixels(opened), screen.state.scroll.cast).size == 14
+  expect introduction(screen.press(left)).starts_with("The cart ")
+}
+
+test "in the smallest windows, each entry is whole when it's selected" {
+  var screen = Screen(each((80, 21), (56, 28)), seed: 17)
+  var frame = screen.press("w"), met = Set<Text>()
+  for _ in 0..14 {
+    who = screen.state.selected else panic("it's open")
+    expect introduction(frame).starts_with("The {who.name()} ")
+      and last_line(frame) == whos_who_help
+    expect eye.find(eye.pixels(frame), tableau.portrait(who, screen.state.scroll.cast)) is not none
+    met.add(who.name())
+    frame = screen.press(right)
+  }
+
+  expect met.size == 14 and introduction(frame).starts_with("The baker ")
+}
+
+test "working the who's who counts as use, but a key that does nothing there doesn't" {
+  var screen = Screen()
+  for key in ["w", right, left, "w", "w"] {
+    _ = screen.press(key)
+    expect not screen.wait(119s).contains("A DAY ALONG THE SCROLL")
+  }
+
+  _ = screen.press("h")
+  expect screen.wait(1s).contains("A DAY ALONG THE SCROLL")
+  expect screen.press("w").text().contains("Trail:")
+}
+
+test "the who's who waits in a window that's too small, and q quits from it" {
+  var screen = Screen()
+  opened = screen.press("w" + right)
+  screen.session.resize((80, 20))
+  _ = screen.render()
+  expect screen.press(right + " w").text().contains("enlarge")
+  screen.session.resize((80, 24))
+  expect screen.render().runs() == opened.runs() and not screen.session.has_quit()
+  _ = screen.press("q")
+  expect screen.session.has_quit()
+}

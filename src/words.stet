@@ -3,7 +3,9 @@ import ./cast { Cast, Person }
 import ./hunt { Hunt, Way }
 import ./layout { Stage }
 import ./question { Question }
-import ./scene { Scene, Spot }
+import ./roster
+import ./scene { Place, Scene, Spot }
+import ./scroll { Scroll }
 
 // No line is wider than this, so none can squeeze the picture. The claims count bytes, and no
 // character here takes fewer bytes than columns.
@@ -41,6 +43,19 @@ pub fn caption(shown: Scene, people: Cast) -> Text {
     :find(spot, thing, person) =>
       "The {who(person, people)} finds a {thing.kind.name} {where_in(spot)}."
   }
+}
+
+// The line about whoever is selected in the who's who.
+pub fn introduce(selected: Place, painted: Scroll) -> Text {
+  claim result.size <= line_width
+
+  name = match selected {
+    :held(person) => who(person, painted.cast)
+    :resting(spot) => spot.name
+  }
+
+  count = roster.sightings(painted.day, selected).size
+  "The {name} is in {count} {if count == 1 { "scene" } else { "scenes" }}."
 }
 
 pub fn ask(posed: Question) -> Text {
