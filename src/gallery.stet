@@ -56,6 +56,23 @@ pub fn draw(
 
     frame.put(card.left, card.name_row(), centered(label, card.width), style)
   }
+
+  // The heading never costs a row of portraits.
+  (first, last) = (cards[0], cards[cards.size - 1])
+  if first.top > 0 {
+    write_heading(edit frame, first.entry, entries.size - last.entry - 1, medium)
+  }
+}
+
+// Says how many entries are out of sight on each side.
+fn write_heading(edit frame: tui.Frame, before: Int, after: Int, medium: Medium) {
+  style = cells.lettering(ink, wall, medium)
+  frame.put(0, 0, centered("WHO'S WHO", frame.columns), tui.Style { ..style, bold: true })
+  if before > 0 { frame.put(1, 0, "← {before} more", style) }
+  if after > 0 {
+    label = "{after} more →"
+    frame.put(frame.columns - label.char_count() - 1, 0, label, style)
+  }
 }
 
 fn Card.name_row(self) -> Int { @top + shelf_rows - 1 }
@@ -67,8 +84,11 @@ fn centered(label: Str, width: Int) -> Text {
 // Spreads the selected entry's page over a frame.
 fn lay_out(widths: [Size], selected: Size, columns: Size, rows: Size) -> List<Card> {
   shelves = page_of(selected, widths, columns, rows / shelf_rows)
-  row_gap = min((rows - shelves.size * shelf_rows) / shelves.size, max_gap / 2)
-  var top = (rows + row_gap - shelves.size * (shelf_rows + row_gap)) / 2, cards = List<Card>()
+
+  // The first spare row is for the heading.
+  spare_rows = rows - shelves.size * shelf_rows
+  row_gap = min(spare_rows / (shelves.size + 1), max_gap / 2)
+  var top = (spare_rows - row_gap * (shelves.size - 1)).ceil_div(2), cards = List<Card>()
   for Shelf { first, end } in shelves {
     spare = columns - widths[first..end].sum()
     gap = min(spare / (end - first), max_gap)

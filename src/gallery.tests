@@ -110,3 +110,17 @@ test "in a window of any size, the selected one is shown, and no card is cut off
     }
   }
 }
+
+test "the heading says how many more there are on each side" {
+  cases: List<((Int, Int), Place, Str)> = [
+    ((80, 19), :held(:baker), "WHO'S WHO 11 more →"),
+    ((56, 26), :held(:florist), "← 4 more WHO'S WHO 7 more →"),
+    ((80, 22), :resting(:cart), "← 12 more WHO'S WHO"),
+    ((160, 46), :resting(:cart), "WHO'S WHO"),
+  ]
+
+  for (size, selected, heading) in cases {
+    text = drawn(size, selected, samples.cast_with(:baker, :top), :full_color).text()
+    expect text.lines()[0].words().list().join(" ") == heading
+  }
+}
