@@ -30,6 +30,8 @@ pub type Action =
   | select_previous
   | select_next
   | close_whos_who
+  | follow_selected
+  | stop_following
 
 const stages_per_hour = 4
 
@@ -39,6 +41,7 @@ pub type Kiosk {
   pub readonly camera: Camera,
   pub readonly hunt: Hunt,
   pub readonly selected: Place? = none,  // in the who's who, or none while that's closed
+  pub readonly followed: Place? = none,
   pub readonly is_unattended: Bool = false,
   pub readonly action_count: Int = 0,
   unasked: List<Question>,
@@ -136,8 +139,8 @@ pub fn Kiosk.act(edit self, action: Action) {
 
   @action_count += 1
   match action {
-    :earlier => @walk(-@camera.zoom.stride)
-    :later => @walk(@camera.zoom.stride)
+    :earlier => @step(-1)
+    :later => @step(1)
     :hour_earlier => @walk(-stages_per_hour)
     :hour_later => @walk(stages_per_hour)
     :dawn => @go_to(0)
@@ -154,6 +157,8 @@ pub fn Kiosk.act(edit self, action: Action) {
     :select_previous => @move_selection(-1)
     :select_next => @move_selection(1)
     :close_whos_who => @selected = none
+    :follow_selected => if @selected is some(who) { @follow(who) }
+    :stop_following => @followed = none
   }
 }
 
@@ -198,6 +203,25 @@ fn Kiosk.go_to(edit self, stage: Stage) {
 
 fn Kiosk.walk(edit self, stages: Int) { @go_to(@camera.stage_after(stages)) }
 
+// An arrow goes to the nearest scene on its side of whoever is followed. If there's none, the
+// following ends, and it takes its ordinary stride.
+fn Kiosk.step(edit self, direction: roster.Direction) {
+  if @followed is some(who)
+      and roster.nearest_sighting(@scroll.day, who, @camera.stage, direction) is some(stage) {
+    @go_to(stage)
+  } else {
+    @followed = none
+    @walk(direction * @camera.zoom.stride)
+  }
+}
+
+fn Kiosk.follow(edit self, who: Place) {
+  is_here = @scroll.day.scenes[@camera.stage].has(who)
+  @look_closely(if is_here { @camera.stage } else { roster.sightings(@scroll.day, who)[0] })
+  @selected = none
+  @followed = who
+}
+
 fn Kiosk.look_closely(edit self, stage: Stage) {
   @go_to(stage)
   @camera.zoom = :close
@@ -214,6 +238,7 @@ fn Kiosk.open(edit self, take posed: Question) {
   @look_closely(posed.start)
   @hunt = Hunt(posed)
   @selected = none
+  @followed = none
 }
 
 // A scroll and its questions are only ever replaced together.

@@ -65,3 +65,16 @@ pub fn sightings(today: Day, who: Place) -> List<Size> {
 
   found
 }
+
+// Toward dawn, or toward night.
+pub type Direction = Int where it == -1 or it == 1
+
+// Returns the nearest scene on one side of a stage that shows someone.
+pub fn nearest_sighting(today: Day, who: Place, stage: Int, direction: Direction) -> Size? {
+  stages = sightings(today, who)
+  if direction < 0 {
+    stages.last_where(seen => seen < stage)
+  } else {
+    stages.first_where(seen => seen > stage)
+  }
+}

@@ -23,7 +23,8 @@ const text_lines = 7
 const scene_rows = tableau.height / 2
 
 const key_help = "←→ walk  ↑↓ zoom  Space mark  1-4 answer  h hint  b back  n next  w who  q quit"
-const whos_who_help = "←→ select  w close  q quit"
+const whos_who_help = "←→ select  Space or Enter follow  w close  q quit"
+const following_help = "←→ their scenes  w who  s stop"
 
 table action_for(key: tui.Key) -> Action? {
   :left                           => :earlier
@@ -43,14 +44,16 @@ table action_for(key: tui.Key) -> Action? {
   :char('b')                      => :back_to_trail
   :char('n')                      => :next_question
   :char('w')                      => :open_whos_who
+  :char('s')                      => :stop_following
   else                            => none
 }
 
 table whos_who_action_for(key: tui.Key) -> Action? {
-  :left      => :select_previous
-  :right     => :select_next
-  :char('w') => :close_whos_who
-  else       => none
+  :left                => :select_previous
+  :right               => :select_next
+  :char(' ') or :enter => :follow_selected
+  :char('w')           => :close_whos_who
+  else                 => none
 }
 
 // This runs again after every key or timer, so it changes the state only inside a handler.
@@ -76,6 +79,7 @@ pub fn show(edit state: Kiosk, medium: Medium) {
       show_scroll(state, medium)
       show_caption(state)
       show_progress(state.hunt)
+      show_keys(state)
     }
   })
 }
@@ -110,7 +114,9 @@ fn handle_keys(edit state: Kiosk) {
 
 // A key that has no job just now doesn't count as use.
 fn job_of(key: tui.Key, state: Kiosk) -> Action? {
-  if state.selected is none { action_for(key) } else { whos_who_action_for(key) }
+  if state.selected is not none { return whos_who_action_for(key) }
+  action = try action_for(key)
+  if action == :stop_following and state.followed is none { none } else { action }
 }
 
 fn handle_timers(edit state: Kiosk) {
@@ -185,7 +191,17 @@ fn show_progress(search: Hunt) {
   }
 
   ui.styled_text(runs, align: :center)
-  line(key_help, tui.Style { dim: true })
+}
+
+fn show_keys(state: Kiosk) {
+  who = state.followed else return line(key_help, tui.Style { dim: true })
+  status = words.following(who, state.scroll, state.camera.stage)
+  runs = [
+    tui.Run { text: status, style: tui.Style { bold: true } },
+    tui.Run { text: "    {following_help}", style: tui.Style { dim: true } },
+  ]
+
+  ui.styled_text(runs, align: :center)
 }
 
 fn line(text: Str, style: tui.Style = tui.Style {}) { ui.text(text, style, align: :center) }

@@ -614,9 +614,9 @@ test "w introduces everyone in turn, ignores other keys, and closes on the scree
   var screen = Screen()
   start = screen.render()
   expect last_line(start).contains("w who")
-  baker = "The baker (winged cap) is in 6 scenes."
   opened = screen.press("w")
-  expect introduction(opened) == baker and last_line(opened) == whos_who_help
+  expect introduction(opened) == "The baker (winged cap) is in 6 scenes."
+  expect last_line(opened) == whos_who_help
   expect not opened.text().contains("Where did")
 
   counts: List<(Str, Int)> = [
@@ -705,4 +705,128 @@ test "the who's who waits in a window that's too small, and q quits from it" {
   expect screen.render().runs() == opened.runs() and not screen.session.has_quit()
   _ = screen.press("q")
   expect screen.session.has_quit()
+}
+
+// From the opening of seed 1.
+const follow_baker = "w "
+const follow_florist = "w" + right.repeat(4) + " "
+
+// Types the keys, and reads back the clock, with what the last line says of the following.
+fn Screen.whereabouts_after(edit self, keys: Str) -> Text {
+  frame = @press(keys)
+  clock = copy frame.text().lines()[frame.rows - 5].cut(' ').0
+  if last_line(frame) == key_help { return clock }
+  status = last_line(frame).strip_suffix(following_help) else panic("the keys are listed")
+  "{clock} {status.trim()}"
+}
+
+test "→ goes through the florist's five scenes, and then the following ends" {
+  var screen = Screen()
+  expect screen.whereabouts_after(follow_florist) == "8:00 Following the florist, 1 of 5"
+  expect screen.state.camera.zoom == :close
+  for at, time in ["11:45", "12:15", "16:15", "21:00"] {
+    expect screen.whereabouts_after(right) == "{time} Following the florist, {at + 2} of 5"
+  }
+
+  expect screen.whereabouts_after(right) == "21:15"
+  expect screen.render().text().contains("Trail: baker → ? → ? → ? → ?")
+}
+
+test "a visitor traces the baker's key by following each holder in turn" {
+  var screen = Screen()
+  expect screen.whereabouts_after(follow_baker) == "5:00 Following the baker, 1 of 6"
+  expect screen.whereabouts_after(right) == "6:00 Following the baker, 2 of 6"
+  yes = screen.advice_after(" ")
+  expect yes.text.starts_with("Yes!")
+  expect introduction(screen.press("w")).starts_with("The donkey ")
+  expect screen.whereabouts_after(" ") == "6:00 Following the donkey, 1 of 6"
+  expect screen.advice_after("") == yes
+  expect screen.whereabouts_after(right).starts_with("8:00 Following the donkey")
+  expect screen.whereabouts_after(" w " + right) == "11:45 Following the florist, 2 of 5"
+  expect screen.whereabouts_after(" w " + right) == "15:30 Following the potter, 4 of 7"
+  expect screen.press(" ").text().contains("baker → donkey → florist → potter → roofer")
+}
+
+test "the following goes on away from their scenes, until s stops it" {
+  var screen = Screen()
+  expect screen.whereabouts_after(follow_florist + page_down) == "9:00 Following the florist"
+  expect screen.whereabouts_after(left) == "8:00 Following the florist, 1 of 5"
+  expect screen.whereabouts_after("h") == "6:00 Following the florist"
+  expect screen.whereabouts_after(right) == "8:00 Following the florist, 1 of 5"
+  expect screen.whereabouts_after("ww") == "8:00 Following the florist, 1 of 5"
+  expect screen.whereabouts_after("S") == "8:00"
+  expect screen.whereabouts_after(right) == "8:15"
+}
+
+test "from afar an arrow still follows, and past their last scene it takes its stride of two" {
+  var screen = Screen()
+  expect screen.whereabouts_after(follow_florist + down + down + right)
+    .starts_with("11:45 Following")
+  expect screen.whereabouts_after(left + left) == "7:30" and screen.state.camera.zoom == :town
+}
+
+test "at the end of the street, an arrow ends the following and leaves the remark" {
+  var screen = Screen()
+  missed = screen.advice_after(follow_baker + " ")
+  expect screen.whereabouts_after(left) == "5:00" and screen.advice_after("") == missed
+}
+
+test "choosing someone isn't a try, and takes the remark away only if ▲ moves" {
+  var screen = Screen()
+  expect screen.advice_after(follow_baker)
+    == usual("There are two keys in town. Walk → and press Space where this one moves on.")
+  expect screen.advice_after(follow_florist)
+    == usual("There are two keys in town. Press Space where this one moves on.")
+}
+
+test "a new question ends the following" {
+  var screen = Screen()
+  expect screen.whereabouts_after(follow_baker + "n") == "6:45"
+  expect screen.render().text().contains("Where did the fowler's fan end up?")
+  expect screen.whereabouts_after(right) == "7:00"
+  expect screen.whereabouts_after("bW\r") == "6:45 Following the fowler, 1 of 5"
+  expect screen.whereabouts_after(right) == "8:45 Following the fowler, 2 of 5"
+
+  // So does one on a new scroll.
+  expect screen.whereabouts_after("nnnnnnw ").contains("Following")
+  expect screen.whereabouts_after("n") == "5:00"
+}
+
+test "two minutes without use close the who's who and end the following" {
+  var screen = Screen(), untouched = Screen()
+  _ = screen.press(follow_baker + "w")
+  _ = untouched.render()
+  expect screen.wait(2m).contains("A DAY ALONG THE SCROLL")
+  _ = untouched.wait(2m)
+  expect screen.render().runs() == untouched.render().runs()
+  expect screen.whereabouts_after("w") == "6:45"
+  expect screen.render().text().contains("Where did the fowler's fan end up?")
+}
+
+test "s does nothing when nobody is followed, so it doesn't count as use" {
+  var screen = Screen()
+  before = screen.press("h ")
+  _ = screen.wait(119s)
+  expect screen.press("s").runs() == before.runs()
+  expect screen.wait(1s).contains("A DAY ALONG THE SCROLL")
+}
+
+test "in the smallest windows, the scene and all the words stay on show while following" {
+  var screen = Screen(each((56, 28), (79, 28), (80, 21)))
+  painted = screen.state.scroll
+  for who in roster.of(painted.day) {
+    _ = screen.press(home + "w")
+    while screen.state.selected != who { _ = screen.press(right) }
+    stages = roster.sightings(painted.day, who)
+    for at, stage in stages {
+      frame = screen.press(if at == 0 { " " } else { right })
+      (shown, text) = (painted.day.scenes[stage], unwrapped(frame))
+      expect is_whole_at_pointer(tableau.draw(shown, painted.cast), frame)
+      expect text.starts_with("Where did the baker's lost key end up? There are two keys in town.")
+      expect text.contains("{words.caption(shown, painted.cast)} Trail: baker → ? → ? → ? → ? [1]")
+      expect text.ends_with(
+        "[4] sweep Following the {who.name()}, {at + 1} of {stages.size} ←→ their scenes w who s stop"
+      )
+    }
+  }
 }

@@ -58,6 +58,13 @@ pub fn introduce(selected: Place, painted: Scroll) -> Text {
   "The {name} is in {count} {if count == 1 { "scene" } else { "scenes" }}."
 }
 
+// Says who is followed, and which of their scenes is at `stage`, if any is.
+pub fn following(followed: Place, painted: Scroll, stage: Stage) -> Text {
+  stages = roster.sightings(painted.day, followed)
+  count = if stages.find(stage) is some(at) { ", {at + 1} of {stages.size}" } else { "" }
+  "Following the {followed.name()}{count}"
+}
+
 pub fn ask(posed: Question) -> Text {
   claim never panics
   claim result.size <= line_width
