@@ -184,6 +184,12 @@ pub spec fn Kiosk.has_just_opened(self) -> Bool {
     and @hunt.ruled_out.is_empty()
 }
 
+// The scenes of whoever is followed, which the ribbon and the picture flag.
+pub fn Kiosk.flagged(self) -> List<Stage> {
+  who = @followed else return []
+  roster.sightings(@scroll.day, who).map(stage => Stage(stage))
+}
+
 pub fn Kiosk.is_moving(self) -> Bool { @is_unattended or @camera.is_gliding() }
 
 // Advances the picture by one frame.

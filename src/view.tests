@@ -830,3 +830,15 @@ test "in the smallest windows, the scene and all the words stay on show while fo
     }
   }
 }
+
+test "the ribbon flags just the followed one's scenes, whichever question is open" {
+  // In this window, the ribbon has one column for each stage.
+  var screen = Screen((88, 24)), expected = List<Text>.filled(72, "─")
+  for stage in [4, 6, 34, 41, 43] { expected[stage] = "⚑" }
+  expected[0] = "▲"
+  for _ in 0..8 {
+    expect screen.press(home + follow_baker).text().contains(" {expected.join("")}\n")
+    expect not screen.press("s").text().contains("⚑")
+    _ = screen.press("n")
+  }
+}
