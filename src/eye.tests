@@ -196,3 +196,63 @@ pub fn find_pointer(frame: tui.Frame) -> Point? {
 
   none
 }
+
+// How bright each pixel of a frame is, a row at a time, in any color mode.
+pub fn brightnesses(frame: tui.Frame) -> List<List<Int>> {
+  var rows = List<List<Int>>()
+  for runs in frame.runs() {
+    var upper = List<Int>(), lower = List<Int>()
+    for run in runs {
+      front = if run.style.color == :usual { 229 } else { brightness_of(run.style.color) }
+      back = brightness_of(run.style.background)
+      for glyph in run.text.chars {
+        upper.push(if glyph is '▀' | '█' { front } else { back })
+        lower.push(if glyph is '▄' | '█' { front } else { back })
+      }
+    }
+
+    // The blanks at the end of a row aren't among its runs.
+    upper.grow_to(frame.columns, 0)
+    lower.grow_to(frame.columns, 0)
+    rows.extend([upper, lower])
+  }
+
+  rows
+}
+
+fn brightness_of(shown: tui.Color) -> Int {
+  match shown {
+    :usual | :black => 0
+    :numbered(8) => 127
+    :white => 229
+    :numbered(15) => 255
+    :rgb(_, _, _) | :numbered(16..=255) => color_of(shown).brightness()
+    else => 0  // Only the words and the ribbon have other colors.
+  }
+}
+
+const pennant = [
+  "####....", "#oo###..", "#oooo###", "#oooooo#", "#oooo###", "#oo###..", "#o##....", "#o#.....",
+  "###.....",
+]
+
+// Returns the middle of the foot of each whole pennant, from left to right. Its cloth and its
+// outline have to be half the range of brightness apart.
+pub fn find_pennants(frame: tui.Frame) -> List<Point> {
+  seen = brightnesses(frame)
+  var found = List<Point>()
+  for x in 0..=frame.columns - 8 {
+    for y in 0..=seen.size - 9 {
+      is_there = every dy, row in pennant {
+        every dx, part in row.bytes {
+          part == '.'
+            or if part == 'o' { seen[y + dy][x + dx] >= 192 } else { seen[y + dy][x + dx] < 64 }
+        }
+      }
+
+      if is_there { found.push(Point { x: x + 4, y: y + 8 }) }
+    }
+  }
+
+  found
+}

@@ -1,29 +1,65 @@
 // Puts the camera's view of the scroll on the terminal.
 import extra/tui
+import ./art
 import ./camera { Camera }
 import ./cells { Medium }
-import ./color { rgb }
-import ./layout
+import ./color { ink, rgb }
+import ./layout { Stage }
 import ./picture { Picture }
 import ./tableau
 
 // The silk that the scroll is mounted on, which shows if the window is larger than the scroll.
 const mounting = rgb(0x282430)
 
-pub fn draw(edit frame: tui.Frame, page: Picture, lens: Camera, medium: Medium) {
+const signs: [u8] = embed "art/signs.txt"
+
+// It's bright with a dark outline, so one or the other stands out from whatever is behind it.
+const pennant = art.drawing(signs, "pennant")
+
+// From afar, each stage in `flagged` has a pennant.
+pub fn draw(
+  edit frame: tui.Frame,
+  page: Picture,
+  lens: Camera,
+  medium: Medium,
+  flagged: [Stage] = [],
+) {
+  var view = Picture(frame.columns, 2 * frame.rows)
   scale = lens.zoom.scale
-  (left, top) = lens.corner(frame.columns, 2 * frame.rows)
-  for row in 0..frame.rows {
-    for column in 0..frame.columns {
-      (x, y) = (left + column * scale, top + 2 * row * scale)
-      upper = page.average(x, y, scale) else mounting
-      lower = page.average(x, y + scale, scale) else mounting
-      cells.put(edit frame, column, row, upper, lower, medium)
+  (left, top) = lens.corner(view.width, view.height)
+  for y in 0..view.height {
+    for x in 0..view.width {
+      view.set(x, y, page.average(left + x * scale, top + y * scale, scale) else mounting)
     }
   }
 
+  if lens.zoom != :close {
+    for stage in flagged {
+      (x, y) = pennant_corner(stage, lens, view.width, view.height)
+
+      // Among hatching, an outline alone is lost.
+      if medium == :woodcut { view.fill(x, y, pennant.width, pennant.height, ink) }
+      view.stamp(pennant, x, y)
+    }
+  }
+
+  cells.fill(edit frame, view, medium)
   pointer = pointer_cell(lens, frame.columns, frame.rows)
   frame.put(pointer.0, pointer.1, "▲", cells.style(rgb(0xffffff), rgb(0xb02828)))
+}
+
+// Returns the top left of a stage's pennant, in a view that has this many pixels. It stands on the
+// middle of the scene, but moves along its stage if the edge of the view would cut it off.
+fn pennant_corner(stage: Stage, lens: Camera, width: Size, height: Size) -> (Int, Int) {
+  scale = lens.zoom.scale
+  (left, top) = lens.corner(width, height)
+  first = (stage * layout.stage_width - left).floor_div(scale)
+  spare = layout.stage_width / scale - pennant.width
+  in_view = max(min(first + spare / 2, width - pennant.width), 0)
+  (
+    in_view.clamp(first, first + spare),
+    (layout.tableau_top - top).floor_div(scale) - pennant.height,
+  )
 }
 
 // The pointer shows which scene the clock, the caption and Space are about. It's under that scene,

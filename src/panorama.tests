@@ -1,3 +1,4 @@
+import colors
 import random
 import ./camera { Zoom }
 import ./cast { Cast, Person }
@@ -101,12 +102,12 @@ test "with few colors or none, every sort of scene stands out from the town at e
   }
 }
 
-// Encodes a frame for a terminal with 256 colors, and returns what that terminal then shows.
-fn as_sent_in_256_colors(frame: tui.Frame) -> Picture {
-  var display = tui.Display.new(tui.Modes { palette: :ansi256 })
+// Encodes a frame for a terminal with these colors, and returns what that terminal then shows.
+fn as_sent(frame: tui.Frame, palette: colors.ColorSupport) -> tui.Frame {
+  var display = tui.Display.new(tui.Modes { palette })
   var terminal = tui.Pane.new(frame.columns, frame.rows, 0)
   _ = terminal.push(display.draw(frame))
-  eye.pixels(terminal.frame(0))
+  terminal.frame(0)
 }
 
 test "with 256 colors, every sort of scene is in color and stands out from the town at every hour" {
@@ -122,7 +123,7 @@ test "with 256 colors, every sort of scene is in color and stands out from the t
       var frame = tui.Frame.new((60, 17))
       lens = Camera(stage, :close)
       draw(edit frame, page, lens, cells.medium_for(:ansi256))
-      (seen, corner) = (as_sent_in_256_colors(frame), lens.corner(60, 34))
+      (seen, corner) = (eye.pixels(as_sent(frame, :ansi256)), lens.corner(60, 34))
       (left, top) = (layout.tableau_left(stage) - corner.0, layout.tableau_top - corner.1)
       expect (stage, shown, eye.faint_edges(seen, drawn, left, top)) == (stage, shown, [])
       expect (stage, shown, eye.is_in_color(seen)) == (stage, shown, true)
@@ -142,5 +143,44 @@ test "at every zoom, the ▲ stands among the pixels of the camera's stage" {
     draw(edit frame, page, Camera(stage, zoom), :full_color)
     pointer = eye.find_pointer(frame) else panic("there's no ▲ at stage {stage}")
     expect eye.pixels(frame).at(pointer.x, pointer.y - 1) == rgb(u32(stage))
+  }
+}
+
+test "from afar, a pennant can be spotted over its scene at every hour, in every color mode" {
+  set_time_limit(120s)
+  palette: colors.ColorSupport = each(:true_color, :ansi256, :ansi16, :no_color, :plain)
+  zoom: Zoom = each(:town, :street)
+  var rng = random.new(1)
+  page = Scroll.new(edit rng).picture
+  for stage in 0..story.scene_count {
+    var frame = tui.Frame.new((80, 14))
+    lens = Camera(stage, zoom)
+    draw(edit frame, page, lens, cells.medium_for(palette), [stage])
+    [foot] = eye.find_pennants(as_sent(frame, palette)) else panic("{stage} has one pennant")
+    expect (lens.corner(80, 28).0 + foot.x * zoom.scale - layout.stage_center(stage)).abs() < 6
+  }
+}
+
+test "pennants cover no scene, stand only over flagged stages, and aren't there up close" {
+  (zoom, size) = (each(Zoom.all), each((56, 15), (80, 14), (81, 17), (160, 41)))
+  var page = Picture(layout.width, layout.height)
+  page.fill(0, 0, page.width, page.height, rgb(0x808080))
+  flagged: List<Stage> = [0, 1, 4, 6, 9, 30, 33, 34, 69, 71]
+  for stage in [0, 3, 5, 8, 31, 32, 71] {
+    var plain = tui.Frame.new(size), marked = tui.Frame.new(size)
+    lens = Camera(stage, zoom)
+    draw(edit plain, page, lens, :woodcut)
+    draw(edit marked, page, lens, :woodcut, flagged)
+    (before, after) = (eye.brightnesses(plain), eye.brightnesses(marked))
+    if flagged.has(stage) { expect (before == after) == (zoom == :close) }
+
+    (left, top) = lens.corner(size.0, 2 * size.1)
+    for y, row in after {
+      for x, tone in row {
+        if tone == before[y][x] { continue }
+        expect zoom != :close and top + (y + 1) * zoom.scale <= layout.tableau_top
+        expect flagged.has((left + x * zoom.scale) / layout.stage_width)
+      }
+    }
   }
 }

@@ -153,14 +153,16 @@ fn show_question(state: Kiosk) {
 }
 
 fn show_scroll(state: Kiosk, medium: Medium) {
-  stage = state.camera.stage
-  ui.canvas((edit frame) => panorama.draw(edit frame, state.scroll.picture, state.camera, medium))
+  (stage, flagged) = (state.camera.stage, state.flagged())
+  ui.canvas(
+    (edit frame) => panorama.draw(edit frame, state.scroll.picture, state.camera, medium, flagged)
+  )
   ui.row(height: :fixed(1), () => {
     ui.label(
       "{layout.clock(stage)} {daylight.name_at(layout.stage_center(stage))}",
       width: :fixed(16),
     )
-    ui.canvas((edit frame) => ribbon.draw(edit frame, stage, state.hunt.traced(), state.flagged()))
+    ui.canvas((edit frame) => ribbon.draw(edit frame, stage, state.hunt.traced(), flagged))
   })
 }
 

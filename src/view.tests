@@ -15,16 +15,14 @@ const end = "\x1b[F"
 const page_up = "\x1b[5~"
 const page_down = "\x1b[6~"
 
-type Screen { state: Kiosk, session: ui.Session }
+type Screen { state: Kiosk, session: ui.Session, medium: Medium = :full_color }
 
 fn Screen.new(size: (Int, Int) = (80, 24), seed: Int = 1) -> Screen {
   Screen { state: Kiosk(random.new(seed)), session: ui.Session.new(size) }
 }
 
 fn Screen.render(edit self) -> tui.Frame {
-  @session.render((edit provider) => with ui.View = edit provider {
-    show(edit @state, :full_color)
-  })
+  @session.render((edit provider) => with ui.View = edit provider { show(edit @state, @medium) })
 }
 
 // Types the keys, and returns the frame once the camera has come to rest.
@@ -841,4 +839,25 @@ test "the ribbon flags just the followed one's scenes, whichever question is ope
     expect not screen.press("s").text().contains("⚑")
     _ = screen.press("n")
   }
+}
+
+test "from furthest away, the baker's scenes have pennants, and → still goes from one to the next" {
+  var screen = Screen(each((80, 24), (80, 21)))
+  screen.medium = each(Medium.all)
+  frame = screen.press(follow_baker + down + down)
+
+  // From here a scene is 12 columns wide, and the ribbon has 8 cells for every 9 scenes.
+  expect eye.find_pennants(frame).map(foot => layout.clock(foot.x / 12)) == ["5:00", "6:00", "6:30"]
+  var expected = List<Text>.filled(64, "─")
+  for cell in [4, 5, 30, 36, 38] { expected[cell] = "⚑" }
+  expected[0] = "▲"
+  expect frame.text().contains(" {expected.join("")}\n")
+
+  for (time, count) in [("6:00", 2), ("6:30", 3), ("13:30", 4)] {
+    expect screen.whereabouts_after(right) == "{time} Following the baker, {count} of 6"
+    expect screen.state.camera.zoom == :town
+  }
+
+  expect eye.find_pennants(screen.press(up)).size == 1
+  expect eye.find_pennants(screen.press("s")).is_empty()
 }

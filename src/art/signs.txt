@@ -35,3 +35,14 @@ tumble
 .R............
 ..............
 R.............
+
+pennant
+KKKK....
+KyyKKK..
+KyyyyKKK
+KyyyyyyK
+KyyyyKKK
+KyyKKK..
+KyKK....
+KyK.....
+KKK.....
