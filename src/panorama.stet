@@ -5,11 +5,9 @@ import ./camera { Camera }
 import ./cells { Medium }
 import ./color { ink, rgb }
 import ./layout { Stage }
+import ./mounting { Opening }
 import ./picture { Picture }
 import ./tableau
-
-// The silk that the scroll is mounted on, which shows if the window is larger than the scroll.
-const mounting = rgb(0x282430)
 
 const signs: [u8] = embed "art/signs.txt"
 
@@ -27,9 +25,11 @@ pub fn draw(
   var view = Picture(frame.columns, 2 * frame.rows)
   scale = lens.zoom.scale
   (left, top) = lens.corner(view.width, view.height)
+  opening = Opening(left, top, scale)
   for y in 0..view.height {
     for x in 0..view.width {
-      view.set(x, y, page.average(left + x * scale, top + y * scale, scale) else mounting)
+      paint = page.average(left + x * scale, top + y * scale, scale)
+      view.set(x, y, paint else opening.color_at(x, y))
     }
   }
 
@@ -44,6 +44,7 @@ pub fn draw(
   }
 
   cells.fill(edit frame, view, medium)
+  opening.write_hours(edit frame, scale, medium)
   pointer = pointer_cell(lens, frame.columns, frame.rows)
   frame.put(pointer.0, pointer.1, "▲", cells.style(rgb(0xffffff), rgb(0xb02828)))
 }

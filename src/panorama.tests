@@ -184,3 +184,67 @@ test "pennants cover no scene, stand only over flagged stages, and aren't there 
     }
   }
 }
+
+// Returns each word that's written on a frame, with the column of its middle.
+fn words_on(frame: tui.Frame) -> List<(Text, Int)> {
+  var found = List<(Text, Int)>()
+  for line in frame.text().lines() {
+    var word = ""
+    for column, glyph in (line + " ").char_list() {
+      if glyph is '0'..='9' | ':' {
+        word.push_char(glyph)
+      } else if not word.is_empty() {
+        found.push((copy word, column - (word.size + 1) / 2))
+        word = ""
+      }
+    }
+  }
+
+  found
+}
+
+test "on the mounting, each hour in view is written whole under the scene with that time" {
+  (zoom, size): (Zoom, (Int, Int)) = each(
+    (:town, (160, 41)),
+    (:town, (80, 19)),
+    (:town, (99, 20)),
+    (:town, (900, 22)),
+    (:street, (160, 41)),
+  )
+
+  medium = each(Medium.all)
+  var page = Picture(layout.width, layout.height)
+  page.fill(0, 0, page.width, page.height, rgb(0x808080))
+  for stage in [0, 4, 43, 44, 45, 46, 47, 48, 71] {
+    var frame = tui.Frame.new(size)
+    lens = Camera(stage, zoom)
+    draw(edit frame, page, lens, medium)
+    left = lens.corner(size.0, 2 * size.1).0
+    due = List.filled_by(18, i => i + 5).filter_map(hour => {
+      column = (layout.stage_center(4 * (hour - 5)) - left).floor_div(zoom.scale)
+      if 0 <= column < size.0 { ("{hour}:00", column) } else { none }
+    })
+
+    written = words_on(frame)
+    expect written.map(word => word.0) == due.map(word => word.0)
+    for at, (_, column) in due {
+      expect (written[at].1 - column).abs() <= if 2 <= column < size.0 - 2 { 0 } else { 2 }
+    }
+  }
+}
+
+test "the mounting and its hours take nothing from the picture, and no row of brocade is blank" {
+  var page = Picture(layout.width, layout.height), frame = tui.Frame.new((160, each(17..42)))
+  paint = rgb(0x808080)
+  page.fill(0, 0, page.width, page.height, paint)
+  draw(edit frame, page, Camera(30, :town), :full_color)
+  seen = eye.pixels(frame)
+  for x in 0..60 {
+    expect List.filled_by(seen.height, y => seen.at(x, y)).count(tone => tone == paint)
+      == layout.height / 6
+  }
+
+  for y in 0..frame.rows - 17 - 8 {
+    expect Set.of(List.filled_by(160, x => seen.at(x, y))).size > 1
+  }
+}

@@ -861,3 +861,15 @@ test "from furthest away, the baker's scenes have pennants, and → still goes f
   expect eye.find_pennants(screen.press(up)).size == 1
   expect eye.find_pennants(screen.press("s")).is_empty()
 }
+
+test "at 160 by 48, the furthest view has its hours, in use or adrift" {
+  var screen = Screen((160, 48))
+  if each(false, true) {
+    _ = screen.render()
+    expect screen.wait(2m).contains("A DAY ALONG THE SCROLL")
+  }
+
+  text = screen.render().text()
+  expect text.lines()
+    .any(row => row.replace("▀", " ").words().list() == ["5:00", "6:00", "7:00", "8:00"])
+}
