@@ -79,7 +79,7 @@ None.
   keypad.
 - The ▲ in the picture is under the scene that the clock, the caption and Space are about. In a window
   that's only 21 rows high there's no row for it, so up close it stands at that scene's left corner.
-  Anywhere else it tops a broad red wedge, which keeps clear of the scene.
+  Anywhere else it tops a broad wedge, which keeps clear of the scene.
 - Where the view is larger than the scroll, the ground is a silk mounting. If it has a whole row
   under the picture, each hour is written there, below the scene that has that time.
 - A window that's too small for a whole scene shows no question, and no key does anything there

@@ -186,8 +186,9 @@ pub fn find_pointer(frame: tui.Frame) -> Point? {
   for row, runs in frame.runs() {
     var column = 0
     for run in runs {
-      if run.text == "▲" and run.style.background == :rgb(0xb0, 0x28, 0x28) {
-        return Point { x: column, y: 2 * row }
+      if run.style.background == :rgb(0xb0, 0x28, 0x28)
+          and run.text.char_list().find('▲') is some(at) {
+        return Point { x: column + at, y: 2 * row }
       }
 
       column += run.text.char_count()

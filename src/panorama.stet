@@ -1,7 +1,7 @@
 // Puts the camera's view of the scroll on the terminal.
 import extra/tui
 import ./art
-import ./camera { Camera }
+import ./camera { Camera, Zoom }
 import ./cells { Medium }
 import ./color { ink, rgb }
 import ./layout { Stage }
@@ -13,6 +13,12 @@ const signs: [u8] = embed "art/signs.txt"
 
 // It's bright with a dark outline, so one or the other stands out from whatever is behind it.
 const pennant = art.drawing(signs, "pennant")
+
+const pointer_red = rgb(0xb02828)
+
+// The ▲ is the tip of this. Its white rim is for the night.
+const red_wedge = art.drawing(signs, "wedge", pointer_red)
+const black_wedge = art.drawing(signs, "wedge", ink)
 
 // From afar, each stage in `flagged` has a pennant.
 pub fn draw(
@@ -43,10 +49,13 @@ pub fn draw(
     }
   }
 
+  (column, row) = pointer_cell(lens, frame.columns, frame.rows)
+  wedge = if medium == :full_color { red_wedge } else { black_wedge }
+  view.stamp(wedge, column - wedge.width / 2, wedge_top(row, top, lens.zoom))
+
   cells.fill(edit frame, view, medium)
   opening.write_hours(edit frame, scale, medium)
-  pointer = pointer_cell(lens, frame.columns, frame.rows)
-  frame.put(pointer.0, pointer.1, "▲", cells.style(rgb(0xffffff), rgb(0xb02828)))
+  frame.put(column, row, "▲", cells.style(rgb(0xffffff), pointer_red))
 }
 
 // Returns the top left of a stage's pennant, in a view that has this many pixels. It stands on the
@@ -92,4 +101,11 @@ fn pointer_cell(lens: Camera, columns: Size, rows: Size) -> (Int, Int) {
   }
 
   ((layout.tableau_left(lens.stage) - left).floor_div(scale) - 1, rows - 1)
+}
+
+// Returns the row of pixels where the wedge starts, given the ▲'s row and the top of the view. It
+// leaves a pixel under the scene, so that it can't run into an outline or an arrow. A view that has
+// no room for it cuts it off.
+fn wedge_top(pointer_row: Int, top: Int, zoom: Zoom) -> Int {
+  max(2 * pointer_row, (layout.tableau_top + tableau.height - top).ceil_div(zoom.scale) + 1)
 }

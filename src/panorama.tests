@@ -1,6 +1,5 @@
 import colors
 import random
-import ./camera { Zoom }
 import ./cast { Cast, Person }
 import ./eye
 import ./samples
@@ -247,4 +246,29 @@ test "the mounting and its hours take nothing from the picture, and no row of br
   for y in 0..frame.rows - 17 - 8 {
     expect Set.of(List.filled_by(160, x => seen.at(x, y))).size > 1
   }
+}
+
+test "the ▲ is bolder wherever there's a row for it, and keeps clear of every scene" {
+  (zoom, medium, rows) = (each(Zoom.all), each(Medium.all), each(14..20))
+
+  // One of the wedge's two tones has to show, whether the street is light or dark.
+  var page = Picture(layout.width, layout.height), frame = tui.Frame.new((80, rows))
+  page.fill(0, 0, page.width, page.height, rgb(each(0x000000, 0xffffff)))
+  lens = Camera(30, zoom)
+  draw(edit frame, page, lens, medium)
+  pointer = eye.find_pointer(frame) else panic("there's no ▲")
+  (seen, top) = (eye.brightnesses(frame), lens.corner(80, 2 * rows).1)
+  var standing_out = 0
+  for y, row in seen {
+    for x, tone in row {
+      if (x == pointer.x and y / 2 == pointer.y / 2) or (tone - row[0]).abs() < 128 { continue }
+      if top + y * zoom.scale >= layout.height { continue }  // That's the mounting.
+      standing_out += 1
+      expect (x - pointer.x).abs() <= 5
+      expect top + (y - 1) * zoom.scale >= layout.tableau_top + tableau.height
+    }
+  }
+
+  expect (standing_out > 0) == (zoom != :close or rows > 14)
+  if zoom != :close { expect standing_out >= 16 }
 }

@@ -46,3 +46,10 @@ KyyKKK..
 KyKK....
 KyK.....
 KKK.....
+
+wedge
+...wcccw...
+..wcccccw..
+.wcccccccw.
+wcccccccccw
+wwwwwwwwwww
