@@ -33,6 +33,11 @@ pub type Action =
   | follow_selected
   | stop_following
 
+pub spec fn Action.is_about_following(self) -> Bool {
+  self is :open_whos_who | :select_previous | :select_next | :close_whos_who | :follow_selected
+    | :stop_following
+}
+
 const stages_per_hour = 4
 
 // The scroll is large, and the state is copied for each key, so the copies share it.
@@ -52,6 +57,9 @@ pub type Kiosk {
   // The question that's open, and each that's still to come, is about the scroll on show.
   claim @hunt.question.is_about(@scroll.day)
   claim every posed in @unasked { posed.is_about(@scroll.day) }
+  // Only someone who is on this scroll is ever selected or followed.
+  claim if @selected is some(who) { roster.is_listed(@scroll.day, who) }
+  claim if @followed is some(who) { roster.is_listed(@scroll.day, who) }
 
 // However the kiosk came to be in this state, the question's whole trail is in the picture.
 pub proof fn whole_trail_is_on_show(state: Kiosk, stage: Stage) {
@@ -78,6 +86,26 @@ pub proof fn lost_thing_is_unmistakable(state: Kiosk, stage: Stage, seen: Thing)
       and move.to is :resting(_) {
     seen == posed.thing and stage == first.stage
   }
+}
+
+// Two visitors to one scroll who stand in the same place meet the same people and stop at the same
+// scenes, whatever their questions are, and however far they've traced them. This is only here to
+// be proved, since a lemma can't call `act`.
+pub fn following_gives_nothing_away(take one: Kiosk, take other: Kiosk, action: Action) -> Bool {
+  claim result
+
+  if action is :hint | :back_to_trail | :next_question or not one.sees_the_same_as(other) {
+    return true
+  }
+
+  one.act(action)
+  other.act(action)
+  one.sees_the_same_as(other)
+}
+
+fn Kiosk.sees_the_same_as(self, other: Kiosk) -> Bool {
+  (@scroll.day.scenes, @camera, @selected, @followed)
+    == (other.scroll.day.scenes, other.camera, other.selected, other.followed)
 }
 
 // Paints a scroll, and opens on its first question with the whole town in view.
@@ -137,6 +165,61 @@ pub fn Kiosk.act(edit self, action: Action) {
     @camera.stage == clue.stage and @camera.zoom == :close
   }
 
+  // While someone is followed, an arrow goes to their nearest scene on its side. If there's none,
+  // the following ends, and it takes its ordinary stride.
+  spec scenes = (old self).scroll.day.scenes
+  spec from = old @camera.stage
+  spec stride = old @camera.zoom.stride
+  claim if action is :earlier | :later { @camera.zoom == old @camera.zoom }
+  claim if action == :later and old @followed is some(who) {
+    if any stage in from + 1..scenes.size { scenes[stage].has(who) } {
+      @followed == who
+        and @camera.stage > from
+        and scenes[@camera.stage].has(who)
+        and every stage in from + 1..@camera.stage { not scenes[stage].has(who) }
+    } else {
+      @followed is none and @camera.stage == min(from + stride, scenes.size - 1)
+    }
+  }
+
+  claim if action == :earlier and old @followed is some(who) {
+    if any stage in 0..from { scenes[stage].has(who) } {
+      @followed == who
+        and @camera.stage < from
+        and scenes[@camera.stage].has(who)
+        and every stage in @camera.stage + 1..from { not scenes[stage].has(who) }
+    } else {
+      @followed is none and @camera.stage == max(from - stride, 0)
+    }
+  }
+
+  // Choosing someone stays at this scene if they're in it, and otherwise goes to their first.
+  claim if action == :follow_selected and old @selected is some(who) {
+    @followed == who
+      and @selected is none
+      and @camera.zoom == :close
+      and scenes[@camera.stage].has(who)
+      and if scenes[from].has(who) {
+        @camera.stage == from
+      } else {
+        every stage in 0..@camera.stage { not scenes[stage].has(who) }
+      }
+  }
+
+  // No other action starts or ends a following, apart from stopping and a new question.
+  claim if action == :stop_following { @followed is none }
+  claim if action is not :earlier | :later | :follow_selected | :stop_following | :next_question {
+    @followed == old @followed
+  }
+
+  // The who's who and stopping cost a visitor nothing, and only choosing someone moves the camera.
+  claim if action.is_about_following() {
+    @hunt.question == before.question
+      and @hunt.traced_count == before.traced_count
+      and @hunt.ruled_out == before.ruled_out
+      and (action == :follow_selected or @camera == old @camera)
+  }
+
   @action_count += 1
   match action {
     :earlier => @step(-1)
@@ -164,6 +247,8 @@ pub fn Kiosk.act(edit self, action: Action) {
 
 // The visitor has walked away, so the next one gets a fresh question.
 pub fn Kiosk.leave_unattended(edit self) {
+  claim @selected is none and @followed is none
+
   @ask_next()
   @camera = Camera(0, :town)
   @is_unattended = true
@@ -182,10 +267,16 @@ pub spec fn Kiosk.has_just_opened(self) -> Bool {
     and @hunt.outcome == :not_tried
     and @hunt.traced_count == 0
     and @hunt.ruled_out.is_empty()
+    and @selected is none
+    and @followed is none
 }
 
 // The scenes of whoever is followed, which the ribbon and the picture flag.
 pub fn Kiosk.flagged(self) -> List<Stage> {
+  claim every stage in 0..story.scene_count {
+    result.has(stage) == (@followed is some(who) and @scroll.day.scenes[stage].has(who))
+  }
+
   who = @followed else return []
   roster.sightings(@scroll.day, who).map(stage => Stage(stage))
 }
@@ -222,6 +313,8 @@ fn Kiosk.step(edit self, direction: roster.Direction) {
 }
 
 fn Kiosk.follow(edit self, who: Place) {
+  proved require roster.is_listed(@scroll.day, who)
+
   is_here = @scroll.day.scenes[@camera.stage].has(who)
   @look_closely(if is_here { @camera.stage } else { roster.sightings(@scroll.day, who)[0] })
   @selected = none

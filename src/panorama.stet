@@ -61,6 +61,20 @@ pub fn draw(
 // Returns the top left of a stage's pennant, in a view that has this many pixels. It stands on the
 // middle of the scene, but moves along its stage if the edge of the view would cut it off.
 fn pennant_corner(stage: Stage, lens: Camera, width: Size, height: Size) -> (Int, Int) {
+  proved require lens.zoom != :close
+  spec corner = lens.corner(width, height)
+  spec x = corner.0 + result.0 * lens.zoom.scale
+  spec y = corner.1 + result.1 * lens.zoom.scale
+
+  // All of it is over its own stage, and above every scene.
+  claim stage * layout.stage_width
+    <= x
+    <= (stage + 1) * layout.stage_width - pennant.width * lens.zoom.scale
+  claim y + pennant.height * lens.zoom.scale <= layout.tableau_top
+
+  // No view that holds a scene cuts off its top.
+  claim if height >= tableau.height { result.1 >= 0 }
+
   scale = lens.zoom.scale
   (left, top) = lens.corner(width, height)
   first = (stage * layout.stage_width - left).floor_div(scale)
@@ -107,5 +121,7 @@ fn pointer_cell(lens: Camera, columns: Size, rows: Size) -> (Int, Int) {
 // leaves a pixel under the scene, so that it can't run into an outline or an arrow. A view that has
 // no room for it cuts it off.
 fn wedge_top(pointer_row: Int, top: Int, zoom: Zoom) -> Int {
+  claim top + (result - 1) * zoom.scale >= layout.tableau_top + tableau.height
+
   max(2 * pointer_row, (layout.tableau_top + tableau.height - top).ceil_div(zoom.scale) + 1)
 }

@@ -52,6 +52,7 @@ pub fn rightmost_in(shown: Scene) -> Place {
 
 // Returns the stage of each scene that shows someone, from dawn to night.
 pub fn sightings(today: Day, who: Place) -> List<Size> {
+  claim result.size == today.scenes.count(shown => shown.has(who))
   claim every stage in result { stage < today.scenes.size and today.scenes[stage].has(who) }
   claim every stage, shown in today.scenes { not shown.has(who) or result.has(stage) }
   claim every i in 0..result.size {

@@ -60,7 +60,10 @@ pub fn introduce(selected: Place, painted: Scroll) -> Text {
 
 // Says who is followed, and which of their scenes is at `stage`, if any is.
 pub fn following(followed: Place, painted: Scroll, stage: Stage) -> Text {
+  claim result.size <= line_width / 2  // The keys take the other half.
+
   stages = roster.sightings(painted.day, followed)
+  prove stages.size <= 72
   count = if stages.find(stage) is some(at) { ", {at + 1} of {stages.size}" } else { "" }
   "Following the {followed.name()}{count}"
 }
