@@ -83,3 +83,15 @@ test "a seed keeps its first scroll's scenes, hats, questions and choices" {
 
   expect crc.crc32(0, record) == 1_377_009_333
 }
+
+test "the who's who and following leave a seed's later scrolls and questions as they were" {
+  var browsing = Kiosk(random.new(1)), plain = Kiosk(random.new(1))
+  for _ in 0..17 {
+    for action in [Action.open_whos_who, :select_next, :follow_selected, :later, :next_question] {
+      browsing.act(action)
+    }
+
+    plain.act(:next_question)
+    expect browsing.hunt == plain.hunt and browsing.scroll.day.scenes == plain.scroll.day.scenes
+  }
+}

@@ -91,6 +91,17 @@ test "Ctrl-Z hands the terminal back, and Ctrl-C quits, even adrift or in a smal
   expect Stdout.out.utf8_lossy().count("\x1b[?1049l") == 2
 }
 
+test "Ctrl-Z and Ctrl-C work in the who's who, which is still there afterward" {
+  run_as_written()
+  Stdin.after(1s, "w")
+  Stdin.after(2s, "\x1a")
+  Stdin.after(3s, "\x03")
+  expect main() == 130
+  [_, resumed, _] = Stdout.out.utf8_lossy().split_text("\x1b[?1049l").map(part => copy part)
+    else panic("it leaves twice")
+  expect resumed.contains("WHO'S WHO")
+}
+
 test "the terminal is put back after SIGTERM" {
   run_as_written()  // If the signal were lost, the program would rightly keep running.
   Signals.after(1s, :term)

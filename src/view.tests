@@ -563,7 +563,7 @@ test "in a window that's too small, H and N do nothing, and Q quits" {
   expect screen.session.has_quit()
 }
 
-type Situation = in_use | drifting | cramped
+type Situation = in_use | choosing | following | drifting | cramped
 
 data Outcome { shown: Text, search: Hunt, lens: Camera, action_count: Int, has_quit: Bool }
 
@@ -573,6 +573,8 @@ fn outcome_of(key: Char, situation: Situation, opening: Kiosk) -> Outcome {
   _ = screen.press("h " + right)
   match situation {
     :in_use => {}
+    :choosing => _ = screen.press("w")
+    :following => _ = screen.press("w ")
     :drifting => expect screen.wait(2m).contains("A DAY ALONG THE SCROLL")
     :cramped => screen.session.resize((80, 20))
   }
@@ -872,4 +874,37 @@ test "at 160 by 48, the furthest view has its hours, in use or adrift" {
   text = screen.render().text()
   expect text.lines()
     .any(row => row.replace("▀", " ").words().list() == ["5:00", "6:00", "7:00", "8:00"])
+}
+
+// Who is in a scene is decided from the screen's pixels, and not by `Scene.has`.
+test "following stops at just the scenes in which an eye sees them, in both directions" (
+  seed: Int,
+) {
+  set_time_limit(120s)
+  var screen = Screen((60, 30), seed)
+  people = screen.state.scroll.cast
+  _ = screen.press(
+    "n".repeat(seed.floor_mod(8)) + up + up + home + "w" + right.repeat(seed.floor_mod(15))
+  )
+  who = screen.state.selected else panic("it's open")
+  var times = List<Text>(), frame = screen.press("w")
+  for stage in 0..72 {
+    if eye.places(eye.pixels(frame), people).has(who) { times.push(layout.clock(stage)) }
+    frame = screen.press(right)
+  }
+
+  _ = screen.press(home + "w" + right.repeat(seed.floor_mod(15)))
+  screen.session.resize((80, 24))
+  expect introduction(screen.render()).contains(" is in {times.size} scene")
+  _ = screen.press(" " + down.repeat(seed.floor_mod(3)))
+  stops = List.filled_by(
+    times.size,
+    at => "{times[at]} Following the {who.name()}, {at + 1} of {times.size}",
+  )
+  for at, stop in stops {
+    expect screen.whereabouts_after(if at == 0 { "" } else { right }) == stop
+  }
+
+  for stop in stops.reversed()[1..] { expect screen.whereabouts_after(left) == stop }
+  expect not screen.whereabouts_after(left).contains("Following")
 }

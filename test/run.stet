@@ -12,7 +12,8 @@ fn wait_for(terminal: net.Conn, edit screen: tui.Pane, text: Str) {
   }
 }
 
-// Traces a handover, answers, goes on through a whole scroll's questions, and quits.
+// Traces a handover, follows the donkey, answers, goes on through a whole scroll's questions, and
+// quits.
 fn visit(columns: u16, rows: u16) {
   program = Env.get("PROGRAM") else panic("PROGRAM isn't set")
   options = exec.Start {
@@ -32,6 +33,10 @@ fn visit(columns: u16, rows: u16) {
     ("++ ", "Not here. Walk ← and press Space where the key leaves the baker."),
     ("\x1b[D", "Press Space where the key leaves the baker."),
     ("h ", "baker → donkey → ?"),
+    ("w", "► donkey ◄"),
+    (" --", "Following the donkey, 1 of 6"),
+    ("\x1b[C", "Following the donkey, 2 of 6"),
+    ("s", "w who  q quit"),
     ("1", "Right, the roofer!"),
     ("nnnnnnnn", "There are two keys in town."),
   ]
