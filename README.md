@@ -10,6 +10,10 @@ thing in town, so the way to know is to follow it from hand to hand. The line un
 says what to look for. It points the way when a question opens and after Space up close, but not as
 you walk.
 
+The who's who introduces everyone on the scroll, and lets you follow one of them. The arrows then go
+from one of their scenes to the next, the ribbon under the picture has a ⚑ for each, and from afar
+each has a pennant.
+
     stet build
     tmp/main              # a new town each time
     tmp/main --seed 1     # the same towns and questions each time
@@ -19,7 +23,7 @@ It needs a UTF-8 terminal of at least 80 by 21 (or 56 by 28), and looks best in 
 
 | Key | What it does |
 |-|-|
-| ← → | Walk along the street |
+| ← → | Walk along the street, or go to the nearest scene of whoever you're following |
 | Page Up, Page Down | Go an hour back or ahead |
 | Home, End | Go to dawn or to night |
 | ↑ ↓, or + - | Zoom in or out |
@@ -28,10 +32,12 @@ It needs a UTF-8 terminal of at least 80 by 21 (or 56 by 28), and looks best in 
 | h | Go to the next handover, as a hint |
 | b | Go back to the last handover that you marked |
 | n | Ask the next question |
+| w | Open or close the who's who. There, ← and → select, and Space or Enter follows |
+| s | Stop following |
 | q | Quit |
 | Ctrl-C, Ctrl-Z | Quit or suspend, for the staff |
 
-H, B, N and Q do just what h, b, n and q do, so Caps Lock makes no difference.
+H, B, N, W, S and Q do just what their small letters do, so Caps Lock makes no difference.
 
 **Keep q, Q, Ctrl-C and Ctrl-Z from the public.** Each takes the kiosk off the screen, even while it
 drifts or its window is too small.
@@ -70,11 +76,25 @@ drifts or its window is too small.
   that stays at the same scene leaves the remark, unless it marks, answers or changes the question.
 - **Walking gives nothing away.** The advice has the same words and color whichever scene a visitor
   moves to, and keeps them as they move on.
-- **Lines are short.** No caption, question, advice or trail is more than 80 characters long.
+- **The who's who is complete.** It has each townsperson, barrow, cart or donkey that's in a scene,
+  and nobody else. Only one of those is ever selected or followed.
+- **Following misses no scene.** Choosing someone stays at the same scene if they're in it, and
+  otherwise goes to their first, up close. At any zoom, an arrow then goes to their nearest scene on
+  its side. If there's none, the following ends and it takes its ordinary step. Stopping, a new
+  question and leaving the kiosk end it too, and no other key does but choosing someone else.
+- **Following gives nothing away, and costs nothing.** The scenes that are flagged are just those
+  that have the followed one in them. Who is selected and where an arrow stops don't depend on the
+  question, or on how much of it is traced. The who's who and stopping never change the question,
+  the trail or the crosses.
+- **The marks hide no scene.** A pennant's place is over its own stage and above every scene, and
+  the wedge under the ▲ starts below them.
+- **Lines are short.** No caption, question, advice, trail or line about the selected one is more
+  than 80 characters long.
 
-The proofs stop at the kiosk's state, the scroll's pixels, the cell for the ▲ and the text of a line.
-None is about putting those on the terminal, or about what a drawing or a sentence means. Apart from
-making up a day and posing its questions, they're about calls that don't panic.
+The proofs stop at the kiosk's state, the scroll's pixels, the places for the ▲ and the pennants,
+and the text of a line. None is about putting those on the terminal, or about what a drawing or a
+sentence means. Apart from making up a day and posing its questions, they're about calls that don't
+panic.
 
 ## What's only tested
 - That a scene's drawing shows the right people and things, each going the right way, and that its
@@ -97,6 +117,12 @@ making up a day and posing its questions, they're about calls that don't panic.
 - That an owner who has lost their thing may still get its twin, and keep, give, sell or trade it.
 - That neighboring scenes differ in both their pixels and their captions (on 300 days).
 - That a seed's first scroll is made up again only if it's faulty (on the first 120 seeds).
+- That following stops at just the scenes whose pixels show that one, and that the counts on the
+  screen are right, on generated seeds. The proofs take a scene's word for who is in it.
+- The order of the who's who, whom it opens on, and that every scene has someone for it to open on.
+  That its portraits are whole and named, that a page is full, and that the selected one is marked.
+- That the ribbon's flags and the pennants reach the screen, and that a pennant can be spotted at
+  every hour in every color mode. That the ▲ has its wedge, and the mounting its hours.
 - The light, keys and timers, and that every capital does what its small letter does.
 - That painting the town and drawing the screen don't panic. Their arithmetic and their lookups of
   drawings are checked at run time.
@@ -104,8 +130,10 @@ making up a day and posing its questions, they're about calls that don't panic.
 ## Where things are in src/
 | Modules | Their job |
 |-|-|
-| cast, scene, day, story | Who's who, and what happens in a day. story_proof says why making one up can't fail |
+| cast, scene, day, story | The townspeople, and what happens in a day. story_proof says why making one up can't fail |
 | color, picture, art, figure, tableau | Pixels, and scenes up close. The drawings are in art/ |
 | layout, daylight, sky, buildings, crowd, river, town, scroll | Painting the scroll |
 | trail, question, hunt, words | Questions, and a visitor's progress |
-| kiosk, advice, camera, cells, panorama, ribbon, view, main | The screen and the keys |
+| roster, gallery | Who can be followed and in which scenes, and the who's who's page of portraits |
+| cells, panorama, mounting, ribbon | Putting the scroll on the terminal |
+| kiosk, advice, camera, view, main | The screen and the keys |
