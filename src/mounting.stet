@@ -24,6 +24,10 @@ pub fn Opening.new(left: Int, top: Int, scale: Int) -> Opening {
   }
 }
 
+pub fn Opening.contains(self, x: Int, y: Int) -> Bool {
+  @left <= x < @right and @top <= y < @bottom
+}
+
 // Going outward from the picture come a line of ink, a band of plain silk, a gold cord and brocade.
 pub fn Opening.color_at(self, x: Int, y: Int) -> Color {
   depth = max(max(@left - x, x - @right + 1), max(@top - y, y - @bottom + 1))

@@ -34,8 +34,13 @@ pub fn draw(
   opening = Opening(left, top, scale)
   for y in 0..view.height {
     for x in 0..view.width {
-      paint = page.average(left + x * scale, top + y * scale, scale)
-      view.set(x, y, paint else opening.color_at(x, y))
+      paint = if opening.contains(x, y) {
+        page.average(left + x * scale, top + y * scale, scale) else panic("the scroll has no holes")
+      } else {
+        opening.color_at(x, y)
+      }
+
+      view.set(x, y, paint)
     }
   }
 
