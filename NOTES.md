@@ -1,14 +1,20 @@
 # Notes
 
 ## Open questions
-None.
+- **Is it right that `--until` leaves questions out?** The ticket doesn't say what becomes of a trail
+  that runs on into the hours that are rolled up. Rule 4 forbids asking about it, so it's left out,
+  even if it's the baker's key. A scroll that's left with no question is passed over, so a seed may
+  open on a later one of its scrolls than it does without the option.
+- **Should "By night…" have other words with `--until`?** It's still true of the day, but the night
+  itself may be rolled up. The words are unchanged.
 
 ## Rules that must always hold
 1. Each object has exactly one holder or resting place at a time.
 2. An object never changes hands out of sight: every handover is pictured on the scroll.
 3. No two people in a question look alike up close. To look alike is to share a hat or a bundle.
    Colors don't count, since not every visitor or terminal can tell them apart.
-4. I'm only asked a question if I can see its whole trail on the scroll.
+4. I'm only asked a question if I can see its whole trail on the scroll. What's rolled up can't be
+   seen.
 5. If I follow the pictures from hand to hand, I reach the answer that the kiosk accepts, and it's
    one of the choices.
 6. Moving right is always later in the day, from dawn to night.
@@ -20,14 +26,19 @@ None.
     kind.
 11. A step to a neighboring scene always brings me to a different one.
 12. Caps Lock makes no difference to what a key does.
-13. When I follow someone from their first scene, → takes me through every scene that shows them, in
-    order, and no other, up to their last. ← does the same backward.
+13. When I follow someone from their first scene, → takes me through every scene on show that has
+    them, in order, and no other, up to their last. ← does the same backward.
 14. Following gives nothing away: its marks, counts and stops are the same whichever question is
     open, and single out no handover.
 15. Opening the who's who, choosing someone and stopping never change my question, trail or crosses.
+16. With `--until`, no scene later than that hour is ever on the screen, and ▲ never passes it.
+17. Without `--until`, every seed keeps its scrolls and questions.
 
 ## Other rules
 - A scroll has 72 scenes, a quarter of an hour apart, from 5:00 to 22:45. Everyone is in at least two.
+- With `--until H`, the scene at H:00 is the last on show, on every scroll of the run. Nothing is
+  repainted. The keys stop there, the drift starts again at dawn from there, and the ribbon spreads
+  what's on show over its whole width.
 - No two neighboring scenes are the same, but a scene may come again further along. So a key that
   passes several may land on one like the scene that it left. An arrow passes two from furthest
   away, and any number while following.
@@ -41,7 +52,11 @@ None.
 - Whoever holds a thing is always pictured with it. A caption never says whose it is.
 - A scroll has one question for each thing: where it ended up, or whose it was at dawn. The first is
   always about the baker's lost key. After the last, a new scroll is painted.
-- One wrong choice is always the answer for the thing's twin.
+- With `--until`, a question is left out if any of its handovers is rolled up, and a scroll that has
+  none left is passed over. The rest keep their order, words, choices and answers. One that's traced
+  back toward dawn opens on the last scene on show that has its thing.
+- One wrong choice is always the answer for the thing's twin, even if the twin gets there in a scene
+  that's rolled up.
 - Handovers are marked in order, but a visitor may answer without marking any. A wrong answer is
   crossed off, and costs nothing. The right one reveals the whole trail.
 - When a question opens, and after Space up close, the advice has an arrow from the scene at ▲ toward
@@ -53,9 +68,9 @@ None.
 - Once they've gone, the advice says only what to look for, in the usual color, or that the trail is
   complete. Until the first try, it also warns that there are two of the thing.
 - The who's who has the twelve townspeople in alphabetical order, then the barrow, the cart and the
-  donkey, leaving out any that the scroll never shows. Each is named, and drawn as on the scroll up
+  donkey, leaving out any that's in no scene on show. Each is named, and drawn as on the scroll up
   close, without a key, fan, book or teapot. A line gives the selected one's name, hat if any, and
-  number of scenes.
+  number of scenes. Here and while following, only the scenes on show count.
 - It shows as many as fit whole, a page at a time. The selected one is always among them, and is
   marked even without colors. The last page reaches back into the one before, so that it's full too.
 - It opens on whichever of them stands furthest right in the scene at ▲. ← and → wrap round. Another
@@ -80,8 +95,8 @@ None.
 - The ▲ in the picture is under the scene that the clock, the caption and Space are about. In a window
   that's only 21 rows high there's no row for it, so up close it stands at that scene's left corner.
   Anywhere else it tops a broad wedge, which keeps clear of the scene.
-- Where the view is larger than the scroll, the ground is a silk mounting. If it has a whole row
-  under the picture, each hour is written there, below the scene that has that time.
+- Where the view is larger than the stretch on show, the ground is a silk mounting. If it has a whole
+  row under the picture, each hour on show is written there, below the scene that has that time.
 - A window that's too small for a whole scene shows no question, and no key does anything there
   but quit or suspend.
 - With 256 colors the picture is in color, and every outline and arrow of a scene stands out from the
