@@ -170,7 +170,7 @@ fn show_caption(state: Kiosk) {
   caption = if state.camera.zoom == :close {
     words.caption(state.scroll.day.scenes[state.camera.stage], state.scroll.cast)
   } else {
-    "Press ↑ to come closer, and see who's who."
+    "Press ↑ to come closer, and see what they're doing."
   }
 
   line(caption, tui.Style { italic: true })

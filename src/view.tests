@@ -60,6 +60,12 @@ test "an arrow passes two scenes from furthest away, and one from nearer" {
   }
 }
 
+test "from afar, the line under the ribbon says what coming closer is for" {
+  var screen = Screen()
+  expect screen.render().text().lines()[20].trim()
+    == "Press ↑ to come closer, and see what they're doing."
+}
+
 test "from afar, h and b each show their handover up close" {
   var screen = Screen()
   dropped = "The baker (winged cap) drops a key in the donkey's basket."
