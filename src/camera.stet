@@ -1,6 +1,5 @@
 // Which part of the scroll a visitor is looking at.
 import ./layout { Stage }
-import ./story
 import ./tableau
 
 // `scale` is how many of the scroll's pixels go across one on the screen, and `stride` is how many
@@ -12,16 +11,28 @@ pub table Zoom | scale: Int | stride: Int | closer: Zoom | further: Zoom {
 }
 
 // `x` is the column of the scroll in the middle of the view. It glides toward `stage`.
-pub type Camera { pub stage: Stage, pub zoom: Zoom, pub readonly x: Int }
+pub type Camera {
+  pub readonly stage: Stage,
+  pub zoom: Zoom,
+  pub readonly x: Int,
+  pub readonly last: Stage,  // The street ends after this, and the rest of the scroll is rolled up.
+}
+  claim @stage <= @last
 
-pub fn Camera.new(stage: Stage, zoom: Zoom) -> Camera {
-  Camera { stage, zoom, x: layout.stage_center(stage) }
+pub fn Camera.new(stage: Stage, zoom: Zoom, last: Stage = layout.last_stage) -> Camera {
+  proved require stage <= last
+
+  Camera { stage, zoom, x: layout.stage_center(stage), last }
 }
 
-// Returns where a pan by some stages would end. It stops at either end of the scroll.
-pub fn Camera.stage_after(self, stages: Int) -> Stage {
-  (@stage + stages).clamp(0, story.scene_count - 1)
+pub fn Camera.head_for(edit self, stage: Stage) {
+  proved require stage <= @last
+
+  @stage = stage
 }
+
+// Returns where a pan by some stages would end. It stops at either end of the street.
+pub fn Camera.stage_after(self, stages: Int) -> Stage { (@stage + stages).clamp(0, @last) }
 
 pub fn Camera.is_gliding(self) -> Bool { @x != layout.stage_center(@stage) }
 
@@ -31,9 +42,9 @@ pub fn Camera.glide(edit self) {
   @x += distance.sign() * distance.abs().ceil_div(3)
 }
 
-// Moves one pixel of the screen toward night, and starts again at dawn after that.
+// Moves one pixel of the screen toward night, and starts again at dawn where the street ends.
 pub fn Camera.drift(edit self) {
-  @x = (@x + @zoom.scale) % layout.width
+  @x = (@x + @zoom.scale) % layout.width_through(@last)
   @stage = @x / layout.stage_width
 }
 
@@ -52,7 +63,7 @@ pub fn Camera.corner(self, width: Size, height: Size) -> (Int, Int) {
 
   scale = @zoom.scale
   (across, down) = (width * scale, height * scale)
-  left = keep_on_scroll(@x - across / 2, across, layout.width)
+  left = keep_on_scroll(@x - across / 2, across, layout.width_through(@last))
 
   // The scene is in the middle, unless that would take the two pixels under it from the pointer.
   spare = down - tableau.height
@@ -72,11 +83,12 @@ fn keep_on_scroll(start: Int, view_size: Int, scroll_size: Int) -> Int {
 test "panning stops at both ends" {
   expect Camera(1, :town).stage_after(-2) == 0
   expect Camera(0, :town).stage_after(500) == 71
+  expect Camera(59, :town, last: 60).stage_after(2) == 60
 }
 
 test "a glide comes to rest within 25 steps" (from: Stage, to: Stage) {
   var lens = Camera(from, :close)
-  lens.stage = to
+  lens.head_for(to)
   for _ in 0..25 { lens.glide() }
   expect not lens.is_gliding()
 }
@@ -89,4 +101,14 @@ test "a drift passes every stage, and comes round to dawn" {
   }
 
   expect seen.size == 72 and lens == Camera(0, :town)
+}
+
+test "a drift comes round to dawn from the last stage on show" (last: Stage) {
+  var lens = Camera(0, :town, last), seen = Set<Int>()
+  for _ in 0..(last + 1) * 12 {
+    lens.drift()
+    seen.add(lens.stage)
+  }
+
+  expect seen.size == last + 1 and lens == Camera(0, :town, last)
 }

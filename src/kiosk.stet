@@ -295,7 +295,7 @@ pub fn Kiosk.animate(edit self) {
 
 fn Kiosk.go_to(edit self, stage: Stage) {
   if stage != @camera.stage { @hunt.leave_scene() }
-  @camera.stage = stage
+  @camera.head_for(stage)
 }
 
 fn Kiosk.walk(edit self, stages: Int) { @go_to(@camera.stage_after(stages)) }

@@ -5,6 +5,8 @@ import ./tableau
 
 pub type Stage = Int where 0 <= it < story.scene_count
 
+pub const last_stage = story.scene_count - 1
+
 pub const stage_width = 72
 pub const width = story.scene_count * stage_width
 pub const height = 204
@@ -21,6 +23,9 @@ const dawn_minute = 5 * 60
 const minutes_per_stage = 15
 
 pub fn stage_center(stage: Stage) -> Int { stage * stage_width + stage_width / 2 }
+
+// How wide the street is from dawn to the end of a stage.
+pub fn width_through(last: Stage) -> Int { (last + 1) * stage_width }
 
 pub fn tableau_left(stage: Stage) -> Int { stage_center(stage) - tableau.width / 2 }
 

@@ -1,25 +1,24 @@
-// The silk that the scroll is mounted on, which shows if the view is larger than the scroll. It's
-// measured in the screen's pixels, so it looks the same at every zoom.
+// The silk that the scroll is mounted on, which shows if the view is larger than the stretch on
+// show. It's measured in the screen's pixels, so it looks the same at every zoom.
 import extra/tui
 import ./cells { Medium }
 import ./color { Color, ink, rgb }
-import ./layout
-import ./story
+import ./layout { Stage }
 
 const gold = rgb(0xc8a458)
 const plain_silk = rgb(0xf6eecc)
 const brocade = rgb(0x1c3840)
 const thread = rgb(0x38585c)
 
-// The pixels of a view that the scroll covers. The ends are just past it.
+// The pixels of a view that the stretch on show covers. The ends are just past it.
 pub data Opening { left: Int, top: Int, right: Int, bottom: Int }
 
-// Takes the point of the scroll at the top left of the view.
-pub fn Opening.new(left: Int, top: Int, scale: Int) -> Opening {
+// Takes the point of the scroll at the top left of the view, and the last stage on show.
+pub fn Opening.new(left: Int, top: Int, scale: Int, last: Stage) -> Opening {
   Opening {
     left: (-left).floor_div(scale),
     top: (-top).floor_div(scale),
-    right: (layout.width - left).ceil_div(scale),
+    right: (layout.width_through(last) - left).ceil_div(scale),
     bottom: (layout.height - top).ceil_div(scale),
   }
 }
@@ -50,11 +49,11 @@ fn brocade_at(x: Int, y: Int) -> Color {
 }
 
 // Writes each hour under the scene that has that time, if a whole row is free for it.
-pub fn Opening.write_hours(self, edit frame: tui.Frame, scale: Int, medium: Medium) {
+pub fn Opening.write_hours(self, edit frame: tui.Frame, scale: Int, last: Stage, medium: Medium) {
   row = min(@bottom / 2 + 1, frame.rows - 1)
   if 2 * row < @bottom { return }
 
-  for stage in 0..story.scene_count {
+  for stage in 0..=last {
     middle = @left + layout.stage_center(stage) / scale
     if layout.stage_minute(stage) % 60 != 0 or not 0 <= middle < frame.columns { continue }
 

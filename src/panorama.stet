@@ -3,7 +3,7 @@ import extra/tui
 import ./art
 import ./camera { Camera, Zoom }
 import ./cells { Medium }
-import ./color { ink, rgb }
+import ./color { Color, ink, rgb }
 import ./layout { Stage }
 import ./mounting { Opening }
 import ./picture { Picture }
@@ -31,11 +31,11 @@ pub fn draw(
   var view = Picture(frame.columns, 2 * frame.rows)
   scale = lens.zoom.scale
   (left, top) = lens.corner(view.width, view.height)
-  opening = Opening(left, top, scale)
+  opening = Opening(left, top, scale, lens.last)
   for y in 0..view.height {
     for x in 0..view.width {
       paint = if opening.contains(x, y) {
-        page.average(left + x * scale, top + y * scale, scale) else panic("the scroll has no holes")
+        color_seen(page, lens, left + x * scale, top + y * scale)
       } else {
         opening.color_at(x, y)
       }
@@ -59,8 +59,16 @@ pub fn draw(
   view.stamp(wedge, column - wedge.width / 2, wedge_top(row, top, lens.zoom))
 
   cells.fill(edit frame, view, medium)
-  opening.write_hours(edit frame, scale, medium)
+  opening.write_hours(edit frame, scale, lens.last, medium)
   frame.put(column, row, "▲", cells.style(rgb(0xffffff), pointer_red))
+}
+
+// Returns the screen's pixel for the square of the scroll that has this point at its top left.
+fn color_seen(page: Picture, lens: Camera, x: Int, y: Int) -> Color {
+  // Nothing that's rolled up gets into the picture, even as part of a blur.
+  proved require x + lens.zoom.scale <= (lens.last + 1) * layout.stage_width
+
+  page.average(x, y, lens.zoom.scale) else panic("the scroll has no holes")
 }
 
 // Returns the top left of a stage's pennant, in a view that has this many pixels. It stands on the

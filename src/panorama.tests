@@ -272,3 +272,33 @@ test "the ▲ is bolder wherever there's a row for it, and keeps clear of every 
   expect (standing_out > 0) == (zoom != :close or rows > 14)
   if zoom != :close { expect standing_out >= 16 }
 }
+
+test "the street ends after the last stage on show, and the rest of the view is the mounting" {
+  (zoom, size) = (each(Zoom.all), each((56, 15), (81, 17), (160, 41), (701, 22), (4_601, 14)))
+  last = each(48, 52, 68)
+  (shown, rolled_up) = (rgb(0x808080), rgb(0xff00ff))
+  var page = Picture(layout.width, layout.height), other = Picture(layout.width, layout.height)
+  page.fill(0, 0, page.width, page.height, shown)
+  other.fill(0, 0, page.width, page.height, rolled_up)
+  other.fill(0, 0, (last + 1) * 72, page.height, shown)
+  for stage in [0, last - 3, last - 1, last] {
+    var frame = tui.Frame.new(size), again = tui.Frame.new(size)
+    draw(edit frame, page, Camera(stage, zoom, last), :full_color)
+    draw(edit again, other, Camera(stage, zoom, last), :full_color)
+    expect frame.runs() == again.runs()
+
+    seen = eye.pixels(frame)
+    row = List.filled_by(seen.width, x => seen.at(x, seen.height / 2 - 2))
+    expect row.count(tone => tone == shown) == min(size.0, (last + 1) * 72 / zoom.scale)
+    expect not row.has(none)
+  }
+}
+
+test "no hour that's rolled up is written on the mounting" {
+  (zoom, size): (Zoom, (Int, Int)) = each((:town, (900, 22)), (:street, (1_800, 41)))
+  hour = each(17..=22)
+  var page = Picture(layout.width, layout.height), frame = tui.Frame.new(size)
+  page.fill(0, 0, page.width, page.height, rgb(0x808080))
+  draw(edit frame, page, Camera(0, zoom, last: 4 * (hour - 5)), each(Medium.all))
+  expect words_on(frame).map(word => word.0) == List.filled_by(hour - 4, i => "{i + 5}:00")
+}
