@@ -162,7 +162,15 @@ fn show_scroll(state: Kiosk, medium: Medium) {
       "{layout.clock(stage)} {daylight.name_at(layout.stage_center(stage))}",
       width: :fixed(16),
     )
-    ui.canvas((edit frame) => ribbon.draw(edit frame, stage, state.hunt.traced(), flagged))
+    ui.canvas(
+      (edit frame) => ribbon.draw(
+        edit frame,
+        stage,
+        state.camera.last,
+        state.hunt.traced(),
+        flagged,
+      )
+    )
   })
 }
 
