@@ -57,6 +57,9 @@ pub type Kiosk {
   // The question that's open, and each that's still to come, is about the scroll on show.
   claim @hunt.question.is_about(@scroll.day)
   claim every posed in @unasked { posed.is_about(@scroll.day) }
+  // None of them leads into the hours that are rolled up.
+  claim @hunt.question.is_within(@camera.last)
+  claim every posed in @unasked { posed.is_within(@camera.last) }
   // Only someone who is on this scroll is ever selected or followed.
   claim if @selected is some(who) { roster.is_listed(@scroll.day, who) }
   claim if @followed is some(who) { roster.is_listed(@scroll.day, who) }
@@ -67,6 +70,7 @@ pub proof fn whole_trail_is_on_show(state: Kiosk, stage: Stage) {
   (before, after) =
     (today.moments[stage].place(posed.thing), today.moments[stage + 1].place(posed.thing))
   claim posed.handovers.has(Handover { stage, from: before, to: after }) == (before != after)
+  claim before == after or stage <= state.camera.last
   claim scroll.is_on_stage(
     state.scroll.picture,
     tableau.draw(today.scenes[stage], state.scroll.cast),
@@ -108,25 +112,37 @@ fn Kiosk.sees_the_same_as(self, other: Kiosk) -> Bool {
     == (other.scroll.day.scenes, other.camera, other.selected, other.followed)
 }
 
-// Paints a scroll, and opens on its first question with the whole town in view.
-pub fn Kiosk.new(take rng: Rng) -> Kiosk {
-  claim result.has_just_opened() and result.hunt.question.thing == :first_key
+// Paints a scroll, and opens on its first question with the whole town in view. On this scroll and
+// every later one, the scenes after `last` stay rolled up.
+pub fn Kiosk.new(take rng: Rng, last: Stage = layout.last_stage) -> Kiosk {
+  require last >= layout.stage_at(17)  // A much shorter stretch might never hold a whole trail.
+  claim result.has_just_opened() and result.camera.last == last
+  claim if last == layout.last_stage { result.hunt.question.thing == :first_key }
 
-  painted = Scroll.new(edit rng)
-  var unasked = question.pose_all(painted, edit rng)
-  first = unasked.remove(0)
-  Kiosk {
-    scroll: Frozen.of(painted),
-    camera: Camera(first.start, :town),
-    hunt: Hunt(first),
-    unasked,
-    rng,
+  // A scroll that has no whole trail on show has nothing to ask, so it's passed over.
+  loop {
+    painted = Scroll.new(edit rng)
+    all_posed = question.pose_all(painted, edit rng)
+    var unasked = all_posed.filter_map(posed => posed.within(painted.day, last))
+    if unasked.is_empty() { continue }
+
+    first = unasked.remove(0)
+    return Kiosk {
+      scroll: Frozen.of(painted),
+      camera: Camera(first.start, :town, last),
+      hunt: Hunt(first),
+      unasked,
+      rng,
+    }
   }
 }
 
 pub fn Kiosk.act(edit self, action: Action) {
   // The idle timer starts again whenever this count changes.
   claim @action_count > old @action_count
+
+  // What's rolled up stays so, even on a new scroll.
+  claim @camera.last == old @camera.last
 
   // Only asking for the next question changes it, and that one is taken from the start.
   claim if action == :next_question {
@@ -227,7 +243,7 @@ pub fn Kiosk.act(edit self, action: Action) {
     :hour_earlier => @walk(-stages_per_hour)
     :hour_later => @walk(stages_per_hour)
     :dawn => @go_to(0)
-    :night => @go_to(story.scene_count - 1)
+    :night => @go_to(@camera.last)
     :zoom_in => @camera.zoom = @camera.zoom.closer
     :zoom_out => @camera.zoom = @camera.zoom.further
     :mark if @camera.zoom == :close => @hunt.mark(@camera.stage)
@@ -248,15 +264,17 @@ pub fn Kiosk.act(edit self, action: Action) {
 // The visitor has walked away, so the next one gets a fresh question.
 pub fn Kiosk.leave_unattended(edit self) {
   claim @selected is none and @followed is none
+  claim @camera.last == old @camera.last
 
   @ask_next()
-  @camera = Camera(0, :town)
+  @camera = Camera(0, :town, @camera.last)
   @is_unattended = true
 }
 
 // A visitor has come, and is taken to the start of the trail.
 pub fn Kiosk.wake(edit self) {
   claim @has_just_opened() and @hunt.question == old @hunt.question and not @is_unattended
+  claim @camera.last == old @camera.last
 
   @is_unattended = false
   @open(@hunt.question)
@@ -285,6 +303,8 @@ pub fn Kiosk.is_moving(self) -> Bool { @is_unattended or @camera.is_gliding() }
 
 // Advances the picture by one frame.
 pub fn Kiosk.animate(edit self) {
+  claim @camera.last == old @camera.last
+
   if @is_unattended {
     @hunt.leave_scene()
     @camera.drift()
@@ -294,6 +314,8 @@ pub fn Kiosk.animate(edit self) {
 }
 
 fn Kiosk.go_to(edit self, stage: Stage) {
+  proved require stage <= @camera.last
+
   if stage != @camera.stage { @hunt.leave_scene() }
   @camera.head_for(stage)
 }
@@ -322,6 +344,8 @@ fn Kiosk.follow(edit self, who: Place) {
 }
 
 fn Kiosk.look_closely(edit self, stage: Stage) {
+  proved require stage <= @camera.last
+
   @go_to(stage)
   @camera.zoom = :close
 }
@@ -332,7 +356,7 @@ fn Kiosk.move_selection(edit self, steps: Int) {
 
 // The camera moves first, so that going to the start doesn't count as setting off from it.
 fn Kiosk.open(edit self, take posed: Question) {
-  proved require posed.is_about(@scroll.day)
+  proved require posed.is_about(@scroll.day) and posed.is_within(@camera.last)
 
   @look_closely(posed.start)
   @hunt = Hunt(posed)
@@ -343,7 +367,7 @@ fn Kiosk.open(edit self, take posed: Question) {
 // A scroll and its questions are only ever replaced together.
 fn Kiosk.ask_next(edit self) {
   if @unasked.is_empty() {
-    self = Kiosk { ..Kiosk(@rng), action_count: @action_count }
+    self = Kiosk { ..Kiosk(@rng, @camera.last), action_count: @action_count }
   } else {
     @open(@unasked.remove(0))
   }

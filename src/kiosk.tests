@@ -95,3 +95,37 @@ test "the who's who and following leave a seed's later scrolls and questions as 
     expect browsing.hunt == plain.hunt and browsing.scroll.day.scenes == plain.scroll.day.scenes
   }
 }
+
+// This goes by where the thing is at each moment, and not by a question's trail.
+fn stays_put_after(last: Stage, thing: Thing, painted: Scroll) -> Bool {
+  later = painted.day.moments[last + 1..]
+  later.all(moment => moment.place(thing) == later[0].place(thing))
+}
+
+test "rolled up, a seed asks just those of its usual questions whose whole trail is on show" {
+  set_time_limit(120s)
+  (seed, last) = (each(0, 1, 7, 247), layout.stage_at(each(17..=22)))
+  var whole = Kiosk(random.new(seed)), rolled = Kiosk(random.new(seed), last)
+  for _ in 0..24 {
+    usual = whole.hunt.question
+    if stays_put_after(last, usual.thing, whole.scroll) {
+      asked = rolled.hunt.question
+      expect rolled.scroll.day.scenes == whole.scroll.day.scenes
+      expect words.ask(asked) == words.ask(usual)
+      expect (asked.handovers, asked.choices, asked.answer)
+        == (usual.handovers, usual.choices, usual.answer)
+      expect rolled.camera.last == last and rolled.camera.stage <= last
+      rolled.act(:next_question)
+    }
+
+    whole.act(:next_question)
+  }
+}
+
+test "a scroll with no whole trail on show is passed over for the seed's next, just as it's painted" {
+  var whole = Kiosk(random.new(52))
+  last = layout.stage_at(17)
+  expect not Thing.all.any(thing => stays_put_after(last, thing, whole.scroll))
+  for _ in 0..8 { whole.act(:next_question) }
+  expect Kiosk(random.new(52), last).scroll.picture == whole.scroll.picture
+}

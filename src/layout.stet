@@ -7,6 +7,9 @@ pub type Stage = Int where 0 <= it < story.scene_count
 
 pub const last_stage = story.scene_count - 1
 
+// An hour at which the stretch on show may end, if the staff keep the rest of the scroll rolled up.
+pub type LastHour = Int where 17 <= it <= 22
+
 pub const stage_width = 72
 pub const width = story.scene_count * stage_width
 pub const height = 204
@@ -33,6 +36,12 @@ pub fn tableau_left(stage: Stage) -> Int { stage_center(stage) - tableau.width /
 pub fn minute_at(x: Int) -> Int { dawn_minute + x * minutes_per_stage / stage_width }
 
 pub fn stage_minute(stage: Stage) -> Int { minute_at(stage * stage_width) }
+
+pub fn stage_at(hour: LastHour) -> Stage {
+  claim stage_minute(result) == 60 * hour
+
+  (60 * hour - dawn_minute) / minutes_per_stage
+}
 
 pub fn clock(stage: Stage) -> Text {
   minute = stage_minute(stage)

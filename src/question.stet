@@ -124,6 +124,31 @@ pub fn Question.clues(self) -> List<Handover> {
   }
 }
 
+// Neither the scene that the tracing starts from nor any handover is later than this stage.
+pub spec fn Question.is_within(self, last: Int) -> Bool {
+  @start <= last and every step in @handovers { step.stage <= last }
+}
+
+// Returns the question as it's asked when the scenes after `last` are rolled up, or none if some of
+// its trail is among them.
+pub fn Question.within(self, today: Day, last: Stage) -> Question? {
+  proved require @is_about(today)
+  claim never panics
+  claim (result is none) == any step in @handovers { step.stage > last }
+  claim if result is some(kept) {
+    kept.is_within(last) and kept.is_about(today) and kept == Question { ..self, start: kept.start }
+  }
+
+  claim if @is_within(last) { result == self }
+
+  if @handovers.any(step => step.stage > last) { return none }
+  if @start <= last { return self }
+
+  // It's traced back toward dawn, so it can start from an earlier sight of where the thing ends up.
+  start = today.scenes[..last + 1].find_last_where(shown => shown.move_of(@thing) is not none)
+  Question { ..self, start: start else panic("its handovers show the thing") }
+}
+
 // Returns one question about each thing. The first is always where the baker's key ended up.
 pub fn pose_all(painted: Scroll, edit rng: Rng) -> List<Question> {
   claim never panics

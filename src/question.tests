@@ -57,3 +57,30 @@ test "where a choice stands in the row says nothing about whether it's right" {
 
   for count in times_right { expect 60 <= count <= 140 }
 }
+
+test "a question is kept just if its thing stays put in the hours that are rolled up" {
+  var rng = random.new(each(0..12))
+  painted = Scroll.new(edit rng)
+  today = painted.day
+  for thing in Thing.all {
+    for ask in Ask.all {
+      posed = pose(painted, thing, ask, edit rng)
+      for last in 0..72 {
+        stays_put = today.moments[last + 1..].all(moment => {
+          moment.place(thing) == today.latest().place(thing)
+        })
+
+        found = posed.within(today, last)
+        expect (found is not none) == stays_put
+        kept = found else continue
+        expect kept.start <= last and kept.choices == posed.choices
+        expect today.scenes[kept.start].move_of(thing) is not none
+        if ask == :owner {
+          expect today.scenes[kept.start + 1..last + 1].all(shown => shown.move_of(thing) is none)
+        }
+      }
+
+      expect posed.within(today, 71) == posed
+    }
+  }
+}
