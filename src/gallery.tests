@@ -13,7 +13,7 @@ const things: [u8] = embed "art/things.txt"
 fn everyone() -> List<Place> {
   var rng = random.new(1)
   _ = Cast.new(edit rng)
-  entries = roster.of(story.make_up(edit rng))
+  entries = roster.of(story.make_up(edit rng).scenes)
   expect entries.size == 15
   entries
 }

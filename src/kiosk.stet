@@ -5,7 +5,7 @@ import ./hunt { Choice, Hunt }
 import ./layout { Stage }
 import ./question { Question }
 import ./roster
-import ./scene { Place, Thing }
+import ./scene { Place, Scene, Thing }
 import ./scroll { Scroll }
 import ./story
 import ./tableau
@@ -60,9 +60,13 @@ pub type Kiosk {
   // None of them leads into the hours that are rolled up.
   claim @hunt.question.is_within(@camera.last)
   claim every posed in @unasked { posed.is_within(@camera.last) }
-  // Only someone who is on this scroll is ever selected or followed.
-  claim if @selected is some(who) { roster.is_listed(@scroll.day, who) }
-  claim if @followed is some(who) { roster.is_listed(@scroll.day, who) }
+  // Only someone who is in a scene on show is ever selected or followed.
+  claim if @selected is some(who) {
+    roster.is_listed(@scroll.day.scenes[..@camera.last + 1], who)
+  }
+  claim if @followed is some(who) {
+    roster.is_listed(@scroll.day.scenes[..@camera.last + 1], who)
+  }
 
 // However the kiosk came to be in this state, the question's whole trail is in the picture.
 pub proof fn whole_trail_is_on_show(state: Kiosk, stage: Stage) {
@@ -181,9 +185,9 @@ pub fn Kiosk.act(edit self, action: Action) {
     @camera.stage == clue.stage and @camera.zoom == :close
   }
 
-  // While someone is followed, an arrow goes to their nearest scene on its side. If there's none,
-  // the following ends, and it takes its ordinary stride.
-  spec scenes = (old self).scroll.day.scenes
+  // While someone is followed, an arrow goes to their nearest scene on show on its side. If there's
+  // none, the following ends, and it takes its ordinary stride.
+  spec scenes = (old self).scroll.day.scenes[..old @camera.last + 1]
   spec from = old @camera.stage
   spec stride = old @camera.zoom.stride
   claim if action is :earlier | :later { @camera.zoom == old @camera.zoom }
@@ -289,14 +293,18 @@ pub spec fn Kiosk.has_just_opened(self) -> Bool {
     and @followed is none
 }
 
+// The scenes that aren't rolled up, from dawn on.
+pub fn Kiosk.on_show(self) -> [Scene] { @scroll.day.scenes[..@camera.last + 1] }
+
 // The scenes of whoever is followed, which the ribbon and the picture flag.
 pub fn Kiosk.flagged(self) -> List<Stage> {
   claim every stage in 0..story.scene_count {
-    result.has(stage) == (@followed is some(who) and @scroll.day.scenes[stage].has(who))
+    result.has(stage)
+      == (stage <= @camera.last and @followed is some(who) and @scroll.day.scenes[stage].has(who))
   }
 
   who = @followed else return []
-  roster.sightings(@scroll.day, who).map(stage => Stage(stage))
+  roster.sightings(@on_show(), who).map(stage => Stage(stage))
 }
 
 pub fn Kiosk.is_moving(self) -> Bool { @is_unattended or @camera.is_gliding() }
@@ -326,7 +334,7 @@ fn Kiosk.walk(edit self, stages: Int) { @go_to(@camera.stage_after(stages)) }
 // following ends, and it takes its ordinary stride.
 fn Kiosk.step(edit self, direction: roster.Direction) {
   if @followed is some(who)
-      and roster.nearest_sighting(@scroll.day, who, @camera.stage, direction) is some(stage) {
+      and roster.nearest_sighting(@on_show(), who, @camera.stage, direction) is some(stage) {
     @go_to(stage)
   } else {
     @followed = none
@@ -335,10 +343,10 @@ fn Kiosk.step(edit self, direction: roster.Direction) {
 }
 
 fn Kiosk.follow(edit self, who: Place) {
-  proved require roster.is_listed(@scroll.day, who)
+  proved require roster.is_listed(@on_show(), who)
 
   is_here = @scroll.day.scenes[@camera.stage].has(who)
-  @look_closely(if is_here { @camera.stage } else { roster.sightings(@scroll.day, who)[0] })
+  @look_closely(if is_here { @camera.stage } else { roster.sightings(@on_show(), who)[0] })
   @selected = none
   @followed = who
 }
@@ -351,7 +359,7 @@ fn Kiosk.look_closely(edit self, stage: Stage) {
 }
 
 fn Kiosk.move_selection(edit self, steps: Int) {
-  if @selected is some(who) { @selected = roster.entry_after(@scroll.day, who, steps) }
+  if @selected is some(who) { @selected = roster.entry_after(@on_show(), who, steps) }
 }
 
 // The camera moves first, so that going to the start doesn't count as setting off from it.

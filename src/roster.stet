@@ -1,6 +1,5 @@
-// Who can be followed through a day, and which scenes show them. Nothing here can see a question,
-// so nothing here can give one away.
-import ./day { Day }
+// Who can be followed through the scenes on show, and which of those have them. Nothing here can
+// see a question, so nothing here can give one away.
 import ./scene { Place, Scene }
 
 const lineup: List<Place> = [
@@ -21,22 +20,22 @@ const lineup: List<Place> = [
   :resting(:donkey),
 ]
 
-pub spec fn is_listed(today: Day, who: Place) -> Bool {
-  not who.is_fixed() and any shown in today.scenes { shown.has(who) }
+pub spec fn is_listed(scenes: [Scene], who: Place) -> Bool {
+  not who.is_fixed() and any shown in scenes { shown.has(who) }
 }
 
 // Returns the entries of the who's who, in order.
-pub fn of(today: Day) -> List<Place> {
-  claim every who: Place { result.has(who) == is_listed(today, who) }
+pub fn of(scenes: [Scene]) -> List<Place> {
+  claim every who: Place { result.has(who) == is_listed(scenes, who) }
 
-  lineup.filter(who => today.scenes.any(shown => shown.has(who)))
+  lineup.filter(who => scenes.any(shown => shown.has(who)))
 }
 
 // Returns the entry that's this many further on, wrapping round.
-pub fn entry_after(today: Day, who: Place, steps: Int) -> Place {
-  claim is_listed(today, result)
+pub fn entry_after(scenes: [Scene], who: Place, steps: Int) -> Place {
+  claim is_listed(scenes, result)
 
-  entries = of(today)
+  entries = of(scenes)
   at = entries.find(who) else panic("only an entry can be selected")
   entries[(at + steps).floor_mod(entries.size)]
 }
@@ -51,16 +50,16 @@ pub fn rightmost_in(shown: Scene) -> Place {
 }
 
 // Returns the stage of each scene that shows someone, from dawn to night.
-pub fn sightings(today: Day, who: Place) -> List<Size> {
-  claim result.size == today.scenes.count(shown => shown.has(who))
-  claim every stage in result { stage < today.scenes.size and today.scenes[stage].has(who) }
-  claim every stage, shown in today.scenes { not shown.has(who) or result.has(stage) }
+pub fn sightings(scenes: [Scene], who: Place) -> List<Size> {
+  claim result.size == scenes.count(shown => shown.has(who))
+  claim every stage in result { stage < scenes.size and scenes[stage].has(who) }
+  claim every stage, shown in scenes { not shown.has(who) or result.has(stage) }
   claim every i in 0..result.size {
     every j in 0..i { result[j] < result[i] }
   }
 
   var found = List<Size>()
-  for stage, shown in today.scenes {
+  for stage, shown in scenes {
     if shown.has(who) { found.push(stage) }
   }
 
@@ -71,8 +70,8 @@ pub fn sightings(today: Day, who: Place) -> List<Size> {
 pub type Direction = Int where it == -1 or it == 1
 
 // Returns the nearest scene on one side of a stage that shows someone.
-pub fn nearest_sighting(today: Day, who: Place, stage: Int, direction: Direction) -> Size? {
-  stages = sightings(today, who)
+pub fn nearest_sighting(scenes: [Scene], who: Place, stage: Int, direction: Direction) -> Size? {
+  stages = sightings(scenes, who)
   if direction < 0 {
     stages.last_where(seen => seen < stage)
   } else {

@@ -20,11 +20,12 @@ test "whoever a day never shows is left out, and so is a fixed place" {
     :find(:cart, :first_key, :potter),
   ])
 
-  expect of(today).map(who => who.name()) == ["baker", "farmer", "potter", "cart"]
-  expect sightings(today, :held(:potter)) == [0, 3] and sightings(today, :resting(:cart)) == [1, 3]
-  expect entry_after(today, :held(:baker), 1) == :held(:farmer)
-  expect entry_after(today, :held(:baker), -1) == :resting(:cart)
-  expect entry_after(today, :resting(:cart), 1) == :held(:baker)
+  expect of(today.scenes).map(who => who.name()) == ["baker", "farmer", "potter", "cart"]
+  expect sightings(today.scenes, :held(:potter)) == [0, 3]
+    and sightings(today.scenes, :resting(:cart)) == [1, 3]
+  expect entry_after(today.scenes, :held(:baker), 1) == :held(:farmer)
+  expect entry_after(today.scenes, :held(:baker), -1) == :resting(:cart)
+  expect entry_after(today.scenes, :resting(:cart), 1) == :held(:baker)
 }
 
 test "in every sort of scene, the rightmost entry is the one that an eye sees there" {
@@ -39,6 +40,6 @@ test "in every sort of scene, the rightmost entry is the one that an eye sees th
 test "every scene of a day has someone to follow" {
   var rng = random.new(each(0..500))
   today = story.make_up(edit rng)
-  entries = of(today)
+  entries = of(today.scenes)
   for shown in today.scenes { expect entries.has(rightmost_in(shown)) }
 }

@@ -140,9 +140,9 @@ fn show_invitation(state: Kiosk, medium: Medium) {
 }
 
 fn show_whos_who(state: Kiosk, selected: Place, medium: Medium) {
-  entries = roster.of(state.scroll.day)
+  entries = roster.of(state.on_show())
   ui.canvas((edit frame) => gallery.draw(edit frame, entries, selected, state.scroll.cast, medium))
-  line(words.introduce(selected, state.scroll), tui.Style { bold: true })
+  line(words.introduce(selected, state.on_show(), state.scroll.cast), tui.Style { bold: true })
   line(whos_who_help, tui.Style { dim: true })
 }
 
@@ -205,7 +205,7 @@ fn show_progress(search: Hunt) {
 
 fn show_keys(state: Kiosk) {
   who = state.followed else return line(key_help, tui.Style { dim: true })
-  status = words.following(who, state.scroll, state.camera.stage)
+  status = words.following(who, state.on_show(), state.camera.stage)
   runs = [
     tui.Run { text: status, style: tui.Style { bold: true } },
     tui.Run { text: "    {following_help}", style: tui.Style { dim: true } },

@@ -820,10 +820,10 @@ test "s does nothing when nobody is followed, so it doesn't count as use" {
 test "in the smallest windows, the scene and all the words stay on show while following" {
   var screen = Screen(each((56, 28), (79, 28), (80, 21)))
   painted = screen.state.scroll
-  for who in roster.of(painted.day) {
+  for who in roster.of(painted.day.scenes) {
     _ = screen.press(home + "w")
     while screen.state.selected != who { _ = screen.press(right) }
-    stages = roster.sightings(painted.day, who)
+    stages = roster.sightings(painted.day.scenes, who)
     for at, stage in stages {
       frame = screen.press(if at == 0 { " " } else { right })
       (shown, text) = (painted.day.scenes[stage], unwrapped(frame))
@@ -913,4 +913,45 @@ test "following stops at just the scenes in which an eye sees them, in both dire
 
   for stop in stops.reversed()[1..] { expect screen.whereabouts_after(left) == stop }
   expect not screen.whereabouts_after(left).contains("Following")
+}
+
+// The kiosk as it starts with `--until`.
+fn Screen.until(hour: layout.LastHour, size: (Int, Int) = (80, 24), seed: Int = 1) -> Screen {
+  Screen { state: Kiosk(random.new(seed), layout.stage_at(hour)), session: ui.Session.new(size) }
+}
+
+// Goes once round the who's who, and reads each name with its number of scenes.
+fn Screen.scene_counts(edit self) -> Map<Text, Int> {
+  var counts = Map<Text, Int>(), frame = @press("w")
+  loop {
+    said = introduction(frame).words().map(word => copy word)
+    if counts.has(said[1]) { return counts }
+    counts[said[1]] = said[said.size - 2].to_int() else panic("it gives a number")
+    frame = @press(right)
+  }
+}
+
+test "until 18:00, the who's who counts only the scenes on show" {
+  var screen = Screen.until(18)
+  counts = screen.scene_counts()
+  expect counts.size == 15
+  expect ["baker", "florist", "logger", "weaver", "cart"].map(name => counts[name])
+    == [6, 4, 9, 5, 3]
+}
+
+test "whoever is only in scenes that are rolled up is left out of the who's who" {
+  var whole = Screen(seed: 26), rolled = Screen.until(17, seed: 26)
+  counts = rolled.scene_counts()
+  expect whole.scene_counts().keys().filter(name => not counts.has(name)) == ["donkey"]
+}
+
+fn ribbon_of(frame: tui.Frame) -> Text { frame.text().lines()[frame.rows - 5][16..] }
+
+test "until 18:00, → goes through four of the florist's scenes, and then the following ends" {
+  var screen = Screen.until(18)
+  expect screen.whereabouts_after(follow_florist) == "8:00 Following the florist, 1 of 4"
+  expect screen.whereabouts_after(right.repeat(3)) == "16:15 Following the florist, 4 of 4"
+  (before, some(after)) = ribbon_of(screen.render()).cut_text("▲") else panic("there's no ▲")
+  expect before.count("⚑") == 3 and after.count("⚑") == 0
+  expect screen.whereabouts_after(right) == "16:30"
 }

@@ -5,7 +5,7 @@ import ./layout { Stage }
 import ./question { Question }
 import ./roster
 import ./scene { Place, Scene, Spot }
-import ./scroll { Scroll }
+import ./story
 
 // No line is wider than this, so none can squeeze the picture. The claims count bytes, and no
 // character here takes fewer bytes than columns.
@@ -46,23 +46,24 @@ pub fn caption(shown: Scene, people: Cast) -> Text {
 }
 
 // The line about whoever is selected in the who's who.
-pub fn introduce(selected: Place, painted: Scroll) -> Text {
+pub fn introduce(selected: Place, on_show: [Scene], people: Cast) -> Text {
   claim result.size <= line_width
 
   name = match selected {
-    :held(person) => who(person, painted.cast)
+    :held(person) => who(person, people)
     :resting(spot) => spot.name
   }
 
-  count = roster.sightings(painted.day, selected).size
+  count = roster.sightings(on_show, selected).size
   "The {name} is in {count} {if count == 1 { "scene" } else { "scenes" }}."
 }
 
 // Says who is followed, and which of their scenes is at `stage`, if any is.
-pub fn following(followed: Place, painted: Scroll, stage: Stage) -> Text {
+pub fn following(followed: Place, on_show: [Scene], stage: Stage) -> Text {
+  proved require on_show.size <= story.scene_count
   claim result.size <= line_width / 2  // The keys take the other half.
 
-  stages = roster.sightings(painted.day, followed)
+  stages = roster.sightings(on_show, followed)
   prove stages.size <= 72
   count = if stages.find(stage) is some(at) { ", {at + 1} of {stages.size}" } else { "" }
   "Following the {followed.name()}{count}"
