@@ -17,6 +17,13 @@ each has a pennant.
     stet build
     tmp/main              # a new town each time
     tmp/main --seed 1     # the same towns and questions each time
+    tmp/main --until 18   # a shorter walk, which ends at 18:00
+
+`--until H` keeps the evening rolled up, with or without `--seed`. H is a whole hour from 17 to 22,
+and any other value is refused with exit code 2. The scene at H:00 is then the last on every scroll,
+and the who's who and following count only the scenes on show. A question whose trail runs on past
+that hour is left out, so a scroll has about three of its eight at 17, and seven at 22. The rare
+scroll that's left with none is passed over.
 
 It needs a UTF-8 terminal of at least 80 by 21 (or 56 by 28), and looks best in a large one with
 24-bit color.
@@ -25,7 +32,7 @@ It needs a UTF-8 terminal of at least 80 by 21 (or 56 by 28), and looks best in 
 |-|-|
 | ← → | Walk along the street, or go to the nearest scene of whoever you're following |
 | Page Up, Page Down | Go an hour back or ahead |
-| Home, End | Go to dawn or to night |
+| Home, End | Go to dawn, or to the last scene on show |
 | ↑ ↓, or + - | Zoom in or out |
 | Space or Enter | Mark the scene above ▲ as the next handover. From afar, it zooms in |
 | 1 to 4 | Answer |

@@ -1,4 +1,4 @@
-// scroll [--seed N]
+// scroll [--seed N] [--until H]
 //
 // Runs the kiosk on the terminal until someone quits.
 import cli
@@ -9,11 +9,21 @@ import terminal
 import extra/term_ui as ui
 import ./cells
 import ./kiosk { Kiosk }
+import ./layout { LastHour }
 import ./view
 
 // A Day Along the Scroll: follow things from hand to hand through a riverside town.
-data Options is cli.Cli {
-  seed: Int?,  // paint the same scrolls and ask the same questions on each run
+data Options {
+  seed: Int?,        // paint the same scrolls and ask the same questions on each run
+  until: LastHour?,  // keep the scenes after this hour rolled up
+}
+
+Options is cli.Cli { until as "--until H" }
+
+// Whatever is wrong with the value of --until, the message gives the hours that are allowed.
+fn refuse(e: cli.Error) -> u8 {
+  if "{e.name}" != "--until" { return cli.report(e) }
+  cli.report(cli.invalid("scroll", "--until has to be a whole hour from 17 to 22"))
 }
 
 // How long the program has to finish after a signal such as SIGTERM.
@@ -34,8 +44,9 @@ fn run_on_screen(edit state: Kiosk) -> ui.Ending {
 }
 
 fn main() -> u8 {
-  options = cli.read<Options>("scroll") catch e { return cli.report(e) }
-  var state = Kiosk(random.new(options.seed else Random.below(1 << 48)))
+  options = cli.read<Options>("scroll") catch e { return refuse(e) }
+  last = options.until.map(hour => layout.stage_at(hour)) else layout.last_stage
+  var state = Kiosk(random.new(options.seed else Random.below(1 << 48)), last)
   ending = run_on_screen(edit state) catch e {
     return io.report(1, "scroll: can't use the terminal: {e}")
   }

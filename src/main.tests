@@ -113,3 +113,42 @@ test "it says so if there's no terminal" {
   Terminal.attached = false
   expect main() == 1 and Log.lines.any(line => line.contains("can't use the terminal"))
 }
+
+test "with --until, End goes to that hour, with or without a seed, and without it to night" {
+  run_as_written()
+  (hour, has_seed): (Int?, Bool) = (each(none, 17, 20, 22), each(false, true))
+  if hour is some(last) { Env.arguments = ["--until", "{last}"] }
+  if has_seed { Env.arguments.extend(["--seed", "1"]) }
+  Stdin.after(1s, "\x1b[F")
+  Stdin.after(3s, "q")
+  expect main() == 0
+
+  var terminal = tui.Pane.new(80, 24, 0)
+  _ = terminal.push(Stdout.out.cut_bytes("\x1b[?1049l").0)
+  time = if hour is some(last) { "{last}:00" } else { "22:45" }
+  expect terminal.frame(0).text().contains("\n{time} ")
+}
+
+test "any other value of --until is refused, before the kiosk takes the screen" {
+  run_as_written()
+  Env.arguments = ["--seed", "1", "--until"]
+  value: Str? = each("16", "23", "18:30", "dusk", "18.0", "-18", "-x", "", none)
+  if value is some(given) { Env.arguments.push(given) }
+  expect main() == 2 and Stdout.out.is_empty()
+  expect Log.lines == ["scroll: --until has to be a whole hour from 17 to 22 (see --help)"]
+}
+
+test "a mistake in another option isn't blamed on --until" {
+  run_as_written()
+  Env.arguments = ["--until", "18", "--seed", "dusk"]
+  expect main() == 2 and Log.lines == ["scroll: --seed has to be an integer (see --help)"]
+}
+
+test "the help lists --until, with its hours" {
+  _ = cli.parse<Options>("scroll", ["--help"]) catch e {
+    expect e.help.any(line => "{line}".contains("--until H") and "{line}".contains("17 to 22"))
+    return
+  }
+
+  panic("it asks for help")
+}
