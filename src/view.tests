@@ -955,3 +955,120 @@ test "until 18:00, → goes through four of the florist's scenes, and then the f
   expect before.count("⚑") == 3 and after.count("⚑") == 0
   expect screen.whereabouts_after(right) == "16:30"
 }
+
+test "until 20:00, →, Page Down and End stop at that scene, which is at the ribbon's end" {
+  var screen = Screen.until(20)
+  expect screen.whereabouts_after("") == "5:00"
+  expect screen.render().text().contains("Where did the baker's lost key end up?")
+  expect screen.whereabouts_after(up + up + end) == "20:00"
+  at_the_end = screen.render()
+  expect at_the_end.text().contains("The miller (top hat) carries a fan.")
+  expect ribbon_of(at_the_end) == "─".repeat(63) + "▲"
+  for key in [right, page_down] { expect screen.press(key).runs() == at_the_end.runs() }
+  expect screen.whereabouts_after(left) == "19:45"
+}
+
+// The pixels of the stage at ▲, from there up to the sky. The brocade above that doesn't move with
+// the scroll.
+fn stage_at_pointer(frame: tui.Frame, scale: Int) -> Picture {
+  pointer = eye.find_pointer(frame) else panic("there's no ▲")
+  var cut_out = Picture(72 / scale, (layout.tableau_top + tableau.height) / scale)
+  cut_out.stamp(eye.pixels(frame), cut_out.width / 2 - pointer.x, cut_out.height - pointer.y)
+  cut_out
+}
+
+test "until 18:00, that scene ends the picture at every zoom, and looks as on the whole scroll" {
+  var screen = Screen.until(18, (160, 48)), whole = Screen((160, 48))
+  expect screen.whereabouts_after(end) == "18:00"
+  expect whole.whereabouts_after(page_down.repeat(13)) == "18:00"
+  expect screen.render()
+    .text()
+    .lines()
+    .any(row => row.replace("▀", " ").words().list() == ["15:00", "16:00", "17:00", "18:00"])
+  expect screen.whereabouts_after(left) == "17:30"
+  expect screen.whereabouts_after(page_down) == "18:00"
+
+  for (keys, scale) in [("", 6), (up, 3), (up, 1)] {
+    (frame, unrolled) = (screen.press(keys), whole.press(keys))
+    expect eye.find_pointer(frame)?.x == 160 - 36 / scale  // The stage's edge is the window's.
+    expect stage_at_pointer(frame, scale) == stage_at_pointer(unrolled, scale)
+  }
+
+  expect screen.render().text().contains("The weaver ")
+}
+
+test "until 20:00, the baker's key can still be traced to the roofer" {
+  var screen = Screen.until(20)
+  traced = screen.press("h h h h ")
+  expect traced.text().contains("Trail: baker → donkey → florist → potter → roofer")
+  expect screen.press(key_for("roofer", traced)).text().contains("Right, the roofer!")
+}
+
+test "until 20:00, the drift starts again at dawn from there" {
+  var screen = Screen.until(20), times = List<Text>()
+  _ = screen.render()
+  var text = screen.wait(2m)
+  for _ in 0..62 * 12 {
+    times.push(text.lines()[19].cut(' ').0)
+    text = screen.wait(drift_frame_time)
+  }
+
+  times.dedup()
+  expect times.first_items(62) == List.filled_by(61, stage => layout.clock(stage)) + ["5:00"]
+}
+
+test "without --until, End goes to 22:45, and the logger is in 11 scenes" {
+  var screen = Screen()
+  expect screen.whereabouts_after(end) == "22:45" and screen.scene_counts()["logger"] == 11
+}
+
+test "with --until, the clock never passes that hour, whatever is pressed and however long it's left" {
+  set_time_limit(120s)
+  (hour, seed) = each((17, 52), (18, 247), (20, 0), (22, 1))
+  var screen = Screen.until(hour, seed: seed), rng = random.new(seed)
+  var days = Set<List<scene.Scene>>(), latest = 0
+  for _ in 0..400 {
+    if rng.chance(0.03) {
+      _ = screen.wait(2m)
+      for _ in 0..rng.below(1_000) { screen.state.animate() }
+    } else {
+      follow = "w" + right.repeat(rng.below(15)) + " " + right.repeat(rng.below(8))
+      _ = screen.press(
+        if rng.chance(0.1) { follow } else if rng.chance(0.1) { "n" } else { any_key(edit rng) }
+      )
+    }
+
+    (hours, some(minutes)) =
+      screen.render().text().lines()[19].cut(' ').0.cut(':') else panic("no clock")
+    latest = max(latest, "{hours}{minutes}".to_int() else panic("no time"))
+    days.add(screen.state.scroll.day.scenes)
+  }
+
+  expect latest == 100 * hour and days.size >= 3
+}
+
+test "with --until, each question can be traced by walking, and its answer is where the walk led" {
+  set_time_limit(120s)
+  (hour, seed) = each((17, 1), (17, 52), (19, 0), (22, 3))
+  var screen = Screen.until(hour, seed: seed)
+  for _ in 0..8 {
+    var frame = screen.press(up + up)
+    is_going_back = frame.text().contains("Whose was it at dawn?")
+    for _ in 0..=4 * (hour - 5) {
+      frame = screen.press(" ")
+      if frame.text().contains("The trail is complete") { break }
+      _ = screen.press(if is_going_back { left } else { right })
+    }
+
+    names = frame.text()
+      .lines()[21]
+      .trim()
+      .trim_prefix("Trail: ")
+      .split_text(" → ")
+      .map(name => copy name)
+    answer = names[if is_going_back { 0 } else { names.size - 1 }]
+    expect not names.has("?")
+    expect screen.press(key_for(answer, frame)).text().contains("Right, the {answer}!")
+    _ = screen.press("n")
+  }
+}
