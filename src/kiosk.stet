@@ -126,8 +126,7 @@ pub fn Kiosk.new(take rng: Rng, last: Stage = layout.last_stage) -> Kiosk {
   // A scroll that has no whole trail on show has nothing to ask, so it's passed over.
   loop {
     painted = Scroll.new(edit rng)
-    all_posed = question.pose_all(painted, edit rng)
-    var unasked = all_posed.filter_map(posed => posed.within(painted.day, last))
+    var unasked = question.all_within(question.pose_all(painted, edit rng), painted.day, last)
     if unasked.is_empty() { continue }
 
     first = unasked.remove(0)

@@ -131,7 +131,7 @@ pub spec fn Question.is_within(self, last: Int) -> Bool {
 
 // Returns the question as it's asked when the scenes after `last` are rolled up, or none if some of
 // its trail is among them.
-pub fn Question.within(self, today: Day, last: Stage) -> Question? {
+fn Question.within(self, today: Day, last: Stage) -> Question? {
   proved require @is_about(today)
   claim never panics
   claim (result is none) == any step in @handovers { step.stage > last }
@@ -147,6 +147,26 @@ pub fn Question.within(self, today: Day, last: Stage) -> Question? {
   // It's traced back toward dawn, so it can start from an earlier sight of where the thing ends up.
   start = today.scenes[..last + 1].find_last_where(shown => shown.move_of(@thing) is not none)
   Question { ..self, start: start else panic("its handovers show the thing") }
+}
+
+// Returns those that can still be asked when the scenes after `last` are rolled up, in order.
+pub fn all_within(questions: [Question], today: Day, last: Stage) -> List<Question> {
+  proved require every posed in questions { posed.is_about(today) }
+  claim never panics
+  claim every kept in result { kept.is_about(today) and kept.is_within(last) }
+
+  // With nothing rolled up, every question stays just as it is.
+  claim if last == story.scene_count - 1 { result == questions }
+
+  var found = List<Question>()
+  for at, posed in questions {
+    invariant every kept in found { kept.is_about(today) and kept.is_within(last) }
+    invariant if last == story.scene_count - 1 { found == questions[..at] }
+
+    if posed.within(today, last) is some(kept) { found.push(kept) }
+  }
+
+  found
 }
 
 // Returns one question about each thing. The first is always where the baker's key ended up.
