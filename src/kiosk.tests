@@ -129,3 +129,18 @@ test "a scroll with no whole trail on show is passed over for the seed's next, j
   for _ in 0..8 { whole.act(:next_question) }
   expect Kiosk(random.new(52), last).scroll.picture == whole.scroll.picture
 }
+
+// The sum was taken before there was an --until. Seeds 52 and 247 have no question by 17:00.
+test "with nothing rolled up, a seed keeps its later scrolls, and each question its start" {
+  var record = ""
+  for seed in [1, 52, 247] {
+    var state = Kiosk(random.new(seed))
+    for _ in 0..24 {
+      posed = state.hunt.question
+      record.add("{state.scroll.day.scenes} {words.ask(posed)} {posed.start} {posed.choices}\n")
+      state.act(:next_question)
+    }
+  }
+
+  expect crc.crc32(0, record) == 1_798_097_382
+}
