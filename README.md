@@ -76,6 +76,10 @@ drifts or its window is too small.
   twin. The answer alone is accepted, and it's never crossed off. A wrong one is, and stays so.
   Marking a scene up close traces one more handover just when that scene is the next, and a hint
   goes to that scene.
+- **What's rolled up stays out of sight.** The ▲ never passes the last scene on show, and no key, new
+  scroll, drift or waking changes which scene that is. No pixel of the picture is taken from the
+  scroll beyond it. No question is asked that opens beyond it, or has a handover there. With nothing
+  rolled up, no question is left out or changed.
 - **Right is later.** Of two scenes, the one on the right has the later time.
 - **The advice doesn't mislead.** Whatever a visitor has done, an arrow in the advice points toward
   the next handover, and the line never says "Not here." at that handover. The arrow is there when a
@@ -83,16 +87,16 @@ drifts or its window is too small.
   that stays at the same scene leaves the remark, unless it marks, answers or changes the question.
 - **Walking gives nothing away.** The advice has the same words and color whichever scene a visitor
   moves to, and keeps them as they move on.
-- **The who's who is complete.** It has each townsperson, barrow, cart or donkey that's in a scene,
-  and nobody else. Only one of those is ever selected or followed.
+- **The who's who is complete.** It has each townsperson, barrow, cart or donkey that's in a scene
+  on show, and nobody else. Only one of those is ever selected or followed.
 - **Following misses no scene.** Choosing someone stays at the same scene if they're in it, and
   otherwise goes to their first, up close. At any zoom, an arrow then goes to their nearest scene on
-  its side. If there's none, the following ends and it takes its ordinary step. Stopping, a new
-  question and leaving the kiosk end it too, and no other key does but choosing someone else.
+  show on its side. If there's none, the following ends and it takes its ordinary step. Stopping, a
+  new question and leaving the kiosk end it too, and no other key does but choosing someone else.
 - **Following gives nothing away, and costs nothing.** The scenes that are flagged are just those
-  that have the followed one in them. Who is selected and where an arrow stops don't depend on the
-  question, or on how much of it is traced. The who's who and stopping never change the question,
-  the trail or the crosses.
+  on show that have the followed one in them. Who is selected and where an arrow stops don't depend
+  on the question, or on how much of it is traced. The who's who and stopping never change the
+  question, the trail or the crosses.
 - **The marks hide no scene.** A pennant's place is over its own stage and above every scene, and
   the wedge under the ▲ starts below them.
 - **Lines are short.** No caption, question, advice, trail or line about the selected one is more
@@ -130,6 +134,11 @@ panic.
   That its portraits are whole and named, that a page is full, and that the selected one is marked.
 - That the ribbon's flags and the pennants reach the screen, and that a pennant can be spotted at
   every hour in every color mode. That the ▲ has its wedge, and the mounting its hours.
+- That `--until` ends the street at the hour given, and refuses any other value. That the ribbon, the
+  drift and the mounting's hours fit the stretch on show, and that it looks as on the whole scroll.
+- That with `--until` a seed asks each of its usual questions whose trail is on show, in order, and
+  that the search for a scroll with such a question comes to an end. That without it, a seed's
+  scrolls and questions are as they were before there was the option.
 - The light, keys and timers, and that every capital does what its small letter does.
 - That painting the town and drawing the screen don't panic. Their arithmetic and their lookups of
   drawings are checked at run time.
