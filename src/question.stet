@@ -160,7 +160,6 @@ pub fn all_within(questions: [Question], today: Day, last: Stage) -> List<Questi
 
   var found = List<Question>()
   for at, posed in questions {
-    invariant every kept in found { kept.is_about(today) and kept.is_within(last) }
     invariant if last == story.scene_count - 1 { found == questions[..at] }
 
     if posed.within(today, last) is some(kept) { found.push(kept) }

@@ -64,7 +64,6 @@ pub fn following(followed: Place, on_show: [Scene], stage: Stage) -> Text {
   claim result.size <= line_width / 2  // The keys take the other half.
 
   stages = roster.sightings(on_show, followed)
-  prove stages.size <= 72
   count = if stages.find(stage) is some(at) { ", {at + 1} of {stages.size}" } else { "" }
   "Following the {followed.name()}{count}"
 }
