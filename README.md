@@ -58,54 +58,63 @@ drifts or its window is too small.
   taken from a fixed one such as the well.
 - **Three rules for every day.** These are checked each time a day is made up, and a day that breaks
   one is made up again. That the retries come to an end is only tested.
-  - Everyone is in at least two scenes.
+  - Everyone is in at least two scenes, counting any that are rolled up.
   - An owner who drops or leaves the thing that they had at dawn loses nothing else of its kind. So
     when a question calls a thing "lost", just one scene has its owner losing a thing of that kind.
   - No two neighboring scenes are the same, even to someone who can't tell twins apart.
 - **Every handover is pictured.** Each scene's drawing is on the finished scroll, pixel for pixel,
-  with nothing in front of it. When the camera rests on a scene, all of it is inside any view that's
-  large enough.
-- **The ▲ is at the camera's scene,** and hides none of it. At rest, it's inside any view that holds
-  a scene with one row to spare, or with two columns.
+  with nothing in front of it. When the view comes to rest on a scene, all of that scene is in it,
+  if there's room.
+- **The ▲ is at the visitor's scene,** and hides none of it. Once the view is at rest, the ▲ is in
+  it, if there's room for the scene and one more row or two more columns.
 - **No look-alikes.** No two of the twelve townspeople have the same hat or the same bundle.
 - **Fair questions.** Whatever visitors do, and however often the kiosk is left and woken, the open
   question is about the scroll that the kiosk holds. Its trail has every handover of its thing and
   no others, in order. It opens on a scene that shows the thing, and from there the clues lead to
   the answer without a break, and without turning round.
-- **Fair answers.** There are four different choices, among them the answer and that for the thing's
-  twin. The answer alone is accepted, and it's never crossed off. A wrong one is, and stays so.
-  Marking a scene up close traces one more handover just when that scene is the next, and a hint
-  goes to that scene.
+- **Fair answers.** There are four different choices. One is the answer, and another is the answer
+  for the thing's twin over the whole day, rolled-up hours included. Only the right answer is
+  accepted, and it's never crossed off. No key takes a cross away, short of a new question. Marking
+  a scene up close adds to the trail if it's the next handover, and never otherwise. A hint goes to
+  that scene.
 - **What's rolled up stays out of sight.** The ▲ never passes the last scene on show, and no key, new
-  scroll, drift or waking changes which scene that is. No pixel of the picture is taken from the
-  scroll beyond it. No question is asked that opens beyond it, or has a handover there. With nothing
-  rolled up, no question is left out or changed.
+  scroll, drift or waking changes which scene that is. Each pixel of the picture stands for a patch
+  of the scroll that's on show. No question is asked that opens in the rolled-up hours, or has a
+  handover there.
 - **Right is later.** Of two scenes, the one on the right has the later time.
 - **The advice doesn't mislead.** Whatever a visitor has done, an arrow in the advice points toward
   the next handover, and the line never says "Not here." at that handover. The arrow is there when a
-  question opens and after Space up close, if the next handover is at another scene. Any action
-  that stays at the same scene leaves the remark, unless it marks, answers or changes the question.
+  question opens and after Space up close, if the next handover is at another scene. A key that
+  stays at the same scene leaves the advice as it is, unless it marks, answers or asks a new question.
 - **Walking gives nothing away.** The advice has the same words and color whichever scene a visitor
   moves to, and keeps them as they move on.
-- **The who's who is complete.** It has each townsperson, barrow, cart or donkey that's in a scene
-  on show, and nobody else. Only one of those is ever selected or followed.
+- **The who's who is complete.** Its list has each townsperson, barrow, cart or donkey that's in the
+  scenes it's made from, and nobody else. Nobody is ever selected or followed unless they're in a
+  scene on show.
 - **Following misses no scene.** Choosing someone stays at the same scene if they're in it, and
   otherwise goes to their first, up close. At any zoom, an arrow then goes to their nearest scene on
-  show on its side. If there's none, the following ends and it takes its ordinary step. Stopping, a
-  new question and leaving the kiosk end it too, and no other key does but choosing someone else.
+  show in that direction. If there's none, the following ends and the arrow takes its ordinary step.
+  It also ends with s, a new question, choosing someone else or leaving the kiosk. No other key
+  ends it.
 - **Following gives nothing away, and costs nothing.** The scenes that are flagged are just those
   on show that have the followed one in them. Who is selected and where an arrow stops don't depend
   on the question, or on how much of it is traced. The who's who and stopping never change the
   question, the trail or the crosses.
-- **The marks hide no scene.** A pennant's place is over its own stage and above every scene, and
-  the wedge under the ▲ starts below them.
+- **The marks hide no scene.** A pennant stands above its own scene, and the wedge under the ▲ starts
+  below the scenes.
 - **Lines are short.** No caption, question, advice, trail or line about the selected one is more
   than 80 characters long.
 
-The proofs stop at the kiosk's state, the scroll's pixels, the places for the ▲ and the pennants,
-and the text of a line. None is about putting those on the terminal, or about what a drawing or a
-sentence means. Apart from making up a day and posing its questions, they're about calls that don't
-panic.
+These rules share some gaps, which only tests cover:
+- **The screen and the keys.** The proofs are about what the kiosk keeps track of, the scroll's
+  pixels, where the ▲ and the pennants go, and the text of a line. They don't cover putting those on
+  the terminal, which key has which job, or what a drawing or a sentence means.
+- **What they take on trust.** They use the program's own word for who and what is in a scene, and
+  for which handover is next.
+- **Between keys.** That the trail, the crosses and the following stay as they are while the view
+  glides isn't proved.
+- **Panics.** Making up a day and posing its questions never panic. The other rules assume, without
+  proof, that nothing else panics either.
 
 ## What's only tested
 - That a scene's drawing shows the right people and things, each going the right way, and that its
@@ -122,23 +131,26 @@ panic.
   windows, through every question of three scrolls.
 - That a visitor who goes by the pixels on the screen alone marks every handover and is told that
   they're right, on generated seeds.
-- That the advice names the right thing and place, and that it reaches the screen.
+- That the advice names the right thing and place, and that it reaches the screen. That choosing a
+  wrong answer crosses it off.
 - That each thing is first seen with its owner, that the baker loses the first key, and that a fixed
   place is pictured only once (on over 2,000 seeds).
 - That an owner who has lost their thing may still get its twin, and keep, give, sell or trade it.
 - That neighboring scenes differ in both their pixels and their captions (on 300 days).
 - That a seed's first scroll is made up again only if it's faulty (on the first 120 seeds).
 - That following stops at just the scenes whose pixels show that one, and that the counts on the
-  screen are right, on generated seeds. The proofs take a scene's word for who is in it.
+  screen are right, on generated seeds.
 - The order of the who's who, whom it opens on, and that every scene has someone for it to open on.
-  That its portraits are whole and named, that a page is full, and that the selected one is marked.
+  That it's made from just the scenes on show. That its portraits are whole and named, that a page is
+  full, and that the selected one is marked.
 - That the ribbon's flags and the pennants reach the screen, and that a pennant can be spotted at
   every hour in every color mode. That the ▲ has its wedge, and the mounting its hours.
 - That `--until` ends the street at the hour given, and refuses any other value. That the ribbon, the
   drift and the mounting's hours fit the stretch on show, and that it looks as on the whole scroll.
+  That from afar, nothing that's rolled up is blurred into the picture.
 - That with `--until` a seed asks each of its usual questions whose trail is on show, in order, and
-  that the search for a scroll with such a question comes to an end. That without it, a seed's
-  scrolls and questions are as they were before there was the option.
+  that the search for a scroll with such a question comes to an end. That without it, no question is
+  left out, and a seed's scrolls and questions are as they were before there was the option.
 - The light, keys and timers, and that every capital does what its small letter does.
 - That painting the town and drawing the screen don't panic. Their arithmetic and their lookups of
   drawings are checked at run time.
