@@ -31,3 +31,36 @@ Each of these keeps to NOTES.md, so none is counted as a bug.
    are rolled up. With `--seed 1826` it's the sweep. It happens on about 1 day in 1,700.
 4. **q, Q and Ctrl-C take the kiosk off the screen for anyone,** and the last line offers "q quit" to
    visitors. README.md warns of it. Should that line keep offering it?
+
+## 2027-01-08, at 7376456
+**No bug was found.** This second review looked where the first didn't, always in the built program.
+
+### What was tried
+- 600 scrolls, the first three of each of 200 seeds, some of them negative or huge, at every hour of
+  `--until` and without it. A script rebuilt each day from its captions alone, walked and marked all
+  3,457 trails, and tried every choice. The questions' words, opening scenes and answers all agreed
+  with it, as did the counts in the who's who.
+- The build from before `--until` (4c05a6b) beside this one, with the same random keys on 60 seeds,
+  in six window sizes and four color modes. 720 screens matched cell for cell, apart from the line
+  that the ticket reworded.
+- The ticket's cases 1, 2, 4, 5 and 7, and End in case 8.
+- The ribbon's ▲ at all 72 scenes in each color mode, and portraits and handovers in three of them.
+- 256 sequences for special keys, mostly from ten kinds of terminal. None was read as a stray letter
+  or answer.
+- Ctrl-Z with `fg`, `bg`, a resize in between, and no shell to go back to. A hangup, a terminal that
+  stops reading for ten seconds, and pipes for input and output.
+- n and the arrows held down in windows of up to 480 by 135, after which the screen came to rest
+  within 0.6 s. Over 2,500 questions and 80,000 other keys, memory stayed at about 8 MB.
+- Eleven ways of leaving the kiosk for two minutes, in real time, including in a window that's too
+  small.
+
+### For the owner to decide
+Both are small, and an owner could fairly want either, so neither is counted as a bug.
+1. **Some keys that change nothing still count as use.** With `--seed 1`, press 1, which is right, and
+   a minute later 2. Nothing changes, but the kiosk isn't drifting two minutes after the 1. So it is
+   with Space up close once the question is answered, ← at dawn and ↓ from furthest away. NOTES.md
+   says that "a key that does nothing" doesn't count, where the ticket says "a key with no job".
+   Should NOTES.md take the ticket's words?
+2. **After the right answer, b goes to the trail's last handover, marked or not.** With `--seed 1`,
+   1 and then b go forward from 5:00 to 15:30. README.md says that b goes "back to the last handover
+   that you marked". Should it mention this?
