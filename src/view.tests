@@ -1072,3 +1072,38 @@ test "with --until, each question can be traced by walking, and its answer is wh
     _ = screen.press("n")
   }
 }
+
+// Types the keys, and reads back the question, followed by its choices.
+fn Screen.question_after(edit self, keys: Str) -> Text {
+  lines = @press(keys).text().lines().map(row => row.words().list().join(" "))
+  "{lines[0]} {lines[22]}"
+}
+
+test "until 17:00, the weaver is a choice for the baker's key, since the weaver has the other" {
+  var screen = Screen.until(17)
+  expect screen.question_after("")
+    == "Where did the baker's lost key end up? [1] roofer [2] drummer [3] weaver [4] sweep"
+  expect screen.question_after("3").ends_with("[1] roofer [2] drummer [×] weaver [4] sweep")
+  expect screen.question_after("1").ends_with("[✓] roofer [2] drummer [×] weaver [4] sweep")
+}
+
+test "until 17:00, the choices ignore a handover at 17:15, and are as fair on the next scroll" {
+  var screen = Screen.until(17)
+  expect screen.question_after("n3")
+    == "Where did the logger's teapot end up? [1] farmer [2] roofer [✓] barrow [4] logger"
+  expect screen.question_after("nn3")
+    == "Where did the baker's lost key end up? [1] farmer [2] sweep [✓] roofer [4] potter"
+}
+
+test "until 17:00, the choices count a handover in the very last scene" {
+  var screen = Screen.until(17, seed: 3)
+  expect screen.question_after("n2")
+    == "Where did the weaver's lost teapot end up? [1] weaver [✓] farmer [3] drummer [4] fowler"
+}
+
+test "the choices for the baker's key follow the hour at which the street ends" {
+  (hour, third): (Int?, Str) = each((20, "drummer"), (22, "shrine"), (none, "shrine"))
+  var screen = if hour is some(last) { Screen.until(last) } else { Screen() }
+  expect screen.question_after("")
+    == "Where did the baker's lost key end up? [1] roofer [2] weaver [3] {third} [4] sweep"
+}
