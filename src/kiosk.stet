@@ -57,9 +57,9 @@ pub type Kiosk {
   // The question that's open, and each that's still to come, is about the scroll on show.
   claim @hunt.question.is_about(@scroll.day)
   claim every posed in @unasked { posed.is_about(@scroll.day) }
-  // None of them leads into the hours that are rolled up.
-  claim @hunt.question.is_within(@camera.last)
-  claim every posed in @unasked { posed.is_within(@camera.last) }
+  // Each is made for the stretch on show, so none leads into the hours that are rolled up.
+  claim @hunt.question.last == @camera.last
+  claim every posed in @unasked { posed.last == @camera.last }
   // Only someone who is in a scene on show is ever selected or followed.
   claim if @selected is some(who) {
     roster.is_listed(@scroll.day.scenes[..@camera.last + 1], who)
@@ -363,7 +363,7 @@ fn Kiosk.move_selection(edit self, steps: Int) {
 
 // The camera moves first, so that going to the start doesn't count as setting off from it.
 fn Kiosk.open(edit self, take posed: Question) {
-  proved require posed.is_about(@scroll.day) and posed.is_within(@camera.last)
+  proved require posed.is_about(@scroll.day) and posed.last == @camera.last
 
   @look_closely(posed.start)
   @hunt = Hunt(posed)

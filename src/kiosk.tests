@@ -102,6 +102,22 @@ fn stays_put_after(last: Stage, thing: Thing, painted: Scroll) -> Bool {
   later.all(moment => moment.place(thing) == later[0].place(thing))
 }
 
+// This goes by the scenes, and not by the day's record of where things are.
+fn last_seen(thing: Thing, scenes: [Scene]) -> Place? {
+  scenes.filter_map(shown => shown.move_of(thing)?.to).last()
+}
+
+// What should become of a whole scroll's choices when the scenes after `last` are rolled up.
+fn choices_after(last: Stage, usual: Question, painted: Scroll) -> List<Place> {
+  if usual.ask == :owner { return usual.choices }
+  scenes = painted.day.scenes
+  usual.choices.map(place => {
+    thing = Thing.all.first_where(thing => last_seen(thing, scenes) == place)
+      else panic("something ends up there")
+    last_seen(thing, scenes[..last + 1]) else panic("it has been seen by then")
+  })
+}
+
 test "rolled up, a seed asks just those of its usual questions whose whole trail is on show" {
   set_time_limit(120s)
   (seed, last) = (each(0, 1, 7, 247), layout.stage_at(each(17..=22)))
@@ -112,8 +128,8 @@ test "rolled up, a seed asks just those of its usual questions whose whole trail
       asked = rolled.hunt.question
       expect rolled.scroll.day.scenes == whole.scroll.day.scenes
       expect words.ask(asked) == words.ask(usual)
-      expect (asked.handovers, asked.choices, asked.answer)
-        == (usual.handovers, usual.choices, usual.answer)
+      expect (asked.handovers, asked.answer) == (usual.handovers, usual.answer)
+      expect asked.choices == choices_after(last, usual, whole.scroll)
       expect rolled.camera.last == last and rolled.camera.stage <= last
       rolled.act(:next_question)
     }

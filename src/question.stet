@@ -17,6 +17,7 @@ pub type Question {
   pub readonly thing: Thing,
   pub readonly ask: Ask,
   pub readonly start: Stage,               // the scene that the tracing starts from
+  pub readonly last: Stage,                // the last scene on show when it's asked
   pub readonly handovers: List<Handover>,  // from dawn to night
   pub readonly answer: Place,
   pub readonly choices: List<Place>,
@@ -31,6 +32,8 @@ pub type Question {
   claim every step in @handovers {
     step.stage < story.scene_count and (step.stage == @start or is_beyond(step.stage, @start, @ask))
   }
+  // Neither the start nor any handover is rolled up.
+  claim @start <= @last and every step in @handovers { step.stage <= @last }
   claim @choices.size == 4 and @choices.all_distinct(place => place) and @choices.has(@answer)
 
 // One stage is further than another, in the direction that this sort of question is traced.
@@ -43,23 +46,31 @@ pub spec fn is_beyond(stage: Int, other: Int, ask: Ask) -> Bool {
 
 pub spec fn Question.is_about(self, today: Day) -> Bool {
   (dawn, night) = (today.dawn(), today.latest())
-  asked = if @ask == :ending { night } else { dawn }
+  asked = if @ask == :ending { @last + 1 } else { 0 }
 
   // The trail is the thing's own, all of it, and the tracing starts at a scene that shows the
   // thing.
-  trail.is_complete(@handovers, today, @thing, today.scenes.size)
+  today.scenes.size == story.scene_count
+    and trail.is_complete(@handovers, today, @thing, today.scenes.size)
     and trail.is_pictured(@handovers, today, @thing)
     and trail.leads(@handovers, dawn.place(@thing), night.place(@thing))
     and @start < today.scenes.size
     and today.scenes[@start].move_of(@thing) is not none
-    // The answer is true, and that for the thing's twin is on offer too.
-    and @answer == asked.place(@thing)
-    and every twin: Thing { twin.kind != @thing.kind or @choices.has(asked.place(twin)) }
+    // The choices are about the end of the stretch on show, or dawn if it asks whose the thing was.
+    and @answer == today.moments[asked].place(@thing)
+    and are_fair(@choices, today.moments[asked], @thing)
+}
+
+// Each choice is where some thing is at this moment, and both this thing and its twin are at one.
+spec fn are_fair(offered: [Place], moment: Whereabouts, thing: Thing) -> Bool {
+  (every place in offered { moment.places.has(place) })
+    and every twin: Thing { twin.kind != thing.kind or offered.has(moment.place(twin)) }
 }
 
 pub fn pose(painted: Scroll, thing: Thing, ask: Ask, edit rng: Rng) -> Question {
   claim never panics
   claim result.thing == thing and result.ask == ask and result.is_about(painted.day)
+  claim result.last == layout.last_stage
 
   today = painted.day
   (start, moment) = match ask {
@@ -72,6 +83,7 @@ pub fn pose(painted: Scroll, thing: Thing, ask: Ask, edit rng: Rng) -> Question 
     thing,
     ask,
     start: start else panic("every thing is in some scene"),
+    last: layout.last_stage,
     handovers: trail.of(today, thing),
     answer: moment.place(thing),
     choices: choices(moment, thing, edit rng),
@@ -83,7 +95,7 @@ fn choices(moment: Whereabouts, thing: Thing, edit rng: Rng) -> List<Place> {
   proved require day.are_apart(moment)
   claim never panics
   claim result.size == choice_count and result.all_distinct(place => place)
-  claim every twin: Thing { twin.kind != thing.kind or result.has(moment.place(twin)) }
+  claim are_fair(result, moment, thing)
 
   twin = Thing.all.filter(other => other != thing and other.kind == thing.kind)
   others = rng.sample(Thing.all.filter(other => other.kind != thing.kind), choice_count - 2)
@@ -124,11 +136,6 @@ pub fn Question.clues(self) -> List<Handover> {
   }
 }
 
-// Neither the scene that the tracing starts from nor any handover is later than this stage.
-pub spec fn Question.is_within(self, last: Int) -> Bool {
-  @start <= last and every step in @handovers { step.stage <= last }
-}
-
 // Returns the question as it's asked when the scenes after `last` are rolled up, or none if some of
 // its trail is among them.
 fn Question.within(self, today: Day, last: Stage) -> Question? {
@@ -136,24 +143,41 @@ fn Question.within(self, today: Day, last: Stage) -> Question? {
   claim never panics
   claim (result is none) == any step in @handovers { step.stage > last }
   claim if result is some(kept) {
-    kept.is_within(last) and kept.is_about(today) and kept == Question { ..self, start: kept.start }
+    kept.last == last
+      and kept.is_about(today)
+      and (kept.thing, kept.ask, kept.handovers, kept.answer) == (@thing, @ask, @handovers, @answer)
+      and (@start > last or kept.start == @start)
   }
 
-  claim if @is_within(last) { result == self }
+  // Each choice stands for the same thing as before, under the same number.
+  claim if result is some(kept) and @ask == :owner { kept.choices == @choices }
+  claim if result is some(kept) and @ask == :ending {
+    every at, place in @choices {
+      every shown: Thing {
+        today.moments[@last + 1].place(shown) != place
+          or kept.choices[at] == today.moments[last + 1].place(shown)
+      }
+    }
+  }
+
+  claim if last == @last { result == self }
 
   if @handovers.any(step => step.stage > last) { return none }
-  if @start <= last { return self }
+  if @start <= last { return Question { ..self, last } }
 
   // It's traced back toward dawn, so it can start from an earlier sight of where the thing ends up.
   start = today.scenes[..last + 1].find_last_where(shown => shown.move_of(@thing) is not none)
-  Question { ..self, start: start else panic("its handovers show the thing") }
+  Question { ..self, last, start: start else panic("its handovers show the thing") }
 }
 
 // Returns those that can still be asked when the scenes after `last` are rolled up, in order.
 pub fn all_within(questions: [Question], today: Day, last: Stage) -> List<Question> {
-  proved require every posed in questions { posed.is_about(today) }
+  proved require every posed in questions {
+    posed.is_about(today) and posed.last == layout.last_stage
+  }
+
   claim never panics
-  claim every kept in result { kept.is_about(today) and kept.is_within(last) }
+  claim every kept in result { kept.is_about(today) and kept.last == last }
 
   // With nothing rolled up, every question stays just as it is.
   claim if last == story.scene_count - 1 { result == questions }
@@ -174,7 +198,9 @@ pub fn pose_all(painted: Scroll, edit rng: Rng) -> List<Question> {
   claim result.size == Thing.all.size
     and every thing: Thing { result.any(posed => posed.thing == thing) }
   claim result[0].thing == :first_key and result[0].ask == :ending
-  claim every posed in result { posed.is_about(painted.day) }
+  claim every posed in result {
+    posed.is_about(painted.day) and posed.last == layout.last_stage
+  }
 
   var things: List<Thing> = copy Thing.all, questions = List<Question>()
   rng.shuffle(edit things[1..])

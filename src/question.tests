@@ -73,9 +73,10 @@ test "a question is kept just if its thing stays put in the hours that are rolle
         found = posed.within(today, last)
         expect (found is not none) == stays_put
         kept = found else continue
-        expect kept.start <= last and kept.choices == posed.choices
+        expect kept.start <= last and kept.answer == posed.answer
         expect today.scenes[kept.start].move_of(thing) is not none
         if ask == :owner {
+          expect kept.choices == posed.choices
           expect today.scenes[kept.start + 1..last + 1].all(shown => shown.move_of(thing) is none)
         }
       }
