@@ -32,7 +32,10 @@
     open, and single out no handover.
 15. Opening the who's who, choosing someone and stopping never change my question, trail or crosses.
 16. With `--until`, no scene later than that hour is ever on the screen, and ▲ never passes it.
-17. Without `--until`, every seed keeps its scrolls and questions.
+17. Every seed keeps its scrolls, the order of its questions and their right answers. Without
+    `--until`, it keeps their words and choices too.
+18. Every choice is where one of the things is at the end of the stretch on show, or at dawn if the
+    question asks whose it was. One wrong choice is where the twin is then.
 
 ## Other rules
 - A scroll has 72 scenes, a quarter of an hour apart, from 5:00 to 22:45. Everyone is in at least two.
@@ -53,10 +56,12 @@
 - A scroll has one question for each thing: where it ended up, or whose it was at dawn. The first is
   always about the baker's lost key. After the last, a new scroll is painted.
 - With `--until`, a question is left out if any of its handovers is rolled up, and a scroll that has
-  none left is passed over. The rest keep their order, words, choices and answers. One that's traced
+  none left is passed over. The rest keep their order, words and answers. One that's traced
   back toward dawn opens on the last scene on show that has its thing.
-- One wrong choice is always the answer for the thing's twin, even if the twin gets there in a scene
-  that's rolled up.
+- With `--until H`, each of the four choices of a "Where did…" question stands for the same thing as
+  on the whole scroll, under the same number. It names where that thing is once the scene at H:00 is
+  over, so the right answer keeps its number. The choices for "Whose was it at dawn?" are those of
+  the whole scroll.
 - Handovers are marked in order, but a visitor may answer without marking any. A wrong answer is
   crossed off, and costs nothing. The right one reveals the whole trail.
 - When a question opens, and after Space up close, the advice has an arrow from the scene at ▲ toward

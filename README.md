@@ -72,11 +72,11 @@ drifts or its window is too small.
   question is about the scroll that the kiosk holds. Its trail has every handover of its thing and
   no others, in order. It opens on a scene that shows the thing, and from there the clues lead to
   the answer without a break, and without turning round.
-- **Fair answers.** There are four different choices. One is the answer, and another is the answer
-  for the thing's twin over the whole day, rolled-up hours included. Only the right answer is
-  accepted, and it's never crossed off. No key takes a cross away, short of a new question. Marking
-  a scene up close adds to the trail if it's the next handover, and never otherwise. A hint goes to
-  that scene.
+- **Fair answers.** There are four different choices. Each is where one of the things is once the
+  last scene on show is over, or at dawn if the question asks whose it was. One is the answer, and
+  another is where the thing's twin is then. Only the right answer is accepted, and it's never
+  crossed off. No key takes a cross away, short of a new question. Marking a scene up close adds to
+  the trail if it's the next handover, and never otherwise. A hint goes to that scene.
 - **What's rolled up stays out of sight.** The ▲ never passes the last scene on show, and no key, new
   scroll, drift or waking changes which scene that is. Each pixel of the picture stands for a patch
   of the scroll that's on show. No question is asked that opens in the rolled-up hours, or has a
@@ -148,9 +148,10 @@ These rules share some gaps, which only tests cover:
 - That `--until` ends the street at the hour given, and refuses any other value. That the ribbon, the
   drift and the mounting's hours fit the stretch on show, and that it looks as on the whole scroll.
   That from afar, nothing that's rolled up is blurred into the picture.
-- That with `--until` a seed asks each of its usual questions whose trail is on show, in order, and
-  that the search for a scroll with such a question comes to an end. That without it, no question is
-  left out, and a seed's scrolls and questions are as they were before there was the option.
+- That with `--until` a seed asks each of its usual questions whose trail is on show, in order, with
+  each choice standing for the same thing under the same number. That the search for a scroll with
+  such a question comes to an end. That without the option, no question is left out, and a seed's
+  scrolls and questions are as they were before there was one.
 - The light, keys and timers, and that every capital does what its small letter does.
 - That painting the town and drawing the screen don't panic. Their arithmetic and their lookups of
   drawings are checked at run time.

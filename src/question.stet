@@ -139,7 +139,7 @@ pub fn Question.clues(self) -> List<Handover> {
 // Returns the question as it's asked when the scenes after `last` are rolled up, or none if some of
 // its trail is among them.
 fn Question.within(self, today: Day, last: Stage) -> Question? {
-  proved require @is_about(today)
+  proved require @is_about(today) and last <= @last
   claim never panics
   claim (result is none) == any step in @handovers { step.stage > last }
   claim if result is some(kept) {
@@ -163,11 +163,32 @@ fn Question.within(self, today: Day, last: Stage) -> Question? {
   claim if last == @last { result == self }
 
   if @handovers.any(step => step.stage > last) { return none }
-  if @start <= last { return Question { ..self, last } }
+  proof trail.rests_after(@handovers, today, @thing, last, @last)
 
-  // It's traced back toward dawn, so it can start from an earlier sight of where the thing ends up.
-  start = today.scenes[..last + 1].find_last_where(shown => shown.move_of(@thing) is not none)
-  Question { ..self, last, start: start else panic("its handovers show the thing") }
+  match @ask {
+    :ending => {
+      offered = rewind(@choices, today.moments[@last + 1], today.moments[last + 1])
+      prove every twin: Thing {
+        if twin.kind == @thing.kind {
+          @choices.find(today.moments[@last + 1].place(twin)) is some(at)
+            and offered[at] == today.moments[last + 1].place(twin)
+        }
+      }
+
+      Question { ..self, last, choices: offered }
+    }
+    :owner if @start <= last => Question { ..self, last }
+    :owner => {
+      // It's traced back toward dawn, so it can start from an earlier sight of the thing.
+      start = today.scenes[..last + 1].find_last_where(shown => shown.move_of(@thing) is not none)
+      Question { ..self, last, start: start else panic("its handovers show the thing") }
+    }
+  }
+}
+
+// For each of these places, returns where the thing that's there now was earlier.
+fn rewind(places: [Place], now: Whereabouts, earlier: Whereabouts) -> List<Place> {
+  places.map(place => earlier.place(now.thing_at(place) else panic("each choice has a thing")))
 }
 
 // Returns those that can still be asked when the scenes after `last` are rolled up, in order.

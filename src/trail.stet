@@ -57,3 +57,13 @@ pub spec fn is_in_order(steps: [Handover]) -> Bool {
     every j in 0..i { steps[j].stage < steps[i].stage }
   }
 }
+
+// A thing that has no handover after the stage `last` stays where that scene leaves it.
+pub proof fn rests_after(steps: [Handover], today: Day, thing: Thing, last: Size, later: Size) {
+  require is_complete(steps, today, thing, today.scenes.size)
+  require every step in steps { step.stage <= last }
+  require last <= later < today.scenes.size
+  claim today.moments[later + 1].place(thing) == today.moments[last + 1].place(thing)
+
+  if later > last { rests_after(steps, today, thing, last, later - 1) }
+}
