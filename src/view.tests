@@ -1107,3 +1107,25 @@ test "the choices for the baker's key follow the hour at which the street ends" 
   expect screen.question_after("")
     == "Where did the baker's lost key end up? [1] roofer [2] weaver [3] {third} [4] sweep"
 }
+
+test "until 17:00, a question that's traced back toward dawn starts from that hour" {
+  var screen = Screen.until(17, seed: 0)
+  expect screen.question_after("")
+    == "By 17:00 the farmer has a fan. Whose was it at dawn? [1] miller [2] fisher [3] sweep [4] logger"
+}
+
+test "a question says \"By night\" only if nothing is rolled up" {
+  (hour, time): (Int?, Str) = each((20, "20:00"), (22, "22:00"), (none, "night"))
+  var screen = if hour is some(last) { Screen.until(last) } else { Screen() }
+  expect screen.question_after("nn")
+    == "By {time} a teapot lies on the hay cart. Whose was it at dawn? [1] logger [2] miller [3] fowler [4] roofer"
+}
+
+test "until 20:00, the question under the drifting picture gives that hour too" {
+  var screen = Screen.until(20)
+  _ = screen.press("n")
+  invitation = screen.wait(2m)
+  expect invitation.contains("A DAY ALONG THE SCROLL")
+  expect invitation.lines()[21].trim()
+    == "By 20:00 a teapot lies on the hay cart. Whose was it at dawn?"
+}
