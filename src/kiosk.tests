@@ -120,14 +120,15 @@ fn choices_after(last: Stage, usual: Question, painted: Scroll) -> List<Place> {
 
 test "rolled up, a seed asks just those of its usual questions whose whole trail is on show" {
   set_time_limit(120s)
-  (seed, last) = (each(0, 1, 7, 247), layout.stage_at(each(17..=22)))
+  (seed, hour) = (each(0, 1, 7, 247), each(17..=22))
+  last = layout.stage_at(hour)
   var whole = Kiosk(random.new(seed)), rolled = Kiosk(random.new(seed), last)
   for _ in 0..24 {
     usual = whole.hunt.question
     if stays_put_after(last, usual.thing, whole.scroll) {
       asked = rolled.hunt.question
       expect rolled.scroll.day.scenes == whole.scroll.day.scenes
-      expect words.ask(asked) == words.ask(usual)
+      expect words.ask(asked) == words.ask(usual).replace("By night", "By {hour}:00")
       expect (asked.handovers, asked.answer) == (usual.handovers, usual.answer)
       expect asked.choices == choices_after(last, usual, whole.scroll)
       expect rolled.camera.last == last and rolled.camera.stage <= last

@@ -1129,3 +1129,28 @@ test "until 20:00, the question under the drifting picture gives that hour too" 
   expect invitation.lines()[21].trim()
     == "By 20:00 a teapot lies on the hay cart. Whose was it at dawn?"
 }
+
+// Returns each word that's a time by the clock, or the name of a part of the day.
+fn times_in(text: Str) -> List<Text> {
+  names = List.filled_by(72, stage => daylight.name_at(layout.stage_center(stage)))
+  text.words()
+    .map(word => word.trim_chars(ascii_set(".,?")).lower_ascii())
+    .filter(word => word.contains(":") or names.has(word))
+}
+
+test "with --until, the only times that a question gives are the two ends of the street" (
+  seed: Int,
+  hour: layout.LastHour,
+) {
+  set_time_limit(120s)
+  var screen = Screen.until(hour, seed: seed)
+  _ = screen.render()
+  for _ in 0..4 {
+    inviting = copy screen.wait(2m).lines()[21]
+    asked = copy screen.press(" ").text().lines()[0]
+    (first, last) = (screen.press(home).text(), screen.press(end).text())
+    ends = [times_in(last.lines()[19])[0], times_in(first.lines()[19])[1]]
+    expect asked == inviting and asked.ends_with("?")
+    expect times_in(asked) == if asked.contains("Whose") { ends[..] } else { [] }
+  }
+}

@@ -75,6 +75,9 @@ pub fn ask(posed: Question) -> Text {
     posed.ask == :ending and posed.handovers[0].to is :resting(_)
   }
 
+  // It speaks of the night only if none of the scroll is rolled up.
+  claim if result.contains("night") { posed.last == layout.last_stage }
+
   (kind, first) = (posed.thing.kind.name, posed.clues()[0])
   match (posed.ask, first.from) {
     (:ending, owner) => {
