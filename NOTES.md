@@ -5,8 +5,6 @@
   that runs on into the hours that are rolled up. Rule 4 forbids asking about it, so it's left out,
   even if it's the baker's key. A scroll that's left with no question is passed over, so a seed may
   open on a later one of its scrolls than it does without the option.
-- **Should "By night…" have other words with `--until`?** It's still true of the day, but the night
-  itself may be rolled up. The words are unchanged.
 
 ## Rules that must always hold
 1. Each object has exactly one holder or resting place at a time.
@@ -36,6 +34,7 @@
     `--until`, it keeps their words and choices too.
 18. Every choice is where one of the things is at the end of the stretch on show, or at dawn if the
     question asks whose it was. One wrong choice is where the twin is then.
+19. A question never speaks of a time that's rolled up.
 
 ## Other rules
 - A scroll has 72 scenes, a quarter of an hour apart, from 5:00 to 22:45. Everyone is in at least two.
@@ -56,8 +55,9 @@
 - A scroll has one question for each thing: where it ended up, or whose it was at dawn. The first is
   always about the baker's lost key. After the last, a new scroll is painted.
 - With `--until`, a question is left out if any of its handovers is rolled up, and a scroll that has
-  none left is passed over. The rest keep their order, words and answers. One that's traced
-  back toward dawn opens on the last scene on show that has its thing.
+  none left is passed over. The rest keep their order and answers. One that's traced back toward
+  dawn opens on the last scene on show that has its thing. It begins "By H:00" in place of "By
+  night", at every H, 22 included.
 - With `--until H`, each of the four choices of a "Where did…" question stands for the same thing as
   on the whole scroll, under the same number. It names where that thing is once the scene at H:00 is
   over, so the right answer keeps its number. The choices for "Whose was it at dawn?" are those of

@@ -80,7 +80,7 @@ drifts or its window is too small.
 - **What's rolled up stays out of sight.** The ▲ never passes the last scene on show, and no key, new
   scroll, drift or waking changes which scene that is. Each pixel of the picture stands for a patch
   of the scroll that's on show. No question is asked that opens in the rolled-up hours, or has a
-  handover there.
+  handover there. A question has the word "night" only if nothing is rolled up.
 - **Right is later.** Of two scenes, the one on the right has the later time.
 - **The advice doesn't mislead.** Whatever a visitor has done, an arrow in the advice points toward
   the next handover, and the line never says "Not here." at that handover. The arrow is there when a
@@ -148,6 +148,7 @@ These rules share some gaps, which only tests cover:
 - That `--until` ends the street at the hour given, and refuses any other value. That the ribbon, the
   drift and the mounting's hours fit the stretch on show, and that it looks as on the whole scroll.
   That from afar, nothing that's rolled up is blurred into the picture.
+- That with `--until` the only times in a question are dawn and that hour, on generated seeds.
 - That with `--until` a seed asks each of its usual questions whose trail is on show, in order, with
   each choice standing for the same thing under the same number. That the search for a scroll with
   such a question comes to an end. That without the option, no question is left out, and a seed's

@@ -79,13 +79,14 @@ pub fn ask(posed: Question) -> Text {
   claim if result.contains("night") { posed.last == layout.last_stage }
 
   (kind, first) = (posed.thing.kind.name, posed.clues()[0])
+  end = if posed.last == layout.last_stage { "night" } else { layout.clock(posed.last) }
   match (posed.ask, first.from) {
     (:ending, owner) => {
       lost = if first.to is :resting(_) { "lost " } else { "" }
       "Where did the {owner.name()}'s {lost}{kind} end up?"
     }
-    (:owner, :held(person)) => "By night the {person.name} has a {kind}. Whose was it at dawn?"
-    (:owner, :resting(spot)) => "By night a {kind} lies {where_in(spot)}. Whose was it at dawn?"
+    (:owner, :held(person)) => "By {end} the {person.name} has a {kind}. Whose was it at dawn?"
+    (:owner, :resting(spot)) => "By {end} a {kind} lies {where_in(spot)}. Whose was it at dawn?"
   }
 }
 
