@@ -15,10 +15,10 @@ with Env = FakeEnv.new(),
   Stdout, Console = FakeStdout.new(),
   Terminal = FakeTerminal.new()
 
-test "q or Q quits, and the terminal is put back" {
+test "q or Q quits, in the street or the who's who, and the terminal is put back" {
   // If the q were lost, the program would rightly keep running.
   run_as_written()
-  Stdin.after(1s, "+")
+  Stdin.after(1s, each("+", "w"))
   Stdin.after(2s, each("q", "Q"))
   Stdin.after(3s, "\x03")  // This ends a run that didn't quit.
   expect main() == 0 and Terminal.mode is :normal
@@ -147,6 +147,15 @@ test "a mistake in another option isn't blamed on --until" {
 test "the help lists --until, with its hours" {
   _ = cli.parse<Options>("scroll", ["--help"]) catch e {
     expect e.help.any(line => "{line}".contains("--until H") and "{line}".contains("17 to 22"))
+    return
+  }
+
+  panic("it asks for help")
+}
+
+test "the help tells the staff that q quits" {
+  _ = cli.parse<Options>("scroll", ["--help"]) catch e {
+    expect e.help.any(line => "{line}".contains("Press q to quit."))
     return
   }
 

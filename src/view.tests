@@ -1154,3 +1154,15 @@ test "with --until, the only times that a question gives are the two ends of the
     expect times_in(asked) == if asked.contains("Whose") { ends[..] } else { [] }
   }
 }
+
+test "the last line lists the visitor's keys, and q quits though it isn't among them" {
+  (keys, listed) = each(
+    ("", "←→ walk  ↑↓ zoom  Space mark  1-4 answer  h hint  b back  n next  w who"),
+    ("w", "←→ select  Space or Enter follow  w close"),
+  )
+
+  var screen = Screen()
+  expect last_line(screen.press(keys)) == listed and not screen.session.has_quit()
+  _ = screen.press("q")
+  expect screen.session.has_quit()
+}
