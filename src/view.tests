@@ -1166,3 +1166,29 @@ test "the last line lists the visitor's keys, and q quits though it isn't among 
   _ = screen.press("q")
   expect screen.session.has_quit()
 }
+
+test "whatever visitors do, no key that the screen names takes the kiosk off the screen" {
+  set_time_limit(120s)
+  seed = each(0..3)
+  var screen = Screen(seed: seed), rng = random.new(seed), named = Set<Text>()
+  for _ in 0..200 {
+    text = if rng.chance(0.03) {
+      screen.wait(2m)
+    } else {
+      screen.press(if rng.chance(0.1) { ["w", "w "][rng.below(2)] } else { any_key(edit rng) })
+        .text()
+    }
+
+    expect not text.lower_ascii().contains("ctrl")
+    for word in text.words() {
+      if word.size == 1 { named.add(word) }
+    }
+  }
+
+  // The walk has been in the street, and has followed someone.
+  expect named.has("h") and named.has("s")
+  opening = Kiosk(random.new(seed))
+  for situation in Situation.all {
+    expect named.keys().filter(key => outcome_of(Char(key[0]), situation, opening).has_quit) == []
+  }
+}
