@@ -96,7 +96,8 @@
 - Working the who's who counts as use. A key that does nothing doesn't, such as h in the who's who,
   or s when nobody is followed.
 - The keys q, Q and Ctrl-C always quit, and Ctrl-Z always suspends, so leave all four off a public
-  keypad.
+  keypad. The screen names none of them, except that a window that's too small offers q. `--help`
+  tells the staff that q quits.
 - The ▲ in the picture is under the scene that the clock, the caption and Space are about. In a window
   that's only 21 rows high there's no row for it, so up close it stands at that scene's left corner.
   Anywhere else it tops a broad wedge, which keeps clear of the scene.

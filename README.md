@@ -41,7 +41,7 @@ It needs a UTF-8 terminal of at least 80 by 21 (or 56 by 28), and looks best in 
 | n | Ask the next question |
 | w | Open or close the who's who. There, ← and → select, and Space or Enter follows |
 | s | Stop following |
-| q | Quit |
+| q | Quit, for the staff. Only `--help` and a window that's too small mention it |
 | Ctrl-C, Ctrl-Z | Quit or suspend, for the staff |
 
 H, B, N, W, S and Q do just what their small letters do, so Caps Lock makes no difference.
@@ -153,7 +153,8 @@ These rules share some gaps, which only tests cover:
   each choice standing for the same thing under the same number. That the search for a scroll with
   such a question comes to an end. That without the option, no question is left out, and a seed's
   scrolls and questions are as they were before there was one.
-- The light, keys and timers, and that every capital does what its small letter does.
+- The light, keys and timers, and that every capital does what its small letter does. That the screen
+  names no key that quits, unless the window is too small.
 - That painting the town and drawing the screen don't panic. Their arithmetic and their lookups of
   drawings are checked at run time.
 

@@ -13,6 +13,7 @@ import ./layout { LastHour }
 import ./view
 
 // A Day Along the Scroll: follow things from hand to hand through a riverside town.
+// Press q to quit. Keep that key from the public.
 data Options {
   seed: Int?,        // paint the same scrolls and ask the same questions on each run
   until: LastHour?,  // keep the scenes after this hour rolled up

@@ -22,8 +22,8 @@ const idle_time = 2m
 const text_lines = 7
 const scene_rows = tableau.height / 2
 
-const key_help = "←→ walk  ↑↓ zoom  Space mark  1-4 answer  h hint  b back  n next  w who  q quit"
-const whos_who_help = "←→ select  Space or Enter follow  w close  q quit"
+const key_help = "←→ walk  ↑↓ zoom  Space mark  1-4 answer  h hint  b back  n next  w who"
+const whos_who_help = "←→ select  Space or Enter follow  w close"
 const following_help = "←→ their scenes  w who  s stop"
 
 table action_for(key: tui.Key) -> Action? {

@@ -54,7 +54,7 @@ const whole_day: List<(Str, Str)> = [
   ("w", "► donkey ◄"),
   (" --", "Following the donkey, 1 of 6"),
   ("\x1b[C", "Following the donkey, 2 of 6"),
-  ("s", "w who  q quit"),
+  ("s", "n next  w who"),
   ("1", "Right, the roofer!"),
   ("nnnnnnnn", "There are two keys in town."),
 ]
