@@ -257,3 +257,27 @@ pub fn find_pennants(frame: tui.Frame) -> List<Point> {
 
   found
 }
+
+// One repeat of the mounting's brocade: a diamond of thread round a gold stud.
+pub fn diamond() -> Picture {
+  weave = """
+    ------#-----
+    -----#-#----
+    ----#---#---
+    ---#-----#--
+    --#-------#-
+    -#----o----#
+    #----ooo----
+    -#----o----#
+    --#-------#-
+    ---#-----#--
+    ----#---#---
+    -----#-#----
+    """
+
+  Picture.from_art(weave, mark => rgb(match mark {
+    'o' => 0xc8a458
+    '#' => 0x38585c
+    else => 0x1c3840
+  }))
+}

@@ -1192,3 +1192,23 @@ test "whatever visitors do, no key that the screen names takes the kiosk off the
     expect named.keys().filter(key => outcome_of(Char(key[0]), situation, opening).has_quit) == []
   }
 }
+
+test "until 17:00 at 700 by 80, the brocade has the same studded diamonds on all four sides" {
+  var screen = Screen.until(17, (700, 80))
+  seen = eye.pixels(screen.render())
+
+  // The picture is 588 by 34, with 56 pixels of mounting on each side.
+  sides: List<(Str, Int, Int)> = [
+    ("above", 330, 10),
+    ("below", 330, 110),
+    ("left", 10, 60),
+    ("right", 660, 60),
+  ]
+  bare = sides.filter(((_, x, y)) => {
+    var patch = Picture(24, 24)
+    patch.stamp(seen, -x, -y)
+    eye.find(patch, eye.diamond()) is none
+  })
+
+  expect bare.map(side => side.0) == []
+}
