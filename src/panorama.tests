@@ -302,3 +302,39 @@ test "no hour that's rolled up is written on the mounting" {
   draw(edit frame, page, Camera(0, zoom, last: 4 * (hour - 5)), each(Medium.all))
   expect words_on(frame).map(word => word.0) == List.filled_by(hour - 4, i => "{i + 5}:00")
 }
+
+// Returns each pixel of a view that's more than 8 from its picture, and so past the border.
+fn past_the_border(seen: Picture, paint: Color) -> List<(Int, Int)> {
+  var all = List<(Int, Int)>()
+  for y in 0..seen.height {
+    for x in 0..seen.width { all.push((x, y)) }
+  }
+
+  inside = all.filter(((x, y)) => seen.at(x, y) == paint)
+  (some((left, top)), some((right, bottom))) =
+    (inside.first(), inside.last()) else panic("the picture is in view")
+  all.filter(((x, y)) => not (left - 8 <= x <= right + 8 and top - 8 <= y <= bottom + 8))
+}
+
+test "in any window and at any zoom, all of the brocade is one unbroken lattice" (seed: Int) {
+  set_time_limit(120s)
+  var rng = random.new(seed)
+
+  // A short street has ends in a small window. The window may be narrower or lower than it, too.
+  (zoom, last) = (Zoom.all[rng.below(3)], rng.between(1, 4))
+  columns = max(layout.width_through(last) / zoom.scale + rng.between(-20, 80), 56)
+  rows = max(layout.height / zoom.scale / 2 + rng.between(-10, 40), 14)
+
+  paint = rgb(0x808080)
+  var page = Picture(layout.width_through(last), layout.height)
+  var frame = tui.Frame.new((columns, rows))
+  page.fill(0, 0, page.width, page.height, paint)
+  draw(edit frame, page, Camera(rng.below(last + 1), zoom, last), :full_color)
+
+  (seen, diamond) = (eye.pixels(frame), eye.diamond())
+  brocade = past_the_border(seen, paint)
+  shifts = List.filled_by(12 * 12, i => (i % 12, i / 12))
+  expect shifts.any(((across, down)) => {
+    brocade.all(((x, y)) => seen.at(x, y) == diamond.at((x + across) % 12, (y + down) % 12))
+  })
+}
