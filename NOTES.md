@@ -101,8 +101,9 @@
 - The ▲ in the picture is under the scene that the clock, the caption and Space are about. In a window
   that's only 21 rows high there's no row for it, so up close it stands at that scene's left corner.
   Anywhere else it tops a broad wedge, which keeps clear of the scene.
-- Where the view is larger than the stretch on show, the ground is a silk mounting. If it has a whole
-  row under the picture, each hour on show is written there, below the scene that has that time.
+- Where the view is larger than the stretch on show, the ground is a silk mounting. Its brocade is
+  one lattice of diamonds with gold studs, on all four sides. If the mounting has a whole row under
+  the picture, each hour on show is written there, below the scene that has that time.
 - A window that's too small for a whole scene shows no question, and no key does anything there
   but quit or suspend.
 - With 256 colors the picture is in color, and every outline and arrow of a scene stands out from the

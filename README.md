@@ -144,7 +144,8 @@ These rules share some gaps, which only tests cover:
   That it's made from just the scenes on show. That its portraits are whole and named, that a page is
   full, and that the selected one is marked.
 - That the ribbon's flags and the pennants reach the screen, and that a pennant can be spotted at
-  every hour in every color mode. That the ▲ has its wedge, and the mounting its hours.
+  every hour in every color mode. That the ▲ has its wedge, and the mounting its hours. That the
+  brocade is one lattice on every side, in generated windows.
 - That `--until` ends the street at the hour given, and refuses any other value. That the ribbon, the
   drift and the mounting's hours fit the stretch on show, and that it looks as on the whole scroll.
   That from afar, nothing that's rolled up is blurred into the picture.

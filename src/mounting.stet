@@ -34,14 +34,14 @@ pub fn Opening.color_at(self, x: Int, y: Int) -> Color {
     ..=1 | 7 => ink
     2..=5 => plain_silk
     6 | 8 => gold
-    else => brocade_at(x, depth)
+    else => brocade_at(x, y - @top)
   }
 }
 
 // A lattice of diamonds, with a gold stud in each. It doesn't move with the scroll, or it would
 // flicker during a glide.
 fn brocade_at(x: Int, y: Int) -> Color {
-  match (x % 12 - 6).abs() + (y % 12 - 6).abs() {
+  match (x % 12 - 6).abs() + (y.floor_mod(12) - 6).abs() {
     0..=1 => gold
     6 => thread
     else => brocade
