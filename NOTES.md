@@ -1,10 +1,7 @@
 # Notes
 
 ## Open questions
-- **Is it right that `--until` leaves questions out?** The ticket doesn't say what becomes of a trail
-  that runs on into the hours that are rolled up. Rule 4 forbids asking about it, so it's left out,
-  even if it's the baker's key. A scroll that's left with no question is passed over, so a seed may
-  open on a later one of its scrolls than it does without the option.
+None.
 
 ## Rules that must always hold
 1. Each object has exactly one holder or resting place at a time.
@@ -38,6 +35,7 @@
 
 ## Other rules
 - A scroll has 72 scenes, a quarter of an hour apart, from 5:00 to 22:45. Everyone is in at least two.
+  That counts the whole day, so with `--until` someone may have only one on show.
 - With `--until H`, the scene at H:00 is the last on show, on every scroll of the run. Nothing is
   repainted. The keys stop there, the drift starts again at dawn from there, and the ribbon spreads
   what's on show over its whole width.
@@ -53,17 +51,19 @@
   One who parts with their own thing in another way may drop or leave the twin.
 - Whoever holds a thing is always pictured with it. A caption never says whose it is.
 - A scroll has one question for each thing: where it ended up, or whose it was at dawn. The first is
-  always about the baker's lost key. After the last, a new scroll is painted.
-- With `--until`, a question is left out if any of its handovers is rolled up, and a scroll that has
-  none left is passed over. The rest keep their order and answers. One that's traced back toward
-  dawn opens on the last scene on show that has its thing. It begins "By H:00" in place of "By
-  night", at every H, 22 included.
+  about the baker's lost key, unless `--until` leaves that out. After the last, a new scroll is painted.
+- With `--until`, a question is left out if any of its handovers is rolled up, even the one about
+  the baker's key. A scroll that has none left is passed over, so a seed may open on a later one of
+  its scrolls. The rest keep their order and answers.
+- With `--until H`, a question that's traced back toward dawn opens on the last scene on show that
+  has its thing. It begins "By H:00" in place of "By night", at every H, 22 included.
 - With `--until H`, each of the four choices of a "Where did…" question stands for the same thing as
   on the whole scroll, under the same number. It names where that thing is once the scene at H:00 is
   over, so the right answer keeps its number. The choices for "Whose was it at dawn?" are those of
   the whole scroll.
 - Handovers are marked in order, but a visitor may answer without marking any. A wrong answer is
-  crossed off, and costs nothing. The right one reveals the whole trail.
+  crossed off, and costs nothing. The right one reveals the whole trail. After that, b goes to the
+  last handover in the order of tracing, marked or not.
 - When a question opens, and after Space up close, the advice has an arrow from the scene at ▲ toward
   the next handover. A question that opens on its first handover says instead that the thing arrives
   here. Waking the kiosk counts as opening its question.
@@ -93,8 +93,8 @@
   without standing over a neighbor.
 - After two minutes without use, the kiosk closes the who's who, takes the next question and drifts
   along the scroll. The key that wakes it does nothing else.
-- Working the who's who counts as use. A key that does nothing doesn't, such as h in the who's who,
-  or s when nobody is followed.
+- Only a key with no job isn't use, such as x, h in the who's who, or s when nobody is followed. One
+  that has a job but changes nothing, such as ← at dawn, is use. So is working the who's who.
 - The keys q, Q and Ctrl-C always quit, and Ctrl-Z always suspends, so leave all four off a public
   keypad. The screen names none of them, except that a window that's too small offers q. `--help`
   tells the staff that q quits.

@@ -21,9 +21,13 @@ each has a pennant.
 
 `--until H` keeps the evening rolled up, with or without `--seed`. H is a whole hour from 17 to 22,
 and any other value is refused with exit code 2. The scene at H:00 is then the last on every scroll,
-and the who's who and following count only the scenes on show. A question whose trail runs on past
-that hour is left out, so a scroll has about three of its eight at 17, and seven at 22. The rare
-scroll that's left with none is passed over.
+and the who's who and following count only the scenes on show. Everyone is in at least two scenes of
+the whole day, so someone may have only one on show.
+
+A question whose trail runs on past that hour is left out, even the one about the baker's key, so a
+scroll has about three of its eight at 17, and seven at 22. The rare scroll that's left with none is
+passed over. The choices for "Where did…" are where things are once the scene at H:00 is over, and a
+question that would begin "By night" begins "By H:00".
 
 It needs a UTF-8 terminal of at least 80 by 21 (or 56 by 28), and looks best in a large one with
 24-bit color.
@@ -37,7 +41,7 @@ It needs a UTF-8 terminal of at least 80 by 21 (or 56 by 28), and looks best in 
 | Space or Enter | Mark the scene above ▲ as the next handover. From afar, it zooms in |
 | 1 to 4 | Answer |
 | h | Go to the next handover, as a hint |
-| b | Go back to the last handover that you marked |
+| b | Go back to the last handover that you marked. After the right answer, go to the last handover in the order of tracing, marked or not |
 | n | Ask the next question |
 | w | Open or close the who's who. There, ← and → select, and Space or Enter follows |
 | s | Stop following |
@@ -45,6 +49,9 @@ It needs a UTF-8 terminal of at least 80 by 21 (or 56 by 28), and looks best in 
 | Ctrl-C, Ctrl-Z | Quit or suspend, for the staff |
 
 H, B, N, W, S and Q do just what their small letters do, so Caps Lock makes no difference.
+
+After two minutes without use, the kiosk takes the next question and drifts along the scroll. Only a
+key with no job isn't use. One that has a job but changes nothing, such as ← at dawn, is use.
 
 **Keep q, Q, Ctrl-C and Ctrl-Z from the public.** Each takes the kiosk off the screen, even while it
 drifts or its window is too small.

@@ -1212,3 +1212,39 @@ test "until 17:00 at 700 by 80, the brocade has the same studded diamonds on all
 
   expect bare.map(side => side.0) == []
 }
+
+test "until 17:00, even the baker's key is left out if its trail runs on" {
+  var whole = Screen(seed: 0), rolled = Screen.until(17, seed: 0)
+  expect whole.question_after("").starts_with("Where did the baker's lost key end up?")
+  expect whole.state.hunt.question.handovers.any(step => step.stage > layout.stage_at(17))
+  while rolled.state.scroll.day.scenes == whole.state.scroll.day.scenes {
+    expect rolled.state.hunt.question.thing != :first_key
+    _ = rolled.press("n")
+  }
+}
+
+test "someone's two scenes may include one that's rolled up" {
+  var whole = Screen(seed: 1826), rolled = Screen.until(17, seed: 1826)
+  expect whole.scene_counts()["sweep"] >= 2 and rolled.scene_counts()["sweep"] == 1
+}
+
+test "a key that has a job counts as use even if it changes nothing, and one with none doesn't" {
+  (key, has_job) = each((left, true), (down, true), ("2", true), ("x", false), ("5", false))
+  var screen = Screen()
+  before = screen.press("1")
+  _ = screen.wait(119s)
+  expect screen.press(key).runs() == before.runs()
+  expect screen.wait(1s).contains("A DAY ALONG THE SCROLL") != has_job
+}
+
+test "after the right answer, b goes to the last handover in the order of tracing, though unmarked" {
+  var screen = Screen()
+  expect screen.whereabouts_after("1b") == "15:30"
+
+  // The third question is traced back toward dawn, so its last handover is the day's first.
+  asked = screen.press("nn")
+  posed = screen.state.hunt.question
+  expect posed.ask == :owner
+  expect screen.whereabouts_after(key_for(posed.answer.name(), asked) + "b")
+    == layout.clock(posed.handovers[0].stage)
+}
