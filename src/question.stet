@@ -204,9 +204,7 @@ pub fn all_within(questions: [Question], today: Day, last: Stage) -> List<Questi
   claim if last == story.scene_count - 1 { result == questions }
 
   var found = List<Question>()
-  for at, posed in questions {
-    invariant if last == story.scene_count - 1 { found == questions[..at] }
-
+  for posed in questions {
     if posed.within(today, last) is some(kept) { found.push(kept) }
   }
 
