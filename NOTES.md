@@ -51,7 +51,8 @@ None.
   One who parts with their own thing in another way may drop or leave the twin.
 - Whoever holds a thing is always pictured with it. A caption never says whose it is.
 - A scroll has one question for each thing: where it ended up, or whose it was at dawn. The first is
-  about the baker's lost key, unless `--until` leaves that out. After the last, a new scroll is painted.
+  about the baker's lost key, unless `--until` leaves that out. After the last, a new scroll is
+  painted.
 - With `--until`, a question is left out if any of its handovers is rolled up, even the one about
   the baker's key. A scroll that has none left is passed over, so a seed may open on a later one of
   its scrolls. The rest keep their order and answers.

@@ -168,6 +168,8 @@ fn Question.within(self, today: Day, last: Stage) -> Question? {
   match @ask {
     :ending => {
       offered = rewind(@choices, today.moments[@last + 1], today.moments[last + 1])
+
+      // The twin keeps its number, so it's still on offer.
       prove every twin: Thing {
         if twin.kind == @thing.kind {
           @choices.find(today.moments[@last + 1].place(twin)) is some(at)
