@@ -64,26 +64,6 @@ test "the question stays with its scroll while the kiosk is left, drifts and is 
   expect days.size >= 4
 }
 
-// Only a first scroll with a fault may change. On 102 a scene stood twice in a row, and on the
-// others an owner lost both things of a kind.
-const remade_seeds = [5, 13, 14, 15, 16, 21, 22, 40, 42, 59, 70, 72, 80, 83, 90, 102, 113]
-
-test "a seed keeps its first scroll's scenes, hats, questions and choices" {
-  set_time_limit(120s)
-  var record = ""
-  for seed in 0..120 {
-    if remade_seeds.has(seed) { continue }
-    state = Kiosk(random.new(seed))
-    for shown in state.scroll.day.scenes { record.add("{shown}\n") }
-    for person in Person.all { record.add("{state.scroll.cast.look(person).hat.name}\n") }
-    for posed in [state.hunt.question] + state.unasked {
-      record.add("{posed.thing.name} {posed.ask.name} {posed.choices}\n")
-    }
-  }
-
-  expect crc.crc32(0, record) == 1_377_009_333
-}
-
 test "the who's who and following leave a seed's later scrolls and questions as they were" {
   var browsing = Kiosk(random.new(1)), plain = Kiosk(random.new(1))
   for _ in 0..17 {
@@ -147,7 +127,30 @@ test "a scroll with no whole trail on show is passed over for the seed's next, j
   expect Kiosk(random.new(52), last).scroll.picture == whole.scroll.picture
 }
 
-// The sum was taken before there was an --until. Seeds 52 and 247 have no question by 17:00.
+// The staff may have chosen a seed for its towns and questions, so these pin what the seeds give.
+// They don't show that any of it is right. If one of the two tests below fails, look for a random
+// draw that was added, dropped or moved, or a change to which days are made up again. To see what
+// differs, `trace` the record before and after your change. Take the new sum only if the seeds were
+// meant to change, or if all that differs is a name or a wording that you changed on purpose.
+const first_scrolls_checksum = 895_539_207
+const later_scrolls_checksum = 1_798_097_382
+
+test "a seed keeps its first scroll's scenes, hats, questions and choices" {
+  set_time_limit(120s)
+  var record = ""
+  for seed in 0..120 {
+    state = Kiosk(random.new(seed))
+    for shown in state.scroll.day.scenes { record.add("{shown}\n") }
+    for person in Person.all { record.add("{state.scroll.cast.look(person).hat.name}\n") }
+    for posed in [state.hunt.question] + state.unasked {
+      record.add("{posed.thing.name} {posed.ask.name} {posed.choices}\n")
+    }
+  }
+
+  expect crc.crc32(0, record) == first_scrolls_checksum
+}
+
+// Seeds 52 and 247 each have a scroll that `--until 17` passes over, and that has to be shown here.
 test "with nothing rolled up, a seed keeps its later scrolls, and each question its start" {
   var record = ""
   for seed in [1, 52, 247] {
@@ -159,5 +162,5 @@ test "with nothing rolled up, a seed keeps its later scrolls, and each question 
     }
   }
 
-  expect crc.crc32(0, record) == 1_798_097_382
+  expect crc.crc32(0, record) == later_scrolls_checksum
 }
