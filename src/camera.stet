@@ -93,17 +93,8 @@ test "a glide comes to rest within 25 steps" (from: Stage, to: Stage) {
   expect not lens.is_gliding()
 }
 
-test "a drift passes every stage, and comes round to dawn" {
-  var lens = Camera(0, :town), seen = Set<Int>()
-  for _ in 0..layout.width / 6 {
-    lens.drift()
-    seen.add(lens.stage)
-  }
-
-  expect seen.size == 72 and lens == Camera(0, :town)
-}
-
-test "a drift comes round to dawn from the last stage on show" (last: Stage) {
+test "a drift passes every stage on show, and comes round to dawn" {
+  last = each(0..72)
   var lens = Camera(0, :town, last), seen = Set<Int>()
   for _ in 0..(last + 1) * 12 {
     lens.drift()

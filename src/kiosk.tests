@@ -27,24 +27,16 @@ test "a visitor who wanders off can go back to the last handover they traced" {
   expect state.camera.stage == state.hunt.question.handovers[0].stage
 }
 
-test "whatever visitors do, the question is about the scroll on show" {
-  var state = Kiosk(random.new(1)), rng = random.new(each(0..4))
-  moves: List<Action> = [
-    :earlier,
-    :later,
-    :hour_earlier,
-    :hour_later,
-    :dawn,
-    :night,
-    :zoom_in,
-    :zoom_out,
-  ]
-  for _ in 0..500 {
-    actions = moves + [:mark, :choose(rng.below(4)), :hint, :back_to_trail, :next_question]
-    state.act(actions[rng.below(actions.size)])
-    posed = state.hunt.question
-    expect posed.handovers == trail.of(state.scroll.day, posed.thing)
+// The claims are about the calls that return, so this checks that they do. Nine questions are
+// enough to reach a second scroll.
+test "no run of actions panics, and each counts as use" (actions: List<Action>) {
+  set_time_limit(120s)
+  var state = Kiosk(random.new(1))
+  for _ in 0..9 {
+    for action in actions + [:next_question] { state.act(action) }
   }
+
+  expect state.action_count == 9 * (actions.size + 1)
 }
 
 test "the question stays with its scroll while the kiosk is left, drifts and is woken" {

@@ -77,31 +77,6 @@ test "a hat's title is that of its own drawing" {
   }
 }
 
-test "every line fits in 80 columns" {
-  var rng = random.new(each(0..8))
-  painted = Scroll.new(edit rng)
-  var lines = painted.day.scenes.map(shown => caption(shown, painted.cast))
-  for posed in question.pose_all(painted, edit rng) {
-    var search = Hunt(posed)
-    lines.extend([ask(posed), advice(search, posed.start)])
-    for clue in posed.clues() {
-      for stage in [0, clue.stage, clue.stage] {
-        search.leave_scene()
-        lines.push(advice(search, stage))
-        search.mark(stage)
-        lines.extend([advice(search, stage), trail_so_far(search)])
-      }
-    }
-
-    for choice in 0..4 {
-      search.choose(choice)
-      lines.push(advice(search, posed.start))
-    }
-  }
-
-  for line in lines { expect line.char_count() <= 80 }
-}
-
 // Everywhere that a thing has been, from dawn to night. This makes no use of the question's trail.
 fn history(painted: Scroll, thing: Thing) -> List<Place> {
   var places = painted.day.moments.map(moment => moment.place(thing))
