@@ -17,8 +17,14 @@ const page_down = "\x1b[6~"
 
 type Screen { state: Kiosk, session: ui.Session, medium: Medium = :full_color }
 
-fn Screen.new(size: (Int, Int) = (80, 24), seed: Int = 1) -> Screen {
-  Screen { state: Kiosk(random.new(seed)), session: ui.Session.new(size) }
+// The kiosk as it starts with `--seed`, and perhaps `--until`.
+fn Screen.new(
+  size: (Int, Int) = (80, 24),
+  seed: Int = 1,
+  until: layout.LastHour? = none,
+) -> Screen {
+  last = until.map(hour => layout.stage_at(hour)) else layout.last_stage
+  Screen { state: Kiosk(random.new(seed), last), session: ui.Session.new(size) }
 }
 
 fn Screen.render(edit self) -> tui.Frame {
@@ -294,13 +300,13 @@ test "whatever is typed in a window that's too small, a visitor comes back to wh
     before = copy screen.state
     screen.session.resize(size)
     _ = screen.render()
-    screen.session.send_keys(any_key(edit rng))
+    screen.session.send_keys(tracing_key(edit rng))
     expect screen.render().text().contains("enlarge")
     screen.session.resize((80, 24))
     _ = screen.render()
     expect screen.state.hunt == before.hunt and screen.state.camera == before.camera
     expect screen.state.is_unattended == is_unattended
-    if not is_unattended { _ = screen.press(any_key(edit rng)) }
+    if not is_unattended { _ = screen.press(tracing_key(edit rng)) }
   }
 }
 
@@ -391,8 +397,9 @@ test "on a trail toward dawn, the arrow turns round for a visitor who has gone t
   expect screen.advice_after("h") == usual("Press Space where the teapot reaches the cart.")
 }
 
-// Hints and Space come up most often, so that trails get finished.
-fn any_key(edit rng: random.Rng) -> Str {
+// Draws one of the keys that work a question, which leaves out w and s. Hints and Space come up
+// most often, so that trails get finished.
+fn tracing_key(edit rng: random.Rng) -> Str {
   if rng.chance(0.03) { return "n" }
   if rng.chance(0.04) { return ["1", "2", "3", "4"][rng.below(4)] }
   if rng.chance(0.5) { return ["h", " "][rng.below(2)] }
@@ -417,7 +424,7 @@ test "whatever keys are pressed, a remark lasts just as long as the visitor stay
   var screen = Screen(seed: seed), rng = random.new(seed)
   var shown = screen.advice_after(""), has_tried = false
   for _ in 0..200 {
-    (before, lens, key) = (copy shown, screen.state.camera, any_key(edit rng))
+    (before, lens, key) = (copy shown, screen.state.camera, tracing_key(edit rng))
     shown = screen.advice_after(key)
     match key {
       "n" => has_tried = false
@@ -437,7 +444,7 @@ test "whatever keys are pressed, a new question or Space up close shows the way"
   seed = each(0..4)
   var screen = Screen(seed: seed), rng = random.new(seed)
   for _ in 0..200 {
-    (zoom, key) = (screen.state.camera.zoom, any_key(edit rng))
+    (zoom, key) = (screen.state.camera.zoom, tracing_key(edit rng))
     text = screen.advice_after(key).text
     if key == "n" or (key == " " and zoom == :close) {
       (next, here) = (screen.state.hunt.next_clue(), screen.state.camera.stage)
@@ -571,10 +578,10 @@ test "in a window that's too small, H and N do nothing, and Q quits" {
 
 type Situation = in_use | choosing | following | drifting | cramped
 
-data Outcome { shown: Text, search: Hunt, lens: Camera, action_count: Int, has_quit: Bool }
+data KeyEffect { shown: Text, search: Hunt, lens: Camera, action_count: Int, has_quit: Bool }
 
 // Returns all that comes of a key, for a visitor who has marked a handover and walked on.
-fn outcome_of(key: Char, situation: Situation, opening: Kiosk) -> Outcome {
+fn effect_of(key: Char, situation: Situation, opening: Kiosk) -> KeyEffect {
   var screen = Screen { state: opening, session: ui.Session.new((80, 24)) }
   _ = screen.press("h " + right)
   match situation {
@@ -587,7 +594,7 @@ fn outcome_of(key: Char, situation: Situation, opening: Kiosk) -> Outcome {
 
   _ = screen.render()
   screen.session.send_keys("{key}")
-  Outcome {
+  KeyEffect {
     shown: screen.render().text(),
     search: screen.state.hunt,
     lens: screen.state.camera,
@@ -599,7 +606,7 @@ fn outcome_of(key: Char, situation: Situation, opening: Kiosk) -> Outcome {
 test "Caps Lock makes no difference to what any letter does" {
   (situation, opening) = (each(Situation.all), Kiosk(random.new(1)))
   differing = "ABCDEFGHIJKLMNOPQRSTUVWXYZ".char_list().filter(capital => {
-    outcome_of(capital, situation, opening) != outcome_of(capital.lower_ascii(), situation, opening)
+    effect_of(capital, situation, opening) != effect_of(capital.lower_ascii(), situation, opening)
   })
 
   expect differing == []
@@ -718,7 +725,7 @@ const follow_baker = "w "
 const follow_florist = "w" + right.repeat(4) + " "
 
 // Types the keys, and reads back the clock, with what the last line says of the following.
-fn Screen.whereabouts_after(edit self, keys: Str) -> Text {
+fn Screen.clock_and_following_after(edit self, keys: Str) -> Text {
   frame = @press(keys)
   clock = copy frame.text().lines()[frame.rows - 5].cut(' ').0
   if last_line(frame) == key_help { return clock }
@@ -728,53 +735,55 @@ fn Screen.whereabouts_after(edit self, keys: Str) -> Text {
 
 test "→ goes through the florist's five scenes, and then the following ends" {
   var screen = Screen()
-  expect screen.whereabouts_after(follow_florist) == "8:00 Following the florist, 1 of 5"
+  expect screen.clock_and_following_after(follow_florist) == "8:00 Following the florist, 1 of 5"
   expect screen.state.camera.zoom == :close
   for at, time in ["11:45", "12:15", "16:15", "21:00"] {
-    expect screen.whereabouts_after(right) == "{time} Following the florist, {at + 2} of 5"
+    expect screen.clock_and_following_after(right) == "{time} Following the florist, {at + 2} of 5"
   }
 
-  expect screen.whereabouts_after(right) == "21:15"
+  expect screen.clock_and_following_after(right) == "21:15"
   expect screen.render().text().contains("Trail: baker → ? → ? → ? → ?")
 }
 
 test "a visitor traces the baker's key by following each holder in turn" {
   var screen = Screen()
-  expect screen.whereabouts_after(follow_baker) == "5:00 Following the baker, 1 of 6"
-  expect screen.whereabouts_after(right) == "6:00 Following the baker, 2 of 6"
+  expect screen.clock_and_following_after(follow_baker) == "5:00 Following the baker, 1 of 6"
+  expect screen.clock_and_following_after(right) == "6:00 Following the baker, 2 of 6"
   yes = screen.advice_after(" ")
   expect yes.text.starts_with("Yes!")
   expect introduction(screen.press("w")).starts_with("The donkey ")
-  expect screen.whereabouts_after(" ") == "6:00 Following the donkey, 1 of 6"
+  expect screen.clock_and_following_after(" ") == "6:00 Following the donkey, 1 of 6"
   expect screen.advice_after("") == yes
-  expect screen.whereabouts_after(right).starts_with("8:00 Following the donkey")
-  expect screen.whereabouts_after(" w " + right) == "11:45 Following the florist, 2 of 5"
-  expect screen.whereabouts_after(" w " + right) == "15:30 Following the potter, 4 of 7"
+  expect screen.clock_and_following_after(right).starts_with("8:00 Following the donkey")
+  expect screen.clock_and_following_after(" w " + right) == "11:45 Following the florist, 2 of 5"
+  expect screen.clock_and_following_after(" w " + right) == "15:30 Following the potter, 4 of 7"
   expect screen.press(" ").text().contains("baker → donkey → florist → potter → roofer")
 }
 
 test "the following goes on away from their scenes, until s stops it" {
   var screen = Screen()
-  expect screen.whereabouts_after(follow_florist + page_down) == "9:00 Following the florist"
-  expect screen.whereabouts_after(left) == "8:00 Following the florist, 1 of 5"
-  expect screen.whereabouts_after("h") == "6:00 Following the florist"
-  expect screen.whereabouts_after(right) == "8:00 Following the florist, 1 of 5"
-  expect screen.whereabouts_after("ww") == "8:00 Following the florist, 1 of 5"
-  expect screen.whereabouts_after("S") == "8:00"
-  expect screen.whereabouts_after(right) == "8:15"
+  expect screen.clock_and_following_after(follow_florist + page_down)
+    == "9:00 Following the florist"
+  expect screen.clock_and_following_after(left) == "8:00 Following the florist, 1 of 5"
+  expect screen.clock_and_following_after("h") == "6:00 Following the florist"
+  expect screen.clock_and_following_after(right) == "8:00 Following the florist, 1 of 5"
+  expect screen.clock_and_following_after("ww") == "8:00 Following the florist, 1 of 5"
+  expect screen.clock_and_following_after("S") == "8:00"
+  expect screen.clock_and_following_after(right) == "8:15"
 }
 
 test "from afar an arrow still follows, and past their last scene it takes its stride of two" {
   var screen = Screen()
-  expect screen.whereabouts_after(follow_florist + down + down + right)
+  expect screen.clock_and_following_after(follow_florist + down + down + right)
     .starts_with("11:45 Following")
-  expect screen.whereabouts_after(left + left) == "7:30" and screen.state.camera.zoom == :town
+  expect screen.clock_and_following_after(left + left) == "7:30"
+    and screen.state.camera.zoom == :town
 }
 
 test "at the end of the street, an arrow ends the following and leaves the remark" {
   var screen = Screen()
   missed = screen.advice_after(follow_baker + " ")
-  expect screen.whereabouts_after(left) == "5:00" and screen.advice_after("") == missed
+  expect screen.clock_and_following_after(left) == "5:00" and screen.advice_after("") == missed
 }
 
 test "choosing someone isn't a try, and takes the remark away only if ▲ moves" {
@@ -787,15 +796,15 @@ test "choosing someone isn't a try, and takes the remark away only if ▲ moves"
 
 test "a new question ends the following" {
   var screen = Screen()
-  expect screen.whereabouts_after(follow_baker + "n") == "6:45"
+  expect screen.clock_and_following_after(follow_baker + "n") == "6:45"
   expect screen.render().text().contains("Where did the fowler's fan end up?")
-  expect screen.whereabouts_after(right) == "7:00"
-  expect screen.whereabouts_after("bW\r") == "6:45 Following the fowler, 1 of 5"
-  expect screen.whereabouts_after(right) == "8:45 Following the fowler, 2 of 5"
+  expect screen.clock_and_following_after(right) == "7:00"
+  expect screen.clock_and_following_after("bW\r") == "6:45 Following the fowler, 1 of 5"
+  expect screen.clock_and_following_after(right) == "8:45 Following the fowler, 2 of 5"
 
   // So does one on a new scroll.
-  expect screen.whereabouts_after("nnnnnnw ").contains("Following")
-  expect screen.whereabouts_after("n") == "5:00"
+  expect screen.clock_and_following_after("nnnnnnw ").contains("Following")
+  expect screen.clock_and_following_after("n") == "5:00"
 }
 
 test "two minutes without use close the who's who and end the following" {
@@ -805,7 +814,7 @@ test "two minutes without use close the who's who and end the following" {
   expect screen.wait(2m).contains("A DAY ALONG THE SCROLL")
   _ = untouched.wait(2m)
   expect screen.render().runs() == untouched.render().runs()
-  expect screen.whereabouts_after("w") == "6:45"
+  expect screen.clock_and_following_after("w") == "6:45"
   expect screen.render().text().contains("Where did the fowler's fan end up?")
 }
 
@@ -862,7 +871,7 @@ test "from furthest away, the baker's scenes have pennants, and → still goes f
   expect frame.text().contains(" {expected.join("")}\n")
 
   for (time, count) in [("6:00", 2), ("6:30", 3), ("13:30", 4)] {
-    expect screen.whereabouts_after(right) == "{time} Following the baker, {count} of 6"
+    expect screen.clock_and_following_after(right) == "{time} Following the baker, {count} of 6"
     expect screen.state.camera.zoom == :town
   }
 
@@ -908,16 +917,11 @@ test "following stops at just the scenes in which an eye sees them, in both dire
     at => "{times[at]} Following the {who.name()}, {at + 1} of {times.size}",
   )
   for at, stop in stops {
-    expect screen.whereabouts_after(if at == 0 { "" } else { right }) == stop
+    expect screen.clock_and_following_after(if at == 0 { "" } else { right }) == stop
   }
 
-  for stop in stops.reversed()[1..] { expect screen.whereabouts_after(left) == stop }
-  expect not screen.whereabouts_after(left).contains("Following")
-}
-
-// The kiosk as it starts with `--until`.
-fn Screen.until(hour: layout.LastHour, size: (Int, Int) = (80, 24), seed: Int = 1) -> Screen {
-  Screen { state: Kiosk(random.new(seed), layout.stage_at(hour)), session: ui.Session.new(size) }
+  for stop in stops.reversed()[1..] { expect screen.clock_and_following_after(left) == stop }
+  expect not screen.clock_and_following_after(left).contains("Following")
 }
 
 // Goes once round the who's who, and reads each name with its number of scenes.
@@ -932,7 +936,7 @@ fn Screen.scene_counts(edit self) -> Map<Text, Int> {
 }
 
 test "until 18:00, the who's who counts only the scenes on show" {
-  var screen = Screen.until(18)
+  var screen = Screen(until: 18)
   counts = screen.scene_counts()
   expect counts.size == 15
   expect ["baker", "florist", "logger", "weaver", "cart"].map(name => counts[name])
@@ -940,7 +944,7 @@ test "until 18:00, the who's who counts only the scenes on show" {
 }
 
 test "whoever is only in scenes that are rolled up is left out of the who's who" {
-  var whole = Screen(seed: 26), rolled = Screen.until(17, seed: 26)
+  var whole = Screen(seed: 26), rolled = Screen(seed: 26, until: 17)
   counts = rolled.scene_counts()
   expect whole.scene_counts().keys().filter(name => not counts.has(name)) == ["donkey"]
 }
@@ -948,24 +952,24 @@ test "whoever is only in scenes that are rolled up is left out of the who's who"
 fn ribbon_of(frame: tui.Frame) -> Text { frame.text().lines()[frame.rows - 5][16..] }
 
 test "until 18:00, → goes through four of the florist's scenes, and then the following ends" {
-  var screen = Screen.until(18)
-  expect screen.whereabouts_after(follow_florist) == "8:00 Following the florist, 1 of 4"
-  expect screen.whereabouts_after(right.repeat(3)) == "16:15 Following the florist, 4 of 4"
+  var screen = Screen(until: 18)
+  expect screen.clock_and_following_after(follow_florist) == "8:00 Following the florist, 1 of 4"
+  expect screen.clock_and_following_after(right.repeat(3)) == "16:15 Following the florist, 4 of 4"
   (before, some(after)) = ribbon_of(screen.render()).cut_text("▲") else panic("there's no ▲")
   expect before.count("⚑") == 3 and after.count("⚑") == 0
-  expect screen.whereabouts_after(right) == "16:30"
+  expect screen.clock_and_following_after(right) == "16:30"
 }
 
 test "until 20:00, →, Page Down and End stop at that scene, which is at the ribbon's end" {
-  var screen = Screen.until(20)
-  expect screen.whereabouts_after("") == "5:00"
+  var screen = Screen(until: 20)
+  expect screen.clock_and_following_after("") == "5:00"
   expect screen.render().text().contains("Where did the baker's lost key end up?")
-  expect screen.whereabouts_after(up + up + end) == "20:00"
+  expect screen.clock_and_following_after(up + up + end) == "20:00"
   at_the_end = screen.render()
   expect at_the_end.text().contains("The miller (top hat) carries a fan.")
   expect ribbon_of(at_the_end) == "─".repeat(63) + "▲"
   for key in [right, page_down] { expect screen.press(key).runs() == at_the_end.runs() }
-  expect screen.whereabouts_after(left) == "19:45"
+  expect screen.clock_and_following_after(left) == "19:45"
 }
 
 // The pixels of the stage at ▲, from there up to the sky. The brocade above that doesn't move with
@@ -978,15 +982,15 @@ fn stage_at_pointer(frame: tui.Frame, scale: Int) -> Picture {
 }
 
 test "until 18:00, that scene ends the picture at every zoom, and looks as on the whole scroll" {
-  var screen = Screen.until(18, (160, 48)), whole = Screen((160, 48))
-  expect screen.whereabouts_after(end) == "18:00"
-  expect whole.whereabouts_after(page_down.repeat(13)) == "18:00"
+  var screen = Screen((160, 48), until: 18), whole = Screen((160, 48))
+  expect screen.clock_and_following_after(end) == "18:00"
+  expect whole.clock_and_following_after(page_down.repeat(13)) == "18:00"
   expect screen.render()
     .text()
     .lines()
     .any(row => row.replace("▀", " ").words().list() == ["15:00", "16:00", "17:00", "18:00"])
-  expect screen.whereabouts_after(left) == "17:30"
-  expect screen.whereabouts_after(page_down) == "18:00"
+  expect screen.clock_and_following_after(left) == "17:30"
+  expect screen.clock_and_following_after(page_down) == "18:00"
 
   for (keys, scale) in [("", 6), (up, 3), (up, 1)] {
     (frame, unrolled) = (screen.press(keys), whole.press(keys))
@@ -998,14 +1002,14 @@ test "until 18:00, that scene ends the picture at every zoom, and looks as on th
 }
 
 test "until 20:00, the baker's key can still be traced to the roofer" {
-  var screen = Screen.until(20)
+  var screen = Screen(until: 20)
   traced = screen.press("h h h h ")
   expect traced.text().contains("Trail: baker → donkey → florist → potter → roofer")
   expect screen.press(key_for("roofer", traced)).text().contains("Right, the roofer!")
 }
 
 test "until 20:00, the drift starts again at dawn from there" {
-  var screen = Screen.until(20), times = List<Text>()
+  var screen = Screen(until: 20), times = List<Text>()
   _ = screen.render()
   var text = screen.wait(2m)
   for _ in 0..62 * 12 {
@@ -1019,13 +1023,13 @@ test "until 20:00, the drift starts again at dawn from there" {
 
 test "without --until, End goes to 22:45, and the logger is in 11 scenes" {
   var screen = Screen()
-  expect screen.whereabouts_after(end) == "22:45" and screen.scene_counts()["logger"] == 11
+  expect screen.clock_and_following_after(end) == "22:45" and screen.scene_counts()["logger"] == 11
 }
 
 test "with --until, the clock never passes that hour, whatever is pressed and however long it's left" {
   set_time_limit(120s)
   (hour, seed) = each((17, 52), (18, 247), (20, 0), (22, 1))
-  var screen = Screen.until(hour, seed: seed), rng = random.new(seed)
+  var screen = Screen(seed: seed, until: hour), rng = random.new(seed)
   var days = Set<List<scene.Scene>>(), latest = 0
   for _ in 0..400 {
     if rng.chance(0.03) {
@@ -1034,7 +1038,7 @@ test "with --until, the clock never passes that hour, whatever is pressed and ho
     } else {
       follow = "w" + right.repeat(rng.below(15)) + " " + right.repeat(rng.below(8))
       _ = screen.press(
-        if rng.chance(0.1) { follow } else if rng.chance(0.1) { "n" } else { any_key(edit rng) }
+        if rng.chance(0.1) { follow } else if rng.chance(0.1) { "n" } else { tracing_key(edit rng) }
       )
     }
 
@@ -1050,7 +1054,7 @@ test "with --until, the clock never passes that hour, whatever is pressed and ho
 test "with --until, each question can be traced by walking, and its answer is where the walk led" {
   set_time_limit(120s)
   (hour, seed) = each((17, 1), (17, 52), (19, 0), (22, 3))
-  var screen = Screen.until(hour, seed: seed)
+  var screen = Screen(seed: seed, until: hour)
   for _ in 0..8 {
     var frame = screen.press(up + up)
     is_going_back = frame.text().contains("Whose was it at dawn?")
@@ -1080,7 +1084,7 @@ fn Screen.question_after(edit self, keys: Str) -> Text {
 }
 
 test "until 17:00, the weaver is a choice for the baker's key, since the weaver has the other" {
-  var screen = Screen.until(17)
+  var screen = Screen(until: 17)
   expect screen.question_after("")
     == "Where did the baker's lost key end up? [1] roofer [2] drummer [3] weaver [4] sweep"
   expect screen.question_after("3").ends_with("[1] roofer [2] drummer [×] weaver [4] sweep")
@@ -1088,7 +1092,7 @@ test "until 17:00, the weaver is a choice for the baker's key, since the weaver 
 }
 
 test "until 17:00, the choices ignore a handover at 17:15, and are as fair on the next scroll" {
-  var screen = Screen.until(17)
+  var screen = Screen(until: 17)
   expect screen.question_after("n3")
     == "Where did the logger's teapot end up? [1] farmer [2] roofer [✓] barrow [4] logger"
   expect screen.question_after("nn3")
@@ -1096,33 +1100,33 @@ test "until 17:00, the choices ignore a handover at 17:15, and are as fair on th
 }
 
 test "until 17:00, the choices count a handover in the very last scene" {
-  var screen = Screen.until(17, seed: 3)
+  var screen = Screen(seed: 3, until: 17)
   expect screen.question_after("n2")
     == "Where did the weaver's lost teapot end up? [1] weaver [✓] farmer [3] drummer [4] fowler"
 }
 
 test "the choices for the baker's key follow the hour at which the street ends" {
-  (hour, third): (Int?, Str) = each((20, "drummer"), (22, "shrine"), (none, "shrine"))
-  var screen = if hour is some(last) { Screen.until(last) } else { Screen() }
+  (hour, third): (layout.LastHour?, Str) = each((20, "drummer"), (22, "shrine"), (none, "shrine"))
+  var screen = Screen(until: hour)
   expect screen.question_after("")
     == "Where did the baker's lost key end up? [1] roofer [2] weaver [3] {third} [4] sweep"
 }
 
 test "until 17:00, a question that's traced back toward dawn starts from that hour" {
-  var screen = Screen.until(17, seed: 0)
+  var screen = Screen(seed: 0, until: 17)
   expect screen.question_after("")
     == "By 17:00 the farmer has a fan. Whose was it at dawn? [1] miller [2] fisher [3] sweep [4] logger"
 }
 
 test "a question says \"By night\" only if nothing is rolled up" {
-  (hour, time): (Int?, Str) = each((20, "20:00"), (22, "22:00"), (none, "night"))
-  var screen = if hour is some(last) { Screen.until(last) } else { Screen() }
+  (hour, time): (layout.LastHour?, Str) = each((20, "20:00"), (22, "22:00"), (none, "night"))
+  var screen = Screen(until: hour)
   expect screen.question_after("nn")
     == "By {time} a teapot lies on the hay cart. Whose was it at dawn? [1] logger [2] miller [3] fowler [4] roofer"
 }
 
 test "until 20:00, the question under the drifting picture gives that hour too" {
-  var screen = Screen.until(20)
+  var screen = Screen(until: 20)
   _ = screen.press("n")
   invitation = screen.wait(2m)
   expect invitation.contains("A DAY ALONG THE SCROLL")
@@ -1143,7 +1147,7 @@ test "with --until, the only times that a question gives are the two ends of the
   hour: layout.LastHour,
 ) {
   set_time_limit(120s)
-  var screen = Screen.until(hour, seed: seed)
+  var screen = Screen(seed: seed, until: hour)
   _ = screen.render()
   for _ in 0..4 {
     inviting = copy screen.wait(2m).lines()[21]
@@ -1175,7 +1179,7 @@ test "whatever visitors do, no key that the screen names takes the kiosk off the
     text = if rng.chance(0.03) {
       screen.wait(2m)
     } else {
-      screen.press(if rng.chance(0.1) { ["w", "w "][rng.below(2)] } else { any_key(edit rng) })
+      screen.press(if rng.chance(0.1) { ["w", "w "][rng.below(2)] } else { tracing_key(edit rng) })
         .text()
     }
 
@@ -1189,12 +1193,12 @@ test "whatever visitors do, no key that the screen names takes the kiosk off the
   expect named.has("h") and named.has("s")
   opening = Kiosk(random.new(seed))
   for situation in Situation.all {
-    expect named.keys().filter(key => outcome_of(Char(key[0]), situation, opening).has_quit) == []
+    expect named.keys().filter(key => effect_of(Char(key[0]), situation, opening).has_quit) == []
   }
 }
 
 test "until 17:00 at 700 by 80, the brocade has the same studded diamonds on all four sides" {
-  var screen = Screen.until(17, (700, 80))
+  var screen = Screen((700, 80), until: 17)
   seen = eye.pixels(screen.render())
 
   // The picture is 588 by 34, with 56 pixels of mounting on each side.
@@ -1214,7 +1218,7 @@ test "until 17:00 at 700 by 80, the brocade has the same studded diamonds on all
 }
 
 test "until 17:00, even the baker's key is left out if its trail runs on" {
-  var whole = Screen(seed: 0), rolled = Screen.until(17, seed: 0)
+  var whole = Screen(seed: 0), rolled = Screen(seed: 0, until: 17)
   expect whole.question_after("").starts_with("Where did the baker's lost key end up?")
   expect whole.state.hunt.question.handovers.any(step => step.stage > layout.stage_at(17))
   while rolled.state.scroll.day.scenes == whole.state.scroll.day.scenes {
@@ -1224,7 +1228,7 @@ test "until 17:00, even the baker's key is left out if its trail runs on" {
 }
 
 test "someone's two scenes may include one that's rolled up" {
-  var whole = Screen(seed: 1826), rolled = Screen.until(17, seed: 1826)
+  var whole = Screen(seed: 1826), rolled = Screen(seed: 1826, until: 17)
   expect whole.scene_counts()["sweep"] >= 2 and rolled.scene_counts()["sweep"] == 1
 }
 
@@ -1239,12 +1243,12 @@ test "a key that has a job counts as use even if it changes nothing, and one wit
 
 test "after the right answer, b goes to the last handover in the order of tracing, though unmarked" {
   var screen = Screen()
-  expect screen.whereabouts_after("1b") == "15:30"
+  expect screen.clock_and_following_after("1b") == "15:30"
 
   // The third question is traced back toward dawn, so its last handover is the day's first.
   asked = screen.press("nn")
   posed = screen.state.hunt.question
   expect posed.ask == :owner
-  expect screen.whereabouts_after(key_for(posed.answer.name(), asked) + "b")
+  expect screen.clock_and_following_after(key_for(posed.answer.name(), asked) + "b")
     == layout.clock(posed.handovers[0].stage)
 }
