@@ -27,56 +27,151 @@ fn Screen.new(
   Screen { state: Kiosk(random.new(seed), last), session: ui.Session.new(size) }
 }
 
-fn Screen.render(edit self) -> tui.Frame {
-  @session.render((edit provider) => with ui.View = edit provider { show(edit @state, @medium) })
+fn Screen.render(edit self) -> Shot {
+  frame =
+    @session.render((edit provider) => with ui.View = edit provider { show(edit @state, @medium) })
+
+  Shot { frame }
 }
 
-// Types the keys, and returns the frame once the camera has come to rest.
-fn Screen.press(edit self, keys: Str) -> tui.Frame {
+// Types the keys, and returns what's shown once the camera has come to rest.
+fn Screen.press(edit self, keys: Str) -> Shot {
   @session.send_keys(keys)
   _ = @render()
   while @state.camera.is_gliding() { @state.animate() }
   @render()
 }
 
+fn Screen.wait(edit self, time: Duration) -> Shot {
+  @session.advance(time)
+  @render()
+}
+
+// What's on the screen at one moment.
+data Shot { frame: tui.Frame }
+
+fn Shot.text(self) -> Text { @frame.text() }
+
+fn Shot.runs(self) -> List<List<tui.Run>> { @frame.runs() }
+
+// All of the text as one line. Use this for a window of under 80 columns, where a line may take two
+// rows, and so isn't where the readers below look for it.
+fn Shot.unwrapped(self) -> Text { single_spaced(@text()) }
+
+fn single_spaced(text: Str) -> Text { text.words().list().join(" ") }
+
+fn Shot.is_drifting(self) -> Bool { @text().contains("A DAY ALONG THE SCROLL") }
+
+fn Shot.is_cramped(self) -> Bool { @text().contains("enlarge") }
+
+// A question is open, and can be traced.
+fn Shot.is_asking(self) -> Bool { @text().contains("Trail:") }
+
+// The picture takes up any spare rows, so the lines under it are counted from the bottom, from 1.
+fn Shot.line_from_bottom(self, count: Int) -> Text { @text().lines()[@frame.rows - count] }
+
+fn Shot.question(self) -> Text {
+  if @is_drifting() { @line_from_bottom(3).trim() } else { @text().lines()[0].trim() }
+}
+
+fn Shot.advice(self) -> Advice {
+  [run] = @runs()[1].filter(part => not part.text.is_blank()) else panic("the line has one style")
+  Advice { text: run.text.trim(), color: run.style.color }
+}
+
+// The time of day and the ribbon share a line.
+fn Shot.time_and_ribbon(self) -> (Text, Text) {
+  both = @line_from_bottom(5)
+  (both[..16].trim_end(), both[16..])
+}
+
+// Such as "5:00 dawn".
+fn Shot.time_of_day(self) -> Text { @time_and_ribbon().0 }
+
+// Such as "5:00".
+fn Shot.clock(self) -> Text { @time_of_day().cut(' ').0 }
+
+fn Shot.ribbon(self) -> Text { @time_and_ribbon().1 }
+
+fn Shot.caption(self) -> Text { @line_from_bottom(4).trim() }
+
+fn Shot.trail(self) -> Text {
+  @line_from_bottom(3).trim().strip_prefix("Trail: ") else panic("there's no trail")
+}
+
+fn Shot.choices(self) -> Text { single_spaced(@line_from_bottom(2)) }
+
+// Returns the key that's shown beside a choice, in a window of any width.
+fn Shot.key_for(self, name: Str) -> Text {
+  ["1", "2", "3", "4"].first_where(key => @text().contains("[{key}] {name}"))
+    else panic("it's on offer")
+}
+
+// The who's who's line about the selected one, who has to be the one that's marked.
+fn Shot.introduction(self) -> Text {
+  said = @line_from_bottom(2).trim()
+  name = said.words().get(1) else panic("it names someone")
+  expect @text().contains("► {name} ◄")
+  said
+}
+
+fn Shot.last_line(self) -> Text { @line_from_bottom(1).trim() }
+
+// Such as "8:00 Following the florist, 1 of 5", or just "8:00" if nobody is followed.
+fn Shot.clock_and_following(self) -> Text {
+  if @last_line() == key_help { return @clock() }
+  status = @last_line().strip_suffix(following_help) else panic("the keys are listed")
+  "{@clock()} {status.trim()}"
+}
+
+fn Shot.pixels(self) -> Picture { eye.pixels(@frame) }
+
+fn Shot.pointer(self) -> eye.Point? { eye.find_pointer(@frame) }
+
+fn Shot.pennants(self) -> List<eye.Point> { eye.find_pennants(@frame) }
+
+// A row of the mounting has just these hours.
+fn Shot.has_hours(self, hours: [Str]) -> Bool {
+  @text().lines().any(row => row.replace("▀", " ").words().list() == hours)
+}
+
 test "walking along the street moves through the day" {
   var screen = Screen()
-  expect screen.press(home).text().contains("5:00 dawn")
-  expect screen.press(up + up + right + right + left).text().contains("5:15 dawn")
-  expect screen.press(page_down.repeat(7)).text().contains("12:15 midday")
-  expect screen.press(end + right).text().contains("22:45 night")
+  expect screen.press(home).time_of_day() == "5:00 dawn"
+  expect screen.press(up + up + right + right + left).time_of_day() == "5:15 dawn"
+  expect screen.press(page_down.repeat(7)).time_of_day() == "12:15 midday"
+  expect screen.press(end + right).time_of_day() == "22:45 night"
 }
 
 test "Page Up goes back an hour, Enter marks, and a key with no job changes nothing" {
   var screen = Screen()
-  expect screen.press(end + page_up).text().contains("21:45 night")
-  marked = screen.press("h\r").text()
-  expect marked.contains("Trail: baker → donkey → ?")
-  expect screen.press("x5\t").text() == marked
+  expect screen.press(end + page_up).time_of_day() == "21:45 night"
+  marked = screen.press("h\r")
+  expect marked.trail() == "baker → donkey → ? → ? → ?"
+  expect screen.press("x5\t").text() == marked.text()
 }
 
 test "an arrow passes two scenes from furthest away, and one from nearer" {
   var screen = Screen()
   for (keys, time) in [("", "5:30"), ("=", "5:45"), ("=", "6:00"), ("-", "6:15"), ("-", "6:45")] {
-    frame = screen.press(keys + right)
-    expect frame.text().contains("\n{time} ")
+    shot = screen.press(keys + right)
+    expect shot.clock() == "{time}"
 
     // Only up close does the caption say who's who.
-    expect frame.text().contains("Press ↑ to come closer") == (time != "6:00")
+    expect shot.text().contains("Press ↑ to come closer") == (time != "6:00")
   }
 }
 
 test "from afar, the line under the ribbon says what coming closer is for" {
   var screen = Screen()
-  expect screen.render().text().lines()[20].trim()
-    == "Press ↑ to come closer, and see what they're doing."
+  expect screen.render().caption() == "Press ↑ to come closer, and see what they're doing."
 }
 
 test "from afar, h and b each show their handover up close" {
   var screen = Screen()
   dropped = "The baker (winged cap) drops a key in the donkey's basket."
-  expect screen.press("h").text().contains(dropped)
-  expect screen.press(" --" + end + "b").text().contains(dropped)
+  expect screen.press("h").caption() == dropped
+  expect screen.press(" --" + end + "b").caption() == dropped
 }
 
 test "the camera glides to rest by itself" {
@@ -95,31 +190,29 @@ test "up close, every scene of the day reaches the screen whole" {
   _ = screen.press(home + up + up)
   for shown in copy screen.state.scroll.day.scenes {
     drawn = tableau.draw(shown, screen.state.scroll.cast)
-    expect eye.find(eye.pixels(screen.render()), drawn) is not none
+    expect eye.find(screen.render().pixels(), drawn) is not none
     _ = screen.press(right)
   }
 }
 
 // The ▲ is under the middle of a scene, or at its corner in the lowest window there can be.
-fn is_whole_at_pointer(drawn: Picture, frame: tui.Frame) -> Bool {
-  (seen, some(pointer)) = (eye.pixels(frame), eye.find_pointer(frame)) else return false
-  if frame.rows == 21 {
+fn is_whole_at_pointer(drawn: Picture, shot: Shot) -> Bool {
+  (seen, some(pointer)) = (shot.pixels(), shot.pointer()) else return false
+  if shot.frame.rows == 21 {
     return eye.sees_at(seen, drawn, pointer.x + 1, pointer.y - 26)
   }
 
   [28, 29].any(rise => eye.sees_at(seen, drawn, pointer.x - 28, pointer.y - rise))
 }
 
-fn unwrapped(frame: tui.Frame) -> Text { frame.text().words().list().join(" ") }
-
 test "the clock, the caption and Space are all about the scene at ▲" {
   var screen = Screen(each((80, 21), (80, 22), (80, 24), (56, 28), (220, 21), (220, 30)))
   _ = screen.press(home + up + up)
   (painted, clues) = (screen.state.scroll, screen.state.hunt.question.clues())
   for stage, shown in painted.day.scenes {
-    frame = screen.press(" ")
-    expect is_whole_at_pointer(tableau.draw(shown, painted.cast), frame)
-    text = unwrapped(frame)
+    shot = screen.press(" ")
+    expect is_whole_at_pointer(tableau.draw(shown, painted.cast), shot)
+    text = shot.unwrapped()
     expect text.contains(" {5 + stage / 4}:{(stage % 4 * 15).zero_pad(2)} ")
     expect text.contains(words.caption(shown, painted.cast))
     expect text.contains("Yes!") == clues.any(clue => clue.stage == stage)
@@ -128,10 +221,10 @@ test "the clock, the caption and Space are all about the scene at ▲" {
 }
 
 fn Screen.expect_all_on_show_after(edit self, keys: Str) {
-  frame = @press(keys)
-  (painted, search, text) = (@state.scroll, @state.hunt, unwrapped(frame))
+  shot = @press(keys)
+  (painted, search, text) = (@state.scroll, @state.hunt, shot.unwrapped())
   shown = painted.day.scenes[@state.camera.stage]
-  expect is_whole_at_pointer(tableau.draw(shown, painted.cast), frame)
+  expect is_whole_at_pointer(tableau.draw(shown, painted.cast), shot)
 
   expect text.starts_with("{words.ask(search.question)} {advice.of(@state).text} ")
   expect text.contains("{words.caption(shown, painted.cast)} {words.trail_so_far(search)} [")
@@ -150,7 +243,7 @@ test "in the smallest windows, the scene and all the words stay on show through 
 
     posed = screen.state.hunt.question
     for place in posed.choices.sorted_by(place => place == posed.answer) {
-      screen.expect_all_on_show_after(key_for(place.name(), screen.render()))
+      screen.expect_all_on_show_after(screen.render().key_for(place.name()))
     }
 
     screen.expect_all_on_show_after("n" + up + up)  // A new scroll opens on the whole town.
@@ -160,39 +253,33 @@ test "in the smallest windows, the scene and all the words stay on show through 
 test "people can be recognized up close, but not from further away" {
   var screen = Screen()
   baker = screen.state.scroll.cast.look(:baker)
-  expect eye.find_person(eye.pixels(screen.press(home + "++")), baker) is not none
-  expect eye.find_person(eye.pixels(screen.press("-")), baker) is none
+  expect eye.find_person(screen.press(home + "++").pixels(), baker) is not none
+  expect eye.find_person(screen.press("-").pixels(), baker) is none
 }
 
 test "a window of any size can be drawn at any zoom" {
   size = each((1, 1), (20, 5), (1000, 150))
   var screen = Screen(size)
-  for keys in ["--", "+", "+"] { expect screen.press(keys).rows == size.1 }
-}
-
-// Returns the key that's shown beside a choice.
-fn key_for(name: Str, frame: tui.Frame) -> Text {
-  ["1", "2", "3", "4"].first_where(key => frame.text().contains("[{key}] {name}"))
-    else panic("it's on offer")
+  for keys in ["--", "+", "+"] { expect screen.press(keys).frame.rows == size.1 }
 }
 
 test "a visitor traces the baker's key, and answers" {
   var screen = Screen()
-  opening = screen.press(up + up).text()
-  expect opening.contains("Where did the baker's lost key end up?")
-  expect opening.contains("There are two keys in town.")
-  expect opening.contains("The baker (winged cap) carries a key.")
-  expect opening.contains("Trail: baker → ? → ? → ? → ?")
-  expect screen.press(" ").text().contains("Not here.")
+  opening = screen.press(up + up)
+  expect opening.question() == "Where did the baker's lost key end up?"
+  expect opening.advice().text.contains("There are two keys in town.")
+  expect opening.caption() == "The baker (winged cap) carries a key."
+  expect opening.trail() == "baker → ? → ? → ? → ?"
+  expect screen.press(" ").advice().text.contains("Not here.")
 
-  dropped = screen.press(right.repeat(4) + " ").text()
-  expect dropped.contains("The baker (winged cap) drops a key in the donkey's basket.")
-  expect dropped.contains("Trail: baker → donkey → ? → ? → ?")
+  dropped = screen.press(right.repeat(4) + " ")
+  expect dropped.caption() == "The baker (winged cap) drops a key in the donkey's basket."
+  expect dropped.trail() == "baker → donkey → ? → ? → ?"
 
   traced = screen.press("h h h ")
-  expect traced.text().contains("Trail: baker → donkey → florist → potter → roofer")
-  expect screen.press(key_for("shrine", traced)).text().contains("[×] shrine")
-  expect screen.press(key_for("roofer", traced)).text().contains("Right, the roofer!")
+  expect traced.trail() == "baker → donkey → florist → potter → roofer"
+  expect screen.press(traced.key_for("shrine")).choices().contains("[×] shrine")
+  expect screen.press(traced.key_for("roofer")).advice().text.contains("Right, the roofer!")
   expect not screen.press("n").text().contains("baker's lost key")
 }
 
@@ -203,7 +290,7 @@ test "the ribbon shows where the visitor is, and no handover that they haven't m
   for clue in screen.state.hunt.question.clues() {
     var shown = copy expected
     shown[clue.stage] = "▲"
-    expect screen.press("h").text().contains(" {shown.join("")}\n")
+    expect screen.press("h").ribbon() == shown.join("")
     _ = screen.press(" ")
     expected[clue.stage] = "•"
   }
@@ -211,35 +298,29 @@ test "the ribbon shows where the visitor is, and no handover that they haven't m
 
 test "a wrong answer gets a cross, and only the right one gets a tick, once it's given" {
   var screen = Screen()
-  expect unwrapped(screen.press("h h h h ")).contains("[1] roofer [2] weaver [3] shrine [4] sweep")
-  expect unwrapped(screen.press("3")).contains("[1] roofer [2] weaver [×] shrine [4] sweep")
-  expect unwrapped(screen.press("12")).contains("[✓] roofer [2] weaver [×] shrine [4] sweep")
-}
-
-fn Screen.wait(edit self, time: Duration) -> Text {
-  @session.advance(time)
-  @render().text()
+  expect screen.press("h h h h ").choices() == "[1] roofer [2] weaver [3] shrine [4] sweep"
+  expect screen.press("3").choices() == "[1] roofer [2] weaver [×] shrine [4] sweep"
+  expect screen.press("12").choices() == "[✓] roofer [2] weaver [×] shrine [4] sweep"
 }
 
 test "after two minutes without a key, the kiosk invites the next visitor with a fresh question" {
   var screen = Screen()
   for keys in ["h", " ", right] {
     _ = screen.press(keys)
-    expect screen.wait(119s).contains("baker's lost key")
+    expect screen.wait(119s).question().contains("baker's lost key")
   }
 
   invitation = screen.wait(1s)
-  expect invitation.contains("A DAY ALONG THE SCROLL")
-    and not invitation.contains("baker's lost key")
+  expect invitation.is_drifting() and not invitation.text().contains("baker's lost key")
   before = screen.state.camera.x
   _ = screen.wait(1s)
   expect screen.state.camera.x > before
 
   // The key that wakes the kiosk doesn't count as an answer.
-  expect screen.press("1").text().contains("Trail:")
+  expect screen.press("1").is_asking()
   expect screen.state.hunt.outcome == :not_tried
   expect screen.state.camera.stage == screen.state.hunt.question.start
-  expect screen.wait(2m).contains("A DAY ALONG THE SCROLL")
+  expect screen.wait(2m).is_drifting()
 }
 
 test "the question that invites a visitor is the one that they get, even on a new scroll" {
@@ -247,8 +328,8 @@ test "the question that invites a visitor is the one that they get, even on a ne
   _ = screen.render()
   for _ in 0..9 {
     invitation = screen.wait(2m)
-    asked = screen.press(" ").text().lines()[0].trim()
-    expect invitation.contains("A DAY ALONG THE SCROLL") and invitation.contains(asked)
+    asked = screen.press(" ").question()
+    expect invitation.is_drifting() and invitation.question() == asked
     expect asked.ends_with("?")
     screen.expect_all_on_show_after("h")
   }
@@ -264,13 +345,13 @@ test "the n that brings a new scroll starts the two minutes again" {
 
   _ = screen.wait(119s)
   _ = screen.press("n")
-  expect screen.wait(119s).contains("Trail:")
+  expect screen.wait(119s).is_asking()
 }
 
 test "q quits even while the kiosk is unattended" {
   var screen = Screen()
   _ = screen.render()
-  expect screen.wait(2m).contains("Press Space")
+  expect screen.wait(2m).text().contains("Press Space")
   screen.session.send_keys("q")
   _ = screen.render()
   expect screen.session.has_quit()
@@ -278,30 +359,30 @@ test "q quits even while the kiosk is unattended" {
 
 test "no question is asked in a window that's too small for a scene" {
   var screen = Screen(each((80, 20), (55, 40), (79, 27)))
-  cramped = screen.render().text()
-  expect cramped.contains("enlarge") and not cramped.contains("baker")
+  cramped = screen.render()
+  expect cramped.is_cramped() and not cramped.text().contains("baker")
   screen.session.resize((80, 21))
-  expect screen.render().text().contains("Where did the baker's lost key end up?")
+  expect screen.render().question() == "Where did the baker's lost key end up?"
 }
 
 test "a question that isn't on show can't be answered" {
   var screen = Screen((80, 20))
   _ = screen.press("31")
   screen.session.resize((80, 24))
-  expect unwrapped(screen.render()).contains("[1] roofer [2] weaver [3] shrine [4] sweep")
+  expect screen.render().choices() == "[1] roofer [2] weaver [3] shrine [4] sweep"
 }
 
 test "whatever is typed in a window that's too small, a visitor comes back to what they left" {
   (size, is_unattended) = (each((80, 20), (55, 40), (79, 27)), each(false, true))
   var screen = Screen(), rng = random.new(size.0)
   _ = screen.press("h ")
-  if is_unattended { expect screen.wait(2m).contains("A DAY ALONG THE SCROLL") }
+  if is_unattended { expect screen.wait(2m).is_drifting() }
   for _ in 0..100 {
     before = copy screen.state
     screen.session.resize(size)
     _ = screen.render()
     screen.session.send_keys(tracing_key(edit rng))
-    expect screen.render().text().contains("enlarge")
+    expect screen.render().is_cramped()
     screen.session.resize((80, 24))
     _ = screen.render()
     expect screen.state.hunt == before.hunt and screen.state.camera == before.camera
@@ -319,28 +400,21 @@ fn usual(text: Str) -> Advice { Advice { text, color: :usual } }
 fn green(text: Str) -> Advice { Advice { text, color: :green } }
 fn yellow(text: Str) -> Advice { Advice { text, color: :yellow } }
 
-// Types the keys, and reads the line under the question back from the screen.
-fn Screen.advice_after(edit self, keys: Str) -> Advice {
-  rows = @press(keys).runs()
-  [run] = rows[1].filter(part => not part.text.is_blank()) else panic("the line has one style")
-  Advice { text: run.text.trim(), color: run.style.color }
-}
-
 test "Not here doesn't follow a visitor to the handover" {
   var screen = Screen()
-  expect screen.advice_after(up + up + right.repeat(5) + " ")
+  expect screen.press(up + up + right.repeat(5) + " ").advice()
     == yellow("Not here. Walk ← and press Space where the key leaves the baker.")
-  expect screen.advice_after(left) == usual("Press Space where the key leaves the baker.")
-  expect screen.advice_after(" ")
+  expect screen.press(left).advice() == usual("Press Space where the key leaves the baker.")
+  expect screen.press(" ").advice()
     == green("Yes! Walk → and press Space where the key leaves the donkey.")
 }
 
 test "before the first try, walking takes the arrow away and leaves the warning" {
   var screen = Screen()
-  expect screen.advice_after(up + up)
+  expect screen.press(up + up).advice()
     == usual("There are two keys in town. Walk → and press Space where this one moves on.")
   for key in [right, right, right, right, right, right, home] {
-    expect screen.advice_after(key)
+    expect screen.press(key).advice()
       == usual("There are two keys in town. Press Space where this one moves on.")
   }
 }
@@ -348,53 +422,53 @@ test "before the first try, walking takes the arrow away and leaves the warning"
 test "Yes and Got that one stay behind, and don't come back" {
   var screen = Screen()
   look_for = usual("Press Space where the key leaves the donkey.")
-  expect screen.advice_after("h " + right) == look_for
-  expect screen.advice_after("b") == look_for
-  expect screen.advice_after(" ")
+  expect screen.press("h " + right).advice() == look_for
+  expect screen.press("b").advice() == look_for
+  expect screen.press(" ").advice()
     == usual("Got that one. Walk → and press Space where the key leaves the donkey.")
-  expect screen.advice_after("h") == look_for
+  expect screen.press("h").advice() == look_for
 }
 
 test "a complete trail asks for an answer, and the reply to that goes along with the visitor" {
   var screen = Screen()
-  expect screen.advice_after("h h h h ")
+  expect screen.press("h h h h ").advice()
     == green("Yes! The trail is complete, so choose your answer from 1 to 4.")
-  expect screen.advice_after(right)
+  expect screen.press(right).advice()
     == usual("The trail is complete, so choose your answer from 1 to 4.")
-  expect screen.advice_after("1" + right)
+  expect screen.press("1" + right).advice()
     == green("Right, the roofer! Press n for the next question, or h to retrace it.")
 }
 
 test "the reply to a wrong answer goes along with the visitor" {
   var screen = Screen()
-  wrong = key_for("shrine", screen.render())
-  expect screen.advice_after(wrong + right)
+  wrong = screen.render().key_for("shrine")
+  expect screen.press(wrong + right).advice()
     == yellow("No, not the shrine. Follow it from hand to hand, or press h for a hint.")
 }
 
 test "the arrow points back from the end of the street, and stays through a push or a zoom" {
   var screen = Screen()
   go_back = yellow("Not here. Walk ← and press Space where the key leaves the baker.")
-  expect screen.advice_after(up + up + end + " ") == go_back
-  expect screen.advice_after(right) == go_back
-  expect screen.advice_after(down) == go_back
+  expect screen.press(up + up + end + " ").advice() == go_back
+  expect screen.press(right).advice() == go_back
+  expect screen.press(down).advice() == go_back
 }
 
 test "a question that opens on its first handover says so" {
   var screen = Screen()
-  expect screen.advice_after("nnnnn")
+  expect screen.press("nnnnn").advice()
     == usual("There are two keys in town. This one arrives here, so press Space.")
-  expect screen.advice_after(" ")
+  expect screen.press(" ").advice()
     == green("Yes! Walk ← and press Space where the key reaches the drummer.")
 }
 
 test "on a trail toward dawn, the arrow turns round for a visitor who has gone too far" {
   var screen = Screen()
-  expect screen.advice_after("nn")
+  expect screen.press("nn").advice()
     == usual("There are two teapots in town. Walk ← and press Space where this one arrives.")
-  expect screen.advice_after(home + " ")
+  expect screen.press(home + " ").advice()
     == yellow("Not here. Walk → and press Space where the teapot reaches the cart.")
-  expect screen.advice_after("h") == usual("Press Space where the teapot reaches the cart.")
+  expect screen.press("h").advice() == usual("Press Space where the teapot reaches the cart.")
 }
 
 // Draws one of the keys that work a question, which leaves out w and s. Hints and Space come up
@@ -422,10 +496,10 @@ fn what_to_look_for(search: Hunt, has_tried: Bool) -> Text {
 test "whatever keys are pressed, a remark lasts just as long as the visitor stays at its scene" {
   seed = each(0..4)
   var screen = Screen(seed: seed), rng = random.new(seed)
-  var shown = screen.advice_after(""), has_tried = false
+  var shown = screen.render().advice(), has_tried = false
   for _ in 0..200 {
     (before, lens, key) = (copy shown, screen.state.camera, tracing_key(edit rng))
-    shown = screen.advice_after(key)
+    shown = screen.press(key).advice()
     match key {
       "n" => has_tried = false
       "1" | "2" | "3" | "4" => has_tried = true
@@ -445,7 +519,7 @@ test "whatever keys are pressed, a new question or Space up close shows the way"
   var screen = Screen(seed: seed), rng = random.new(seed)
   for _ in 0..200 {
     (zoom, key) = (screen.state.camera.zoom, tracing_key(edit rng))
-    text = screen.advice_after(key).text
+    text = screen.press(key).advice().text
     if key == "n" or (key == " " and zoom == :close) {
       (next, here) = (screen.state.hunt.next_clue(), screen.state.camera.stage)
       expect text.contains("←") == (next is some(clue) and clue.stage < here)
@@ -457,16 +531,16 @@ test "whatever keys are pressed, a new question or Space up close shows the way"
 test "waking the kiosk opens its question, however far it has drifted" {
   var screen = Screen(), attended = Screen()
   _ = screen.press(right)
-  expect screen.wait(2m).contains("A DAY ALONG THE SCROLL")
+  expect screen.wait(2m).is_drifting()
   for _ in 0..each(0, 100) { screen.state.animate() }
-  expect screen.advice_after(right) == attended.advice_after("n")
+  expect screen.press(right).advice() == attended.press("n").advice()
 }
 
 // Looks at the scene above ▲.
-fn passes_at_pointer(frame: tui.Frame, people: cast.Cast) -> List<eye.Pass> {
-  pointer = eye.find_pointer(frame) else panic("there's no ▲")
+fn passes_at_pointer(shot: Shot, people: cast.Cast) -> List<eye.Pass> {
+  pointer = shot.pointer() else panic("there's no ▲")
   var close_up = Picture(60, 32)
-  close_up.stamp(eye.pixels(frame), close_up.width / 2 - pointer.x, close_up.height - pointer.y)
+  close_up.stamp(shot.pixels(), close_up.width / 2 - pointer.x, close_up.height - pointer.y)
   eye.passes(close_up, people)
 }
 
@@ -479,35 +553,38 @@ test "a visitor who goes by the pictures alone marks every handover, and is told
   people = screen.state.scroll.cast
   _ = screen.press(up + up + "n".repeat(seed.floor_mod(8)))
   opening = screen.render()
-  asked = copy opening.text().lines()[0]
+  asked = opening.question()
   is_going_back = asked.contains("Whose was it at dawn?")
   [first] = passes_at_pointer(opening, people) else panic("the question opens on one thing")
   expect asked.contains(" {first.kind.name}") and asked.contains(" {first.to.name()}")
 
-  var place = first.to, frame = opening
+  street_end = if is_going_back { "5:00 dawn" } else { "22:45 night" }
+  var place = first.to, shot = opening
   loop {
-    for pass in passes_at_pointer(frame, people) {
+    for pass in passes_at_pointer(shot, people) {
       (near, far) = if is_going_back { (pass.to, pass.from) } else { (pass.from, pass.to) }
       if pass.kind == first.kind and near == place and far != place {
         place = far
-        expect screen.press(" ").text().contains("Yes!")
+        expect screen.press(" ").advice().text.contains("Yes!")
       }
     }
 
-    if frame.text().contains(if is_going_back { "5:00 dawn" } else { "22:45 night" }) { break }
-    frame = screen.press(if is_going_back { left } else { right })
+    if shot.time_of_day() == street_end { break }
+    shot = screen.press(if is_going_back { left } else { right })
   }
 
-  expect screen.render().text().contains("The trail is complete")
-  expect screen.press(key_for(place.name(), frame)).text().contains("Right, the {place.name()}!")
+  expect screen.render().advice().text.contains("The trail is complete")
+  expect screen.press(shot.key_for(place.name()))
+    .advice().text
+    .contains("Right, the {place.name()}!")
 }
 
 // Walks from 5:00 to 22:45 up close, and reads the line under the clock at each scene.
 fn Screen.captions(edit self) -> List<Text> {
-  var seen = List<Text>(), frame = @press(up + up + home)
+  var seen = List<Text>(), shot = @press(up + up + home)
   for _ in 0..72 {
-    seen.push(frame.text().lines()[20].trim())
-    frame = @press(right)
+    seen.push(shot.caption())
+    shot = @press(right)
   }
 
   seen
@@ -515,7 +592,7 @@ fn Screen.captions(edit self) -> List<Text> {
 
 test "a visitor who's asked about the baker's lost key sees the baker lose just one" {
   var screen = Screen(seed: 22)
-  expect screen.render().text().contains("Where did the baker's lost key end up?")
+  expect screen.render().question() == "Where did the baker's lost key end up?"
   losses = screen.captions().filter(caption => {
     caption.starts_with("The baker ")
       and (caption.contains(" drops a key ") or caption.contains(" leaves a key "))
@@ -526,12 +603,12 @@ test "a visitor who's asked about the baker's lost key sees the baker lose just 
 
 test "an owner who has lost a book may still find the other, and pass it on" {
   var screen = Screen()
-  expect unwrapped(screen.render()).contains("[1] roofer [2] weaver [3] shrine [4] sweep")
+  expect screen.render().choices() == "[1] roofer [2] weaver [3] shrine [4] sweep"
   captions = screen.captions()
   expect captions[13] == "The drummer (tricorn) drops a book in the cabbage barrow."        // 8:15
   expect captions[35] == "The drummer (tricorn) finds a book in the donkey's basket."       // 13:45
   expect captions[54] == "The weaver (fool's cap) trades a key to the drummer for a book."  // 18:30
-  expect screen.press("1").text().contains("Right, the roofer!")
+  expect screen.press("1").advice().text.contains("Right, the roofer!")
 }
 
 test "no caption is the same as the one before it" {
@@ -542,12 +619,13 @@ test "no caption is the same as the one before it" {
 
 test "with Caps Lock on, a visitor can take a hint, go back, ask the next question and quit" {
   var screen = Screen()
-  hinted = screen.press("H").text()
-  expect hinted.contains("\n6:00 ") and hinted.contains("The baker (winged cap) drops a key")
-  expect screen.press(" ").text().contains("baker → donkey → ? → ? → ?")
-  expect screen.press(right.repeat(3)).text().contains("\n6:45 ")
-  expect screen.press("B").text().contains("\n6:00 ")
-  expect screen.press("N").text().contains("Where did the fowler's fan end up?")
+  hinted = screen.press("H")
+  expect hinted.clock() == "6:00"
+    and hinted.caption().starts_with("The baker (winged cap) drops a key")
+  expect screen.press(" ").trail() == "baker → donkey → ? → ? → ?"
+  expect screen.press(right.repeat(3)).clock() == "6:45"
+  expect screen.press("B").clock() == "6:00"
+  expect screen.press("N").question() == "Where did the fowler's fan end up?"
   expect not screen.session.has_quit()
   _ = screen.press("Q")
   expect screen.session.has_quit()
@@ -556,10 +634,10 @@ test "with Caps Lock on, a visitor can take a hint, go back, ask the next questi
 test "while the kiosk drifts, N only wakes it, and Q quits" {
   var screen = Screen()
   _ = screen.render()
-  expect screen.wait(2m).contains("A DAY ALONG THE SCROLL")
-  woken = screen.press("N").text()
-  expect woken.contains("Where did the fowler's fan end up?") and woken.contains("Trail:")
-  expect screen.wait(2m).contains("A DAY ALONG THE SCROLL") and not screen.session.has_quit()
+  expect screen.wait(2m).is_drifting()
+  woken = screen.press("N")
+  expect woken.question() == "Where did the fowler's fan end up?" and woken.is_asking()
+  expect screen.wait(2m).is_drifting() and not screen.session.has_quit()
   _ = screen.press("Q")
   expect screen.session.has_quit()
 }
@@ -568,10 +646,10 @@ test "in a window that's too small, H and N do nothing, and Q quits" {
   var screen = Screen((80, 20))
   _ = screen.press("HN")
   screen.session.resize((80, 24))
-  enlarged = screen.render().text()
-  expect enlarged.contains("baker's lost key") and enlarged.contains("\n5:00 ")
+  enlarged = screen.render()
+  expect enlarged.question().contains("baker's lost key") and enlarged.clock() == "5:00"
   screen.session.resize((80, 20))
-  expect screen.render().text().contains("enlarge") and not screen.session.has_quit()
+  expect screen.render().is_cramped() and not screen.session.has_quit()
   _ = screen.press("Q")
   expect screen.session.has_quit()
 }
@@ -588,7 +666,7 @@ fn effect_of(key: Char, situation: Situation, opening: Kiosk) -> KeyEffect {
     :in_use => {}
     :choosing => _ = screen.press("w")
     :following => _ = screen.press("w ")
-    :drifting => expect screen.wait(2m).contains("A DAY ALONG THE SCROLL")
+    :drifting => expect screen.wait(2m).is_drifting()
     :cramped => screen.session.resize((80, 20))
   }
 
@@ -612,24 +690,13 @@ test "Caps Lock makes no difference to what any letter does" {
   expect differing == []
 }
 
-fn last_line(frame: tui.Frame) -> Text { frame.text().lines()[frame.rows - 1].trim() }
-
-// Reads the line about the selected one, who has to be the one that's marked.
-fn introduction(frame: tui.Frame) -> Text {
-  text = frame.text()
-  said = text.lines()[frame.rows - 2].trim()
-  name = said.words().get(1) else panic("it names someone")
-  expect text.contains("► {name} ◄")
-  said
-}
-
 test "w introduces everyone in turn, ignores other keys, and closes on the screen as it was" {
   var screen = Screen()
   start = screen.render()
-  expect last_line(start).contains("w who")
+  expect start.last_line().contains("w who")
   opened = screen.press("w")
-  expect introduction(opened) == "The baker (winged cap) is in 6 scenes."
-  expect last_line(opened) == whos_who_help
+  expect opened.introduction() == "The baker (winged cap) is in 6 scenes."
+  expect opened.last_line() == whos_who_help
   expect not opened.text().contains("Where did")
 
   counts: List<(Str, Int)> = [
@@ -650,7 +717,7 @@ test "w introduces everyone in turn, ignores other keys, and closes on the scree
   ]
 
   for (name, count) in counts {
-    said = introduction(screen.press(right))
+    said = screen.press(right).introduction()
     expect said.starts_with("The {name} ") and said.ends_with(" in {count} scenes.")
   }
 
@@ -668,7 +735,7 @@ test "the who's who opens on whoever is furthest right at ▲" {
   for shown in copy screen.state.scroll.day.scenes {
     seen = eye.places(tableau.draw(shown, people), people)
     names = seen.map(who => who.name()).filter(name => name is not "well" | "shrine" | "nest")
-    expect introduction(screen.press("++w")).starts_with("The {names[names.size - 1]} ")
+    expect screen.press("++w").introduction().starts_with("The {names[names.size - 1]} ")
     _ = screen.press("w" + right)
   }
 }
@@ -676,36 +743,36 @@ test "the who's who opens on whoever is furthest right at ▲" {
 test "a scroll with no donkey has 14 entries, which all show in a large window" {
   var screen = Screen((160, 48), seed: 17)
   opened = screen.press("w")
-  expect introduction(opened).starts_with("The baker ") and not opened.text().contains("donkey")
-  expect eye.places(eye.pixels(opened), screen.state.scroll.cast).size == 14
-  expect introduction(screen.press(left)).starts_with("The cart ")
+  expect opened.introduction().starts_with("The baker ") and not opened.text().contains("donkey")
+  expect eye.places(opened.pixels(), screen.state.scroll.cast).size == 14
+  expect screen.press(left).introduction().starts_with("The cart ")
 }
 
 test "in the smallest windows, each entry is whole when it's selected" {
   var screen = Screen(each((80, 21), (56, 28)), seed: 17)
-  var frame = screen.press("w"), met = Set<Text>()
+  var shot = screen.press("w"), met = Set<Text>()
   for _ in 0..14 {
     who = screen.state.selected else panic("it's open")
-    expect introduction(frame).starts_with("The {who.name()} ")
-      and last_line(frame) == whos_who_help
-    expect eye.find(eye.pixels(frame), tableau.portrait(who, screen.state.scroll.cast)) is not none
+    expect shot.introduction().starts_with("The {who.name()} ")
+      and shot.last_line() == whos_who_help
+    expect eye.find(shot.pixels(), tableau.portrait(who, screen.state.scroll.cast)) is not none
     met.add(who.name())
-    frame = screen.press(right)
+    shot = screen.press(right)
   }
 
-  expect met.size == 14 and introduction(frame).starts_with("The baker ")
+  expect met.size == 14 and shot.introduction().starts_with("The baker ")
 }
 
 test "working the who's who counts as use, but a key that does nothing there doesn't" {
   var screen = Screen()
   for key in ["w", right, left, "w", "w"] {
     _ = screen.press(key)
-    expect not screen.wait(119s).contains("A DAY ALONG THE SCROLL")
+    expect not screen.wait(119s).is_drifting()
   }
 
   _ = screen.press("h")
-  expect screen.wait(1s).contains("A DAY ALONG THE SCROLL")
-  expect screen.press("w").text().contains("Trail:")
+  expect screen.wait(1s).is_drifting()
+  expect screen.press("w").is_asking()
 }
 
 test "the who's who waits in a window that's too small, and q quits from it" {
@@ -713,7 +780,7 @@ test "the who's who waits in a window that's too small, and q quits from it" {
   opened = screen.press("w" + right)
   screen.session.resize((80, 20))
   _ = screen.render()
-  expect screen.press(right + " w").text().contains("enlarge")
+  expect screen.press(right + " w").is_cramped()
   screen.session.resize((80, 24))
   expect screen.render().runs() == opened.runs() and not screen.session.has_quit()
   _ = screen.press("q")
@@ -724,98 +791,91 @@ test "the who's who waits in a window that's too small, and q quits from it" {
 const follow_baker = "w "
 const follow_florist = "w" + right.repeat(4) + " "
 
-// Types the keys, and reads back the clock, with what the last line says of the following.
-fn Screen.clock_and_following_after(edit self, keys: Str) -> Text {
-  frame = @press(keys)
-  clock = copy frame.text().lines()[frame.rows - 5].cut(' ').0
-  if last_line(frame) == key_help { return clock }
-  status = last_line(frame).strip_suffix(following_help) else panic("the keys are listed")
-  "{clock} {status.trim()}"
-}
-
 test "→ goes through the florist's five scenes, and then the following ends" {
   var screen = Screen()
-  expect screen.clock_and_following_after(follow_florist) == "8:00 Following the florist, 1 of 5"
+  expect screen.press(follow_florist).clock_and_following() == "8:00 Following the florist, 1 of 5"
   expect screen.state.camera.zoom == :close
   for at, time in ["11:45", "12:15", "16:15", "21:00"] {
-    expect screen.clock_and_following_after(right) == "{time} Following the florist, {at + 2} of 5"
+    expect screen.press(right).clock_and_following()
+      == "{time} Following the florist, {at + 2} of 5"
   }
 
-  expect screen.clock_and_following_after(right) == "21:15"
-  expect screen.render().text().contains("Trail: baker → ? → ? → ? → ?")
+  expect screen.press(right).clock_and_following() == "21:15"
+  expect screen.render().trail() == "baker → ? → ? → ? → ?"
 }
 
 test "a visitor traces the baker's key by following each holder in turn" {
   var screen = Screen()
-  expect screen.clock_and_following_after(follow_baker) == "5:00 Following the baker, 1 of 6"
-  expect screen.clock_and_following_after(right) == "6:00 Following the baker, 2 of 6"
-  yes = screen.advice_after(" ")
+  expect screen.press(follow_baker).clock_and_following() == "5:00 Following the baker, 1 of 6"
+  expect screen.press(right).clock_and_following() == "6:00 Following the baker, 2 of 6"
+  yes = screen.press(" ").advice()
   expect yes.text.starts_with("Yes!")
-  expect introduction(screen.press("w")).starts_with("The donkey ")
-  expect screen.clock_and_following_after(" ") == "6:00 Following the donkey, 1 of 6"
-  expect screen.advice_after("") == yes
-  expect screen.clock_and_following_after(right).starts_with("8:00 Following the donkey")
-  expect screen.clock_and_following_after(" w " + right) == "11:45 Following the florist, 2 of 5"
-  expect screen.clock_and_following_after(" w " + right) == "15:30 Following the potter, 4 of 7"
-  expect screen.press(" ").text().contains("baker → donkey → florist → potter → roofer")
+  expect screen.press("w").introduction().starts_with("The donkey ")
+  expect screen.press(" ").clock_and_following() == "6:00 Following the donkey, 1 of 6"
+  expect screen.render().advice() == yes
+  expect screen.press(right).clock_and_following().starts_with("8:00 Following the donkey")
+  expect screen.press(" w " + right).clock_and_following() == "11:45 Following the florist, 2 of 5"
+  expect screen.press(" w " + right).clock_and_following() == "15:30 Following the potter, 4 of 7"
+  expect screen.press(" ").trail() == "baker → donkey → florist → potter → roofer"
 }
 
 test "the following goes on away from their scenes, until s stops it" {
   var screen = Screen()
-  expect screen.clock_and_following_after(follow_florist + page_down)
+  expect screen.press(follow_florist + page_down).clock_and_following()
     == "9:00 Following the florist"
-  expect screen.clock_and_following_after(left) == "8:00 Following the florist, 1 of 5"
-  expect screen.clock_and_following_after("h") == "6:00 Following the florist"
-  expect screen.clock_and_following_after(right) == "8:00 Following the florist, 1 of 5"
-  expect screen.clock_and_following_after("ww") == "8:00 Following the florist, 1 of 5"
-  expect screen.clock_and_following_after("S") == "8:00"
-  expect screen.clock_and_following_after(right) == "8:15"
+  expect screen.press(left).clock_and_following() == "8:00 Following the florist, 1 of 5"
+  expect screen.press("h").clock_and_following() == "6:00 Following the florist"
+  expect screen.press(right).clock_and_following() == "8:00 Following the florist, 1 of 5"
+  expect screen.press("ww").clock_and_following() == "8:00 Following the florist, 1 of 5"
+  expect screen.press("S").clock_and_following() == "8:00"
+  expect screen.press(right).clock_and_following() == "8:15"
 }
 
 test "from afar an arrow still follows, and past their last scene it takes its stride of two" {
   var screen = Screen()
-  expect screen.clock_and_following_after(follow_florist + down + down + right)
+  expect screen.press(follow_florist + down + down + right)
+    .clock_and_following()
     .starts_with("11:45 Following")
-  expect screen.clock_and_following_after(left + left) == "7:30"
+  expect screen.press(left + left).clock_and_following() == "7:30"
     and screen.state.camera.zoom == :town
 }
 
 test "at the end of the street, an arrow ends the following and leaves the remark" {
   var screen = Screen()
-  missed = screen.advice_after(follow_baker + " ")
-  expect screen.clock_and_following_after(left) == "5:00" and screen.advice_after("") == missed
+  missed = screen.press(follow_baker + " ").advice()
+  expect screen.press(left).clock_and_following() == "5:00" and screen.render().advice() == missed
 }
 
 test "choosing someone isn't a try, and takes the remark away only if ▲ moves" {
   var screen = Screen()
-  expect screen.advice_after(follow_baker)
+  expect screen.press(follow_baker).advice()
     == usual("There are two keys in town. Walk → and press Space where this one moves on.")
-  expect screen.advice_after(follow_florist)
+  expect screen.press(follow_florist).advice()
     == usual("There are two keys in town. Press Space where this one moves on.")
 }
 
 test "a new question ends the following" {
   var screen = Screen()
-  expect screen.clock_and_following_after(follow_baker + "n") == "6:45"
-  expect screen.render().text().contains("Where did the fowler's fan end up?")
-  expect screen.clock_and_following_after(right) == "7:00"
-  expect screen.clock_and_following_after("bW\r") == "6:45 Following the fowler, 1 of 5"
-  expect screen.clock_and_following_after(right) == "8:45 Following the fowler, 2 of 5"
+  expect screen.press(follow_baker + "n").clock_and_following() == "6:45"
+  expect screen.render().question() == "Where did the fowler's fan end up?"
+  expect screen.press(right).clock_and_following() == "7:00"
+  expect screen.press("bW\r").clock_and_following() == "6:45 Following the fowler, 1 of 5"
+  expect screen.press(right).clock_and_following() == "8:45 Following the fowler, 2 of 5"
 
   // So does one on a new scroll.
-  expect screen.clock_and_following_after("nnnnnnw ").contains("Following")
-  expect screen.clock_and_following_after("n") == "5:00"
+  expect screen.press("nnnnnnw ").clock_and_following().contains("Following")
+  expect screen.press("n").clock_and_following() == "5:00"
 }
 
 test "two minutes without use close the who's who and end the following" {
   var screen = Screen(), untouched = Screen()
   _ = screen.press(follow_baker + "w")
   _ = untouched.render()
-  expect screen.wait(2m).contains("A DAY ALONG THE SCROLL")
+  expect screen.wait(2m).is_drifting()
   _ = untouched.wait(2m)
   expect screen.render().runs() == untouched.render().runs()
-  expect screen.clock_and_following_after("w") == "6:45"
-  expect screen.render().text().contains("Where did the fowler's fan end up?")
+  expect screen.press("w").clock_and_following() == "6:45"
+  expect screen.render().question() == "Where did the fowler's fan end up?"
 }
 
 test "s does nothing when nobody is followed, so it doesn't count as use" {
@@ -823,7 +883,7 @@ test "s does nothing when nobody is followed, so it doesn't count as use" {
   before = screen.press("h ")
   _ = screen.wait(119s)
   expect screen.press("s").runs() == before.runs()
-  expect screen.wait(1s).contains("A DAY ALONG THE SCROLL")
+  expect screen.wait(1s).is_drifting()
 }
 
 test "in the smallest windows, the scene and all the words stay on show while following" {
@@ -834,9 +894,9 @@ test "in the smallest windows, the scene and all the words stay on show while fo
     while screen.state.selected != who { _ = screen.press(right) }
     stages = roster.sightings(painted.day.scenes, who)
     for at, stage in stages {
-      frame = screen.press(if at == 0 { " " } else { right })
-      (shown, text) = (painted.day.scenes[stage], unwrapped(frame))
-      expect is_whole_at_pointer(tableau.draw(shown, painted.cast), frame)
+      shot = screen.press(if at == 0 { " " } else { right })
+      (shown, text) = (painted.day.scenes[stage], shot.unwrapped())
+      expect is_whole_at_pointer(tableau.draw(shown, painted.cast), shot)
       expect text.starts_with("Where did the baker's lost key end up? There are two keys in town.")
       expect text.contains("{words.caption(shown, painted.cast)} Trail: baker → ? → ? → ? → ? [1]")
       expect text.ends_with(
@@ -852,7 +912,7 @@ test "the ribbon flags just the followed one's scenes, whichever question is ope
   for stage in [4, 6, 34, 41, 43] { expected[stage] = "⚑" }
   expected[0] = "▲"
   for _ in 0..8 {
-    expect screen.press(home + follow_baker).text().contains(" {expected.join("")}\n")
+    expect screen.press(home + follow_baker).ribbon() == expected.join("")
     expect not screen.press("s").text().contains("⚑")
     _ = screen.press("n")
   }
@@ -861,34 +921,32 @@ test "the ribbon flags just the followed one's scenes, whichever question is ope
 test "from furthest away, the baker's scenes have pennants, and → still goes from one to the next" {
   var screen = Screen(each((80, 24), (80, 21)))
   screen.medium = each(Medium.all)
-  frame = screen.press(follow_baker + down + down)
+  shot = screen.press(follow_baker + down + down)
 
   // From here a scene is 12 columns wide, and the ribbon has 8 cells for every 9 scenes.
-  expect eye.find_pennants(frame).map(foot => layout.clock(foot.x / 12)) == ["5:00", "6:00", "6:30"]
+  expect shot.pennants().map(foot => layout.clock(foot.x / 12)) == ["5:00", "6:00", "6:30"]
   var expected = List<Text>.filled(64, "─")
   for cell in [4, 5, 30, 36, 38] { expected[cell] = "⚑" }
   expected[0] = "▲"
-  expect frame.text().contains(" {expected.join("")}\n")
+  expect shot.ribbon() == expected.join("")
 
   for (time, count) in [("6:00", 2), ("6:30", 3), ("13:30", 4)] {
-    expect screen.clock_and_following_after(right) == "{time} Following the baker, {count} of 6"
+    expect screen.press(right).clock_and_following() == "{time} Following the baker, {count} of 6"
     expect screen.state.camera.zoom == :town
   }
 
-  expect eye.find_pennants(screen.press(up)).size == 1
-  expect eye.find_pennants(screen.press("s")).is_empty()
+  expect screen.press(up).pennants().size == 1
+  expect screen.press("s").pennants().is_empty()
 }
 
 test "at 160 by 48, the furthest view has its hours, in use or adrift" {
   var screen = Screen((160, 48))
   if each(false, true) {
     _ = screen.render()
-    expect screen.wait(2m).contains("A DAY ALONG THE SCROLL")
+    expect screen.wait(2m).is_drifting()
   }
 
-  text = screen.render().text()
-  expect text.lines()
-    .any(row => row.replace("▀", " ").words().list() == ["5:00", "6:00", "7:00", "8:00"])
+  expect screen.render().has_hours(["5:00", "6:00", "7:00", "8:00"])
 }
 
 // Who is in a scene is decided from the screen's pixels, and not by `Scene.has`.
@@ -902,36 +960,36 @@ test "following stops at just the scenes in which an eye sees them, in both dire
     "n".repeat(seed.floor_mod(8)) + up + up + home + "w" + right.repeat(seed.floor_mod(15))
   )
   who = screen.state.selected else panic("it's open")
-  var times = List<Text>(), frame = screen.press("w")
+  var times = List<Text>(), shot = screen.press("w")
   for stage in 0..72 {
-    if eye.places(eye.pixels(frame), people).has(who) { times.push(layout.clock(stage)) }
-    frame = screen.press(right)
+    if eye.places(shot.pixels(), people).has(who) { times.push(layout.clock(stage)) }
+    shot = screen.press(right)
   }
 
   _ = screen.press(home + "w" + right.repeat(seed.floor_mod(15)))
   screen.session.resize((80, 24))
-  expect introduction(screen.render()).contains(" is in {times.size} scene")
+  expect screen.render().introduction().contains(" is in {times.size} scene")
   _ = screen.press(" " + down.repeat(seed.floor_mod(3)))
   stops = List.filled_by(
     times.size,
     at => "{times[at]} Following the {who.name()}, {at + 1} of {times.size}",
   )
   for at, stop in stops {
-    expect screen.clock_and_following_after(if at == 0 { "" } else { right }) == stop
+    expect screen.press(if at == 0 { "" } else { right }).clock_and_following() == stop
   }
 
-  for stop in stops.reversed()[1..] { expect screen.clock_and_following_after(left) == stop }
-  expect not screen.clock_and_following_after(left).contains("Following")
+  for stop in stops.reversed()[1..] { expect screen.press(left).clock_and_following() == stop }
+  expect not screen.press(left).clock_and_following().contains("Following")
 }
 
 // Goes once round the who's who, and reads each name with its number of scenes.
 fn Screen.scene_counts(edit self) -> Map<Text, Int> {
-  var counts = Map<Text, Int>(), frame = @press("w")
+  var counts = Map<Text, Int>(), shot = @press("w")
   loop {
-    said = introduction(frame).words().map(word => copy word)
+    said = shot.introduction().words().map(word => copy word)
     if counts.has(said[1]) { return counts }
     counts[said[1]] = said[said.size - 2].to_int() else panic("it gives a number")
-    frame = @press(right)
+    shot = @press(right)
   }
 }
 
@@ -949,72 +1007,68 @@ test "whoever is only in scenes that are rolled up is left out of the who's who"
   expect whole.scene_counts().keys().filter(name => not counts.has(name)) == ["donkey"]
 }
 
-fn ribbon_of(frame: tui.Frame) -> Text { frame.text().lines()[frame.rows - 5][16..] }
-
 test "until 18:00, → goes through four of the florist's scenes, and then the following ends" {
   var screen = Screen(until: 18)
-  expect screen.clock_and_following_after(follow_florist) == "8:00 Following the florist, 1 of 4"
-  expect screen.clock_and_following_after(right.repeat(3)) == "16:15 Following the florist, 4 of 4"
-  (before, some(after)) = ribbon_of(screen.render()).cut_text("▲") else panic("there's no ▲")
+  expect screen.press(follow_florist).clock_and_following() == "8:00 Following the florist, 1 of 4"
+  expect screen.press(right.repeat(3)).clock_and_following()
+    == "16:15 Following the florist, 4 of 4"
+  (before, some(after)) = screen.render().ribbon().cut_text("▲") else panic("there's no ▲")
   expect before.count("⚑") == 3 and after.count("⚑") == 0
-  expect screen.clock_and_following_after(right) == "16:30"
+  expect screen.press(right).clock_and_following() == "16:30"
 }
 
 test "until 20:00, →, Page Down and End stop at that scene, which is at the ribbon's end" {
   var screen = Screen(until: 20)
-  expect screen.clock_and_following_after("") == "5:00"
-  expect screen.render().text().contains("Where did the baker's lost key end up?")
-  expect screen.clock_and_following_after(up + up + end) == "20:00"
+  expect screen.render().clock_and_following() == "5:00"
+  expect screen.render().question() == "Where did the baker's lost key end up?"
+  expect screen.press(up + up + end).clock_and_following() == "20:00"
   at_the_end = screen.render()
-  expect at_the_end.text().contains("The miller (top hat) carries a fan.")
-  expect ribbon_of(at_the_end) == "─".repeat(63) + "▲"
+  expect at_the_end.caption() == "The miller (top hat) carries a fan."
+  expect at_the_end.ribbon() == "─".repeat(63) + "▲"
   for key in [right, page_down] { expect screen.press(key).runs() == at_the_end.runs() }
-  expect screen.clock_and_following_after(left) == "19:45"
+  expect screen.press(left).clock_and_following() == "19:45"
 }
 
 // The pixels of the stage at ▲, from there up to the sky. The brocade above that doesn't move with
 // the scroll.
-fn stage_at_pointer(frame: tui.Frame, scale: Int) -> Picture {
-  pointer = eye.find_pointer(frame) else panic("there's no ▲")
+fn stage_at_pointer(shot: Shot, scale: Int) -> Picture {
+  pointer = shot.pointer() else panic("there's no ▲")
   var cut_out = Picture(72 / scale, (layout.tableau_top + tableau.height) / scale)
-  cut_out.stamp(eye.pixels(frame), cut_out.width / 2 - pointer.x, cut_out.height - pointer.y)
+  cut_out.stamp(shot.pixels(), cut_out.width / 2 - pointer.x, cut_out.height - pointer.y)
   cut_out
 }
 
 test "until 18:00, that scene ends the picture at every zoom, and looks as on the whole scroll" {
   var screen = Screen((160, 48), until: 18), whole = Screen((160, 48))
-  expect screen.clock_and_following_after(end) == "18:00"
-  expect whole.clock_and_following_after(page_down.repeat(13)) == "18:00"
-  expect screen.render()
-    .text()
-    .lines()
-    .any(row => row.replace("▀", " ").words().list() == ["15:00", "16:00", "17:00", "18:00"])
-  expect screen.clock_and_following_after(left) == "17:30"
-  expect screen.clock_and_following_after(page_down) == "18:00"
+  expect screen.press(end).clock_and_following() == "18:00"
+  expect whole.press(page_down.repeat(13)).clock_and_following() == "18:00"
+  expect screen.render().has_hours(["15:00", "16:00", "17:00", "18:00"])
+  expect screen.press(left).clock_and_following() == "17:30"
+  expect screen.press(page_down).clock_and_following() == "18:00"
 
   for (keys, scale) in [("", 6), (up, 3), (up, 1)] {
-    (frame, unrolled) = (screen.press(keys), whole.press(keys))
-    expect eye.find_pointer(frame)?.x == 160 - 36 / scale  // The stage's edge is the window's.
-    expect stage_at_pointer(frame, scale) == stage_at_pointer(unrolled, scale)
+    (shot, unrolled) = (screen.press(keys), whole.press(keys))
+    expect shot.pointer()?.x == 160 - 36 / scale  // The stage's edge is the window's.
+    expect stage_at_pointer(shot, scale) == stage_at_pointer(unrolled, scale)
   }
 
-  expect screen.render().text().contains("The weaver ")
+  expect screen.render().caption().starts_with("The weaver ")
 }
 
 test "until 20:00, the baker's key can still be traced to the roofer" {
   var screen = Screen(until: 20)
   traced = screen.press("h h h h ")
-  expect traced.text().contains("Trail: baker → donkey → florist → potter → roofer")
-  expect screen.press(key_for("roofer", traced)).text().contains("Right, the roofer!")
+  expect traced.trail() == "baker → donkey → florist → potter → roofer"
+  expect screen.press(traced.key_for("roofer")).advice().text.contains("Right, the roofer!")
 }
 
 test "until 20:00, the drift starts again at dawn from there" {
   var screen = Screen(until: 20), times = List<Text>()
   _ = screen.render()
-  var text = screen.wait(2m)
+  var shot = screen.wait(2m)
   for _ in 0..62 * 12 {
-    times.push(text.lines()[19].cut(' ').0)
-    text = screen.wait(drift_frame_time)
+    times.push(shot.clock())
+    shot = screen.wait(drift_frame_time)
   }
 
   times.dedup()
@@ -1023,7 +1077,8 @@ test "until 20:00, the drift starts again at dawn from there" {
 
 test "without --until, End goes to 22:45, and the logger is in 11 scenes" {
   var screen = Screen()
-  expect screen.clock_and_following_after(end) == "22:45" and screen.scene_counts()["logger"] == 11
+  expect screen.press(end).clock_and_following() == "22:45"
+    and screen.scene_counts()["logger"] == 11
 }
 
 test "with --until, the clock never passes that hour, whatever is pressed and however long it's left" {
@@ -1042,8 +1097,7 @@ test "with --until, the clock never passes that hour, whatever is pressed and ho
       )
     }
 
-    (hours, some(minutes)) =
-      screen.render().text().lines()[19].cut(' ').0.cut(':') else panic("no clock")
+    (hours, some(minutes)) = screen.render().clock().cut(':') else panic("no clock")
     latest = max(latest, "{hours}{minutes}".to_int() else panic("no time"))
     days.add(screen.state.scroll.day.scenes)
   }
@@ -1056,82 +1110,78 @@ test "with --until, each question can be traced by walking, and its answer is wh
   (hour, seed) = each((17, 1), (17, 52), (19, 0), (22, 3))
   var screen = Screen(seed: seed, until: hour)
   for _ in 0..8 {
-    var frame = screen.press(up + up)
-    is_going_back = frame.text().contains("Whose was it at dawn?")
+    var shot = screen.press(up + up)
+    is_going_back = shot.question().contains("Whose was it at dawn?")
     for _ in 0..=4 * (hour - 5) {
-      frame = screen.press(" ")
-      if frame.text().contains("The trail is complete") { break }
+      shot = screen.press(" ")
+      if shot.advice().text.contains("The trail is complete") { break }
       _ = screen.press(if is_going_back { left } else { right })
     }
 
-    names = frame.text()
-      .lines()[21]
-      .trim()
-      .trim_prefix("Trail: ")
-      .split_text(" → ")
-      .map(name => copy name)
+    names = shot.trail().split_text(" → ").map(name => copy name)
     answer = names[if is_going_back { 0 } else { names.size - 1 }]
     expect not names.has("?")
-    expect screen.press(key_for(answer, frame)).text().contains("Right, the {answer}!")
+    expect screen.press(shot.key_for(answer)).advice().text.contains("Right, the {answer}!")
     _ = screen.press("n")
   }
 }
 
-// Types the keys, and reads back the question, followed by its choices.
-fn Screen.question_after(edit self, keys: Str) -> Text {
-  lines = @press(keys).text().lines().map(row => row.words().list().join(" "))
-  "{lines[0]} {lines[22]}"
-}
-
 test "until 17:00, the weaver is a choice for the baker's key, since the weaver has the other" {
   var screen = Screen(until: 17)
-  expect screen.question_after("")
-    == "Where did the baker's lost key end up? [1] roofer [2] drummer [3] weaver [4] sweep"
-  expect screen.question_after("3").ends_with("[1] roofer [2] drummer [×] weaver [4] sweep")
-  expect screen.question_after("1").ends_with("[✓] roofer [2] drummer [×] weaver [4] sweep")
+  asked = screen.render()
+  expect asked.question() == "Where did the baker's lost key end up?"
+  expect asked.choices() == "[1] roofer [2] drummer [3] weaver [4] sweep"
+  expect screen.press("3").choices() == "[1] roofer [2] drummer [×] weaver [4] sweep"
+  expect screen.press("1").choices() == "[✓] roofer [2] drummer [×] weaver [4] sweep"
 }
 
 test "until 17:00, the choices ignore a handover at 17:15, and are as fair on the next scroll" {
   var screen = Screen(until: 17)
-  expect screen.question_after("n3")
-    == "Where did the logger's teapot end up? [1] farmer [2] roofer [✓] barrow [4] logger"
-  expect screen.question_after("nn3")
-    == "Where did the baker's lost key end up? [1] farmer [2] sweep [✓] roofer [4] potter"
+  asked = screen.press("n3")
+  expect asked.question() == "Where did the logger's teapot end up?"
+  expect asked.choices() == "[1] farmer [2] roofer [✓] barrow [4] logger"
+
+  later = screen.press("nn3")
+  expect later.question() == "Where did the baker's lost key end up?"
+  expect later.choices() == "[1] farmer [2] sweep [✓] roofer [4] potter"
 }
 
 test "until 17:00, the choices count a handover in the very last scene" {
   var screen = Screen(seed: 3, until: 17)
-  expect screen.question_after("n2")
-    == "Where did the weaver's lost teapot end up? [1] weaver [✓] farmer [3] drummer [4] fowler"
+  asked = screen.press("n2")
+  expect asked.question() == "Where did the weaver's lost teapot end up?"
+  expect asked.choices() == "[1] weaver [✓] farmer [3] drummer [4] fowler"
 }
 
 test "the choices for the baker's key follow the hour at which the street ends" {
   (hour, third): (layout.LastHour?, Str) = each((20, "drummer"), (22, "shrine"), (none, "shrine"))
   var screen = Screen(until: hour)
-  expect screen.question_after("")
-    == "Where did the baker's lost key end up? [1] roofer [2] weaver [3] {third} [4] sweep"
+  asked = screen.render()
+  expect asked.question() == "Where did the baker's lost key end up?"
+  expect asked.choices() == "[1] roofer [2] weaver [3] {third} [4] sweep"
 }
 
 test "until 17:00, a question that's traced back toward dawn starts from that hour" {
   var screen = Screen(seed: 0, until: 17)
-  expect screen.question_after("")
-    == "By 17:00 the farmer has a fan. Whose was it at dawn? [1] miller [2] fisher [3] sweep [4] logger"
+  asked = screen.render()
+  expect asked.question() == "By 17:00 the farmer has a fan. Whose was it at dawn?"
+  expect asked.choices() == "[1] miller [2] fisher [3] sweep [4] logger"
 }
 
 test "a question says \"By night\" only if nothing is rolled up" {
   (hour, time): (layout.LastHour?, Str) = each((20, "20:00"), (22, "22:00"), (none, "night"))
   var screen = Screen(until: hour)
-  expect screen.question_after("nn")
-    == "By {time} a teapot lies on the hay cart. Whose was it at dawn? [1] logger [2] miller [3] fowler [4] roofer"
+  asked = screen.press("nn")
+  expect asked.question() == "By {time} a teapot lies on the hay cart. Whose was it at dawn?"
+  expect asked.choices() == "[1] logger [2] miller [3] fowler [4] roofer"
 }
 
 test "until 20:00, the question under the drifting picture gives that hour too" {
   var screen = Screen(until: 20)
   _ = screen.press("n")
   invitation = screen.wait(2m)
-  expect invitation.contains("A DAY ALONG THE SCROLL")
-  expect invitation.lines()[21].trim()
-    == "By 20:00 a teapot lies on the hay cart. Whose was it at dawn?"
+  expect invitation.is_drifting()
+  expect invitation.question() == "By 20:00 a teapot lies on the hay cart. Whose was it at dawn?"
 }
 
 // Returns each word that's a time by the clock, or the name of a part of the day.
@@ -1150,10 +1200,10 @@ test "with --until, the only times that a question gives are the two ends of the
   var screen = Screen(seed: seed, until: hour)
   _ = screen.render()
   for _ in 0..4 {
-    inviting = copy screen.wait(2m).lines()[21]
-    asked = copy screen.press(" ").text().lines()[0]
-    (first, last) = (screen.press(home).text(), screen.press(end).text())
-    ends = [times_in(last.lines()[19])[0], times_in(first.lines()[19])[1]]
+    inviting = screen.wait(2m).question()
+    asked = screen.press(" ").question()
+    (first, last) = (screen.press(home), screen.press(end))
+    ends = [last.clock(), times_in(first.time_of_day())[1]]
     expect asked == inviting and asked.ends_with("?")
     expect times_in(asked) == if asked.contains("Whose") { ends[..] } else { [] }
   }
@@ -1166,7 +1216,7 @@ test "the last line lists the visitor's keys, and q quits though it isn't among 
   )
 
   var screen = Screen()
-  expect last_line(screen.press(keys)) == listed and not screen.session.has_quit()
+  expect screen.press(keys).last_line() == listed and not screen.session.has_quit()
   _ = screen.press("q")
   expect screen.session.has_quit()
 }
@@ -1176,13 +1226,13 @@ test "whatever visitors do, no key that the screen names takes the kiosk off the
   seed = each(0..3)
   var screen = Screen(seed: seed), rng = random.new(seed), named = Set<Text>()
   for _ in 0..200 {
-    text = if rng.chance(0.03) {
+    shot = if rng.chance(0.03) {
       screen.wait(2m)
     } else {
       screen.press(if rng.chance(0.1) { ["w", "w "][rng.below(2)] } else { tracing_key(edit rng) })
-        .text()
     }
 
+    text = shot.text()
     expect not text.lower_ascii().contains("ctrl")
     for word in text.words() {
       if word.size == 1 { named.add(word) }
@@ -1199,7 +1249,7 @@ test "whatever visitors do, no key that the screen names takes the kiosk off the
 
 test "until 17:00 at 700 by 80, the brocade has the same studded diamonds on all four sides" {
   var screen = Screen((700, 80), until: 17)
-  seen = eye.pixels(screen.render())
+  seen = screen.render().pixels()
 
   // The picture is 588 by 34, with 56 pixels of mounting on each side.
   sides: List<(Str, Int, Int)> = [
@@ -1219,7 +1269,7 @@ test "until 17:00 at 700 by 80, the brocade has the same studded diamonds on all
 
 test "until 17:00, even the baker's key is left out if its trail runs on" {
   var whole = Screen(seed: 0), rolled = Screen(seed: 0, until: 17)
-  expect whole.question_after("").starts_with("Where did the baker's lost key end up?")
+  expect whole.render().question() == "Where did the baker's lost key end up?"
   expect whole.state.hunt.question.handovers.any(step => step.stage > layout.stage_at(17))
   while rolled.state.scroll.day.scenes == whole.state.scroll.day.scenes {
     expect rolled.state.hunt.question.thing != :first_key
@@ -1238,17 +1288,17 @@ test "a key that has a job counts as use even if it changes nothing, and one wit
   before = screen.press("1")
   _ = screen.wait(119s)
   expect screen.press(key).runs() == before.runs()
-  expect screen.wait(1s).contains("A DAY ALONG THE SCROLL") != has_job
+  expect screen.wait(1s).is_drifting() != has_job
 }
 
 test "after the right answer, b goes to the last handover in the order of tracing, though unmarked" {
   var screen = Screen()
-  expect screen.clock_and_following_after("1b") == "15:30"
+  expect screen.press("1b").clock_and_following() == "15:30"
 
   // The third question is traced back toward dawn, so its last handover is the day's first.
   asked = screen.press("nn")
   posed = screen.state.hunt.question
   expect posed.ask == :owner
-  expect screen.clock_and_following_after(key_for(posed.answer.name(), asked) + "b")
+  expect screen.press(asked.key_for(posed.answer.name()) + "b").clock_and_following()
     == layout.clock(posed.handovers[0].stage)
 }
