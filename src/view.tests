@@ -6,19 +6,34 @@ import ./cast
 import ./eye
 import ./picture { Picture }
 
-const up = "\x1b[A"
-const down = "\x1b[B"
-const right = "\x1b[C"
-const left = "\x1b[D"
-const home = "\x1b[H"
-const end = "\x1b[F"
-const page_up = "\x1b[5~"
-const page_down = "\x1b[6~"
+pub const up = "\x1b[A"
+pub const down = "\x1b[B"
+pub const right = "\x1b[C"
+pub const left = "\x1b[D"
+pub const home = "\x1b[H"
+pub const end = "\x1b[F"
+pub const page_up = "\x1b[5~"
+pub const page_down = "\x1b[6~"
 
-type Screen { state: Kiosk, session: ui.Session, medium: Medium = :full_color }
+// These work from the opening of seed 1.
+pub const follow_baker = "w "
+pub const follow_florist = "w" + right.repeat(4) + " "
+
+// Draws one of the keys that work a question, which leaves out w and s. Hints and Space come up
+// most often, so that trails get finished.
+pub fn tracing_key(edit rng: random.Rng) -> Str {
+  if rng.chance(0.03) { return "n" }
+  if rng.chance(0.04) { return ["1", "2", "3", "4"][rng.below(4)] }
+  if rng.chance(0.5) { return ["h", " "][rng.below(2)] }
+  others = [left, right, page_up, page_down, home, end, up, down, "b"]
+  others[rng.below(others.size)]
+}
+
+// A kiosk on a Session, which runs the view with no terminal.
+pub data Screen { state: Kiosk, session: ui.Session, medium: Medium = :full_color }
 
 // The kiosk as it starts with `--seed`, and perhaps `--until`.
-fn Screen.new(
+pub fn Screen.new(
   size: (Int, Int) = (80, 24),
   seed: Int = 1,
   until: layout.LastHour? = none,
@@ -27,7 +42,7 @@ fn Screen.new(
   Screen { state: Kiosk(random.new(seed), last), session: ui.Session.new(size) }
 }
 
-fn Screen.render(edit self) -> Shot {
+pub fn Screen.render(edit self) -> Shot {
   frame =
     @session.render((edit provider) => with ui.View = edit provider { show(edit @state, @medium) })
 
@@ -35,46 +50,63 @@ fn Screen.render(edit self) -> Shot {
 }
 
 // Types the keys, and returns what's shown once the camera has come to rest.
-fn Screen.press(edit self, keys: Str) -> Shot {
+pub fn Screen.press(edit self, keys: Str) -> Shot {
   @session.send_keys(keys)
   _ = @render()
   while @state.camera.is_gliding() { @state.animate() }
   @render()
 }
 
-fn Screen.wait(edit self, time: Duration) -> Shot {
+pub fn Screen.wait(edit self, time: Duration) -> Shot {
   @session.advance(time)
   @render()
 }
 
+pub fn Screen.time_per_frame(self) -> Duration {
+  if @state.is_unattended { drift_frame_time } else { frame_time }
+}
+
+// After these keys, the scene at ▲ and every line about the question have to be there in full.
+pub fn Screen.expect_all_on_show_after(edit self, keys: Str) {
+  shot = @press(keys)
+  (painted, search, text) = (@state.scroll, @state.hunt, shot.unwrapped())
+  shown = painted.day.scenes[@state.camera.stage]
+  expect shot.shows_at_pointer(tableau.draw(shown, painted.cast))
+
+  expect text.starts_with("{words.ask(search.question)} {advice.of(@state).text} ")
+  expect text.contains("{words.caption(shown, painted.cast)} {words.trail_so_far(search)} [")
+  for place in search.question.choices { expect text.contains("] {place.name()} ") }
+  expect text.ends_with(key_help.words().list().join(" "))
+}
+
 // What's on the screen at one moment.
-data Shot { frame: tui.Frame }
+pub data Shot { frame: tui.Frame }
 
-fn Shot.text(self) -> Text { @frame.text() }
+pub fn Shot.text(self) -> Text { @frame.text() }
 
-fn Shot.runs(self) -> List<List<tui.Run>> { @frame.runs() }
+pub fn Shot.runs(self) -> List<List<tui.Run>> { @frame.runs() }
 
 // All of the text as one line. Use this for a window of under 80 columns, where a line may take two
 // rows, and so isn't where the readers below look for it.
-fn Shot.unwrapped(self) -> Text { single_spaced(@text()) }
+pub fn Shot.unwrapped(self) -> Text { single_spaced(@text()) }
 
 fn single_spaced(text: Str) -> Text { text.words().list().join(" ") }
 
-fn Shot.is_drifting(self) -> Bool { @text().contains("A DAY ALONG THE SCROLL") }
+pub fn Shot.is_drifting(self) -> Bool { @text().contains("A DAY ALONG THE SCROLL") }
 
-fn Shot.is_cramped(self) -> Bool { @text().contains("enlarge") }
+pub fn Shot.is_cramped(self) -> Bool { @text().contains("enlarge") }
 
 // A question is open, and can be traced.
-fn Shot.is_asking(self) -> Bool { @text().contains("Trail:") }
+pub fn Shot.is_asking(self) -> Bool { @text().contains("Trail:") }
 
 // The picture takes up any spare rows, so the lines under it are counted from the bottom, from 1.
 fn Shot.line_from_bottom(self, count: Int) -> Text { @text().lines()[@frame.rows - count] }
 
-fn Shot.question(self) -> Text {
+pub fn Shot.question(self) -> Text {
   if @is_drifting() { @line_from_bottom(3).trim() } else { @text().lines()[0].trim() }
 }
 
-fn Shot.advice(self) -> Advice {
+pub fn Shot.advice(self) -> Advice {
   [run] = @runs()[1].filter(part => not part.text.is_blank()) else panic("the line has one style")
   Advice { text: run.text.trim(), color: run.style.color }
 }
@@ -86,85 +118,93 @@ fn Shot.time_and_ribbon(self) -> (Text, Text) {
 }
 
 // Such as "5:00 dawn".
-fn Shot.time_of_day(self) -> Text { @time_and_ribbon().0 }
+pub fn Shot.time_of_day(self) -> Text { @time_and_ribbon().0 }
 
 // Such as "5:00".
-fn Shot.clock(self) -> Text { @time_of_day().cut(' ').0 }
+pub fn Shot.clock(self) -> Text { @time_of_day().cut(' ').0 }
 
-fn Shot.ribbon(self) -> Text { @time_and_ribbon().1 }
+pub fn Shot.ribbon(self) -> Text { @time_and_ribbon().1 }
 
-fn Shot.caption(self) -> Text { @line_from_bottom(4).trim() }
+pub fn Shot.caption(self) -> Text { @line_from_bottom(4).trim() }
 
-fn Shot.trail(self) -> Text {
+pub fn Shot.trail(self) -> Text {
   @line_from_bottom(3).trim().strip_prefix("Trail: ") else panic("there's no trail")
 }
 
-fn Shot.choices(self) -> Text { single_spaced(@line_from_bottom(2)) }
+pub fn Shot.choices(self) -> Text { single_spaced(@line_from_bottom(2)) }
 
 // Returns the key that's shown beside a choice, in a window of any width.
-fn Shot.key_for(self, name: Str) -> Text {
+pub fn Shot.key_for(self, name: Str) -> Text {
   ["1", "2", "3", "4"].first_where(key => @text().contains("[{key}] {name}"))
     else panic("it's on offer")
 }
 
 // The who's who's line about the selected one, who has to be the one that's marked.
-fn Shot.introduction(self) -> Text {
+pub fn Shot.introduction(self) -> Text {
   said = @line_from_bottom(2).trim()
   name = said.words().get(1) else panic("it names someone")
   expect @text().contains("► {name} ◄")
   said
 }
 
-fn Shot.last_line(self) -> Text { @line_from_bottom(1).trim() }
+pub fn Shot.last_line(self) -> Text { @line_from_bottom(1).trim() }
+
+pub fn Shot.lists_whos_who_keys(self) -> Bool { @last_line() == whos_who_help }
 
 // Such as "8:00 Following the florist, 1 of 5", or just "8:00" if nobody is followed.
-fn Shot.clock_and_following(self) -> Text {
+pub fn Shot.clock_and_following(self) -> Text {
   if @last_line() == key_help { return @clock() }
   status = @last_line().strip_suffix(following_help) else panic("the keys are listed")
   "{@clock()} {status.trim()}"
 }
 
-fn Shot.pixels(self) -> Picture { eye.pixels(@frame) }
+pub fn Shot.pixels(self) -> Picture { eye.pixels(@frame) }
 
-fn Shot.pointer(self) -> eye.Point? { eye.find_pointer(@frame) }
+pub fn Shot.pointer(self) -> eye.Point? { eye.find_pointer(@frame) }
 
-fn Shot.pennants(self) -> List<eye.Point> { eye.find_pennants(@frame) }
+// All of a drawing is at the ▲, which is under the middle of a scene, or at its corner in the
+// lowest window there can be.
+pub fn Shot.shows_at_pointer(self, drawn: Picture) -> Bool {
+  (seen, some(pointer)) = (@pixels(), @pointer()) else return false
+  if @frame.rows == 21 {
+    return eye.sees_at(seen, drawn, pointer.x + 1, pointer.y - 26)
+  }
+
+  [28, 29].any(rise => eye.sees_at(seen, drawn, pointer.x - 28, pointer.y - rise))
+}
+
+pub fn Shot.pennants(self) -> List<eye.Point> { eye.find_pennants(@frame) }
 
 // A row of the mounting has just these hours.
-fn Shot.has_hours(self, hours: [Str]) -> Bool {
+pub fn Shot.has_hours(self, hours: [Str]) -> Bool {
   @text().lines().any(row => row.replace("▀", " ").words().list() == hours)
 }
 
-test "walking along the street moves through the day" {
-  var screen = Screen()
-  expect screen.press(home).time_of_day() == "5:00 dawn"
-  expect screen.press(up + up + right + right + left).time_of_day() == "5:15 dawn"
-  expect screen.press(page_down.repeat(7)).time_of_day() == "12:15 midday"
-  expect screen.press(end + right).time_of_day() == "22:45 night"
-}
+pub type Situation = in_use | choosing | following | drifting | cramped
 
-test "Page Up goes back an hour, Enter marks, and a key with no job changes nothing" {
-  var screen = Screen()
-  expect screen.press(end + page_up).time_of_day() == "21:45 night"
-  marked = screen.press("h\r")
-  expect marked.trail() == "baker → donkey → ? → ? → ?"
-  expect screen.press("x5\t").text() == marked.text()
-}
+pub data KeyEffect { shown: Text, search: Hunt, lens: Camera, action_count: Int, has_quit: Bool }
 
-test "an arrow passes two scenes from furthest away, and one from nearer" {
-  var screen = Screen()
-  for (keys, time) in [("", "5:30"), ("=", "5:45"), ("=", "6:00"), ("-", "6:15"), ("-", "6:45")] {
-    shot = screen.press(keys + right)
-    expect shot.clock() == "{time}"
-
-    // Only up close does the caption say who's who.
-    expect shot.text().contains("Press ↑ to come closer") == (time != "6:00")
+// Returns all that comes of a key, for a visitor who has marked a handover and walked on.
+pub fn effect_of(key: Char, situation: Situation, opening: Kiosk) -> KeyEffect {
+  var screen = Screen { state: opening, session: ui.Session.new((80, 24)) }
+  _ = screen.press("h " + right)
+  match situation {
+    :in_use => {}
+    :choosing => _ = screen.press("w")
+    :following => _ = screen.press("w ")
+    :drifting => expect screen.wait(2m).is_drifting()
+    :cramped => screen.session.resize((80, 20))
   }
-}
 
-test "from afar, the line under the ribbon says what coming closer is for" {
-  var screen = Screen()
-  expect screen.render().caption() == "Press ↑ to come closer, and see what they're doing."
+  _ = screen.render()
+  screen.session.send_keys("{key}")
+  KeyEffect {
+    shown: screen.render().text(),
+    search: screen.state.hunt,
+    lens: screen.state.camera,
+    action_count: screen.state.action_count,
+    has_quit: screen.session.has_quit(),
+  }
 }
 
 test "from afar, h and b each show their handover up close" {
@@ -172,17 +212,6 @@ test "from afar, h and b each show their handover up close" {
   dropped = "The baker (winged cap) drops a key in the donkey's basket."
   expect screen.press("h").caption() == dropped
   expect screen.press(" --" + end + "b").caption() == dropped
-}
-
-test "the camera glides to rest by itself" {
-  var screen = Screen()
-  screen.session.send_keys(end)
-  for _ in 0..30 {
-    _ = screen.render()
-    screen.session.advance(frame_time)
-  }
-
-  expect screen.state.camera.x == layout.stage_center(71)
 }
 
 test "up close, every scene of the day reaches the screen whole" {
@@ -195,41 +224,19 @@ test "up close, every scene of the day reaches the screen whole" {
   }
 }
 
-// The ▲ is under the middle of a scene, or at its corner in the lowest window there can be.
-fn is_whole_at_pointer(drawn: Picture, shot: Shot) -> Bool {
-  (seen, some(pointer)) = (shot.pixels(), shot.pointer()) else return false
-  if shot.frame.rows == 21 {
-    return eye.sees_at(seen, drawn, pointer.x + 1, pointer.y - 26)
-  }
-
-  [28, 29].any(rise => eye.sees_at(seen, drawn, pointer.x - 28, pointer.y - rise))
-}
-
 test "the clock, the caption and Space are all about the scene at ▲" {
   var screen = Screen(each((80, 21), (80, 22), (80, 24), (56, 28), (220, 21), (220, 30)))
   _ = screen.press(home + up + up)
   (painted, clues) = (screen.state.scroll, screen.state.hunt.question.clues())
   for stage, shown in painted.day.scenes {
     shot = screen.press(" ")
-    expect is_whole_at_pointer(tableau.draw(shown, painted.cast), shot)
+    expect shot.shows_at_pointer(tableau.draw(shown, painted.cast))
     text = shot.unwrapped()
     expect text.contains(" {5 + stage / 4}:{(stage % 4 * 15).zero_pad(2)} ")
     expect text.contains(words.caption(shown, painted.cast))
     expect text.contains("Yes!") == clues.any(clue => clue.stage == stage)
     _ = screen.press(right)
   }
-}
-
-fn Screen.expect_all_on_show_after(edit self, keys: Str) {
-  shot = @press(keys)
-  (painted, search, text) = (@state.scroll, @state.hunt, shot.unwrapped())
-  shown = painted.day.scenes[@state.camera.stage]
-  expect is_whole_at_pointer(tableau.draw(shown, painted.cast), shot)
-
-  expect text.starts_with("{words.ask(search.question)} {advice.of(@state).text} ")
-  expect text.contains("{words.caption(shown, painted.cast)} {words.trail_so_far(search)} [")
-  for place in search.question.choices { expect text.contains("] {place.name()} ") }
-  expect text.ends_with(key_help.words().list().join(" "))
 }
 
 test "in the smallest windows, the scene and all the words stay on show through every question" {
@@ -248,13 +255,6 @@ test "in the smallest windows, the scene and all the words stay on show through 
 
     screen.expect_all_on_show_after("n" + up + up)  // A new scroll opens on the whole town.
   }
-}
-
-test "people can be recognized up close, but not from further away" {
-  var screen = Screen()
-  baker = screen.state.scroll.cast.look(:baker)
-  expect eye.find_person(screen.press(home + "++").pixels(), baker) is not none
-  expect eye.find_person(screen.press("-").pixels(), baker) is none
 }
 
 test "a window of any size can be drawn at any zoom" {
@@ -471,16 +471,6 @@ test "on a trail toward dawn, the arrow turns round for a visitor who has gone t
   expect screen.press("h").advice() == usual("Press Space where the teapot reaches the cart.")
 }
 
-// Draws one of the keys that work a question, which leaves out w and s. Hints and Space come up
-// most often, so that trails get finished.
-fn tracing_key(edit rng: random.Rng) -> Str {
-  if rng.chance(0.03) { return "n" }
-  if rng.chance(0.04) { return ["1", "2", "3", "4"][rng.below(4)] }
-  if rng.chance(0.5) { return ["h", " "][rng.below(2)] }
-  others = [left, right, page_up, page_down, home, end, up, down, "b"]
-  others[rng.below(others.size)]
-}
-
 // All that the line may say at a scene that a visitor has just come to.
 fn what_to_look_for(search: Hunt, has_tried: Bool) -> Text {
   clue = search.next_clue() else return "The trail is complete, so choose your answer from 1 to 4."
@@ -574,17 +564,16 @@ test "a visitor who goes by the pictures alone marks every handover, and is told
   }
 
   expect screen.render().advice().text.contains("The trail is complete")
-  expect screen.press(shot.key_for(place.name()))
-    .advice().text
-    .contains("Right, the {place.name()}!")
+  answered = screen.press(shot.key_for(place.name()))
+  expect answered.advice().text.contains("Right, the {place.name()}!")
 }
 
 // Walks from 5:00 to 22:45 up close, and reads the line under the clock at each scene.
-fn Screen.captions(edit self) -> List<Text> {
-  var seen = List<Text>(), shot = @press(up + up + home)
+fn all_captions(edit screen: Screen) -> List<Text> {
+  var seen = List<Text>(), shot = screen.press(up + up + home)
   for _ in 0..72 {
     seen.push(shot.caption())
-    shot = @press(right)
+    shot = screen.press(right)
   }
 
   seen
@@ -593,7 +582,7 @@ fn Screen.captions(edit self) -> List<Text> {
 test "a visitor who's asked about the baker's lost key sees the baker lose just one" {
   var screen = Screen(seed: 22)
   expect screen.render().question() == "Where did the baker's lost key end up?"
-  losses = screen.captions().filter(caption => {
+  losses = all_captions(edit screen).filter(caption => {
     caption.starts_with("The baker ")
       and (caption.contains(" drops a key ") or caption.contains(" leaves a key "))
   })
@@ -604,7 +593,7 @@ test "a visitor who's asked about the baker's lost key sees the baker lose just 
 test "an owner who has lost a book may still find the other, and pass it on" {
   var screen = Screen()
   expect screen.render().choices() == "[1] roofer [2] weaver [3] shrine [4] sweep"
-  captions = screen.captions()
+  captions = all_captions(edit screen)
   expect captions[13] == "The drummer (tricorn) drops a book in the cabbage barrow."        // 8:15
   expect captions[35] == "The drummer (tricorn) finds a book in the donkey's basket."       // 13:45
   expect captions[54] == "The weaver (fool's cap) trades a key to the drummer for a book."  // 18:30
@@ -613,7 +602,7 @@ test "an owner who has lost a book may still find the other, and pass it on" {
 
 test "no caption is the same as the one before it" {
   var screen = Screen(seed: 102)
-  captions = screen.captions()
+  captions = all_captions(edit screen)
   for stage in 1..72 { expect captions[stage] != captions[stage - 1] }
 }
 
@@ -654,33 +643,6 @@ test "in a window that's too small, H and N do nothing, and Q quits" {
   expect screen.session.has_quit()
 }
 
-type Situation = in_use | choosing | following | drifting | cramped
-
-data KeyEffect { shown: Text, search: Hunt, lens: Camera, action_count: Int, has_quit: Bool }
-
-// Returns all that comes of a key, for a visitor who has marked a handover and walked on.
-fn effect_of(key: Char, situation: Situation, opening: Kiosk) -> KeyEffect {
-  var screen = Screen { state: opening, session: ui.Session.new((80, 24)) }
-  _ = screen.press("h " + right)
-  match situation {
-    :in_use => {}
-    :choosing => _ = screen.press("w")
-    :following => _ = screen.press("w ")
-    :drifting => expect screen.wait(2m).is_drifting()
-    :cramped => screen.session.resize((80, 20))
-  }
-
-  _ = screen.render()
-  screen.session.send_keys("{key}")
-  KeyEffect {
-    shown: screen.render().text(),
-    search: screen.state.hunt,
-    lens: screen.state.camera,
-    action_count: screen.state.action_count,
-    has_quit: screen.session.has_quit(),
-  }
-}
-
 test "Caps Lock makes no difference to what any letter does" {
   (situation, opening) = (each(Situation.all), Kiosk(random.new(1)))
   differing = "ABCDEFGHIJKLMNOPQRSTUVWXYZ".char_list().filter(capital => {
@@ -696,7 +658,7 @@ test "w introduces everyone in turn, ignores other keys, and closes on the scree
   expect start.last_line().contains("w who")
   opened = screen.press("w")
   expect opened.introduction() == "The baker (winged cap) is in 6 scenes."
-  expect opened.last_line() == whos_who_help
+  expect opened.lists_whos_who_keys()
   expect not opened.text().contains("Where did")
 
   counts: List<(Str, Int)> = [
@@ -753,8 +715,7 @@ test "in the smallest windows, each entry is whole when it's selected" {
   var shot = screen.press("w"), met = Set<Text>()
   for _ in 0..14 {
     who = screen.state.selected else panic("it's open")
-    expect shot.introduction().starts_with("The {who.name()} ")
-      and shot.last_line() == whos_who_help
+    expect shot.introduction().starts_with("The {who.name()} ") and shot.lists_whos_who_keys()
     expect eye.find(shot.pixels(), tableau.portrait(who, screen.state.scroll.cast)) is not none
     met.add(who.name())
     shot = screen.press(right)
@@ -786,10 +747,6 @@ test "the who's who waits in a window that's too small, and q quits from it" {
   _ = screen.press("q")
   expect screen.session.has_quit()
 }
-
-// From the opening of seed 1.
-const follow_baker = "w "
-const follow_florist = "w" + right.repeat(4) + " "
 
 test "→ goes through the florist's five scenes, and then the following ends" {
   var screen = Screen()
@@ -896,7 +853,7 @@ test "in the smallest windows, the scene and all the words stay on show while fo
     for at, stage in stages {
       shot = screen.press(if at == 0 { " " } else { right })
       (shown, text) = (painted.day.scenes[stage], shot.unwrapped())
-      expect is_whole_at_pointer(tableau.draw(shown, painted.cast), shot)
+      expect shot.shows_at_pointer(tableau.draw(shown, painted.cast))
       expect text.starts_with("Where did the baker's lost key end up? There are two keys in town.")
       expect text.contains("{words.caption(shown, painted.cast)} Trail: baker → ? → ? → ? → ? [1]")
       expect text.ends_with(
@@ -983,19 +940,19 @@ test "following stops at just the scenes in which an eye sees them, in both dire
 }
 
 // Goes once round the who's who, and reads each name with its number of scenes.
-fn Screen.scene_counts(edit self) -> Map<Text, Int> {
-  var counts = Map<Text, Int>(), shot = @press("w")
+fn scene_counts(edit screen: Screen) -> Map<Text, Int> {
+  var counts = Map<Text, Int>(), shot = screen.press("w")
   loop {
     said = shot.introduction().words().map(word => copy word)
     if counts.has(said[1]) { return counts }
     counts[said[1]] = said[said.size - 2].to_int() else panic("it gives a number")
-    shot = @press(right)
+    shot = screen.press(right)
   }
 }
 
 test "until 18:00, the who's who counts only the scenes on show" {
   var screen = Screen(until: 18)
-  counts = screen.scene_counts()
+  counts = scene_counts(edit screen)
   expect counts.size == 15
   expect ["baker", "florist", "logger", "weaver", "cart"].map(name => counts[name])
     == [6, 4, 9, 5, 3]
@@ -1003,8 +960,8 @@ test "until 18:00, the who's who counts only the scenes on show" {
 
 test "whoever is only in scenes that are rolled up is left out of the who's who" {
   var whole = Screen(seed: 26), rolled = Screen(seed: 26, until: 17)
-  counts = rolled.scene_counts()
-  expect whole.scene_counts().keys().filter(name => not counts.has(name)) == ["donkey"]
+  counts = scene_counts(edit rolled)
+  expect scene_counts(edit whole).keys().filter(name => not counts.has(name)) == ["donkey"]
 }
 
 test "until 18:00, → goes through four of the florist's scenes, and then the following ends" {
@@ -1068,7 +1025,7 @@ test "until 20:00, the drift starts again at dawn from there" {
   var shot = screen.wait(2m)
   for _ in 0..62 * 12 {
     times.push(shot.clock())
-    shot = screen.wait(drift_frame_time)
+    shot = screen.wait(screen.time_per_frame())
   }
 
   times.dedup()
@@ -1078,7 +1035,7 @@ test "until 20:00, the drift starts again at dawn from there" {
 test "without --until, End goes to 22:45, and the logger is in 11 scenes" {
   var screen = Screen()
   expect screen.press(end).clock_and_following() == "22:45"
-    and screen.scene_counts()["logger"] == 11
+    and scene_counts(edit screen)["logger"] == 11
 }
 
 test "with --until, the clock never passes that hour, whatever is pressed and however long it's left" {
@@ -1279,7 +1236,7 @@ test "until 17:00, even the baker's key is left out if its trail runs on" {
 
 test "someone's two scenes may include one that's rolled up" {
   var whole = Screen(seed: 1826), rolled = Screen(seed: 1826, until: 17)
-  expect whole.scene_counts()["sweep"] >= 2 and rolled.scene_counts()["sweep"] == 1
+  expect scene_counts(edit whole)["sweep"] >= 2 and scene_counts(edit rolled)["sweep"] == 1
 }
 
 test "a key that has a job counts as use even if it changes nothing, and one with none doesn't" {
