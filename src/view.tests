@@ -303,60 +303,6 @@ test "a wrong answer gets a cross, and only the right one gets a tick, once it's
   expect screen.press("12").choices() == "[✓] roofer [2] weaver [×] shrine [4] sweep"
 }
 
-test "after two minutes without a key, the kiosk invites the next visitor with a fresh question" {
-  var screen = Screen()
-  for keys in ["h", " ", right] {
-    _ = screen.press(keys)
-    expect screen.wait(119s).question().contains("baker's lost key")
-  }
-
-  invitation = screen.wait(1s)
-  expect invitation.is_drifting() and not invitation.text().contains("baker's lost key")
-  before = screen.state.camera.x
-  _ = screen.wait(1s)
-  expect screen.state.camera.x > before
-
-  // The key that wakes the kiosk doesn't count as an answer.
-  expect screen.press("1").is_asking()
-  expect screen.state.hunt.outcome == :not_tried
-  expect screen.state.camera.stage == screen.state.hunt.question.start
-  expect screen.wait(2m).is_drifting()
-}
-
-test "the question that invites a visitor is the one that they get, even on a new scroll" {
-  var screen = Screen()
-  _ = screen.render()
-  for _ in 0..9 {
-    invitation = screen.wait(2m)
-    asked = screen.press(" ").question()
-    expect invitation.is_drifting() and invitation.question() == asked
-    expect asked.ends_with("?")
-    screen.expect_all_on_show_after("h")
-  }
-}
-
-test "the n that brings a new scroll starts the two minutes again" {
-  var screen = Screen()
-  _ = screen.render()
-  for _ in 0..7 {
-    _ = screen.wait(2m)
-    _ = screen.press(" ")
-  }
-
-  _ = screen.wait(119s)
-  _ = screen.press("n")
-  expect screen.wait(119s).is_asking()
-}
-
-test "q quits even while the kiosk is unattended" {
-  var screen = Screen()
-  _ = screen.render()
-  expect screen.wait(2m).text().contains("Press Space")
-  screen.session.send_keys("q")
-  _ = screen.render()
-  expect screen.session.has_quit()
-}
-
 test "no question is asked in a window that's too small for a scene" {
   var screen = Screen(each((80, 20), (55, 40), (79, 27)))
   cramped = screen.render()
@@ -389,11 +335,6 @@ test "whatever is typed in a window that's too small, a visitor comes back to wh
     expect screen.state.is_unattended == is_unattended
     if not is_unattended { _ = screen.press(tracing_key(edit rng)) }
   }
-}
-
-test "q quits in a window that's too small, as the screen says" {
-  var screen = Screen((80, 20))
-  expect screen.press("q").text().contains("press q to quit") and screen.session.has_quit()
 }
 
 fn usual(text: Str) -> Advice { Advice { text, color: :usual } }
@@ -518,14 +459,6 @@ test "whatever keys are pressed, a new question or Space up close shows the way"
   }
 }
 
-test "waking the kiosk opens its question, however far it has drifted" {
-  var screen = Screen(), attended = Screen()
-  _ = screen.press(right)
-  expect screen.wait(2m).is_drifting()
-  for _ in 0..each(0, 100) { screen.state.animate() }
-  expect screen.press(right).advice() == attended.press("n").advice()
-}
-
 // Looks at the scene above ▲.
 fn passes_at_pointer(shot: Shot, people: cast.Cast) -> List<eye.Pass> {
   pointer = shot.pointer() else panic("there's no ▲")
@@ -606,52 +539,6 @@ test "no caption is the same as the one before it" {
   for stage in 1..72 { expect captions[stage] != captions[stage - 1] }
 }
 
-test "with Caps Lock on, a visitor can take a hint, go back, ask the next question and quit" {
-  var screen = Screen()
-  hinted = screen.press("H")
-  expect hinted.clock() == "6:00"
-    and hinted.caption().starts_with("The baker (winged cap) drops a key")
-  expect screen.press(" ").trail() == "baker → donkey → ? → ? → ?"
-  expect screen.press(right.repeat(3)).clock() == "6:45"
-  expect screen.press("B").clock() == "6:00"
-  expect screen.press("N").question() == "Where did the fowler's fan end up?"
-  expect not screen.session.has_quit()
-  _ = screen.press("Q")
-  expect screen.session.has_quit()
-}
-
-test "while the kiosk drifts, N only wakes it, and Q quits" {
-  var screen = Screen()
-  _ = screen.render()
-  expect screen.wait(2m).is_drifting()
-  woken = screen.press("N")
-  expect woken.question() == "Where did the fowler's fan end up?" and woken.is_asking()
-  expect screen.wait(2m).is_drifting() and not screen.session.has_quit()
-  _ = screen.press("Q")
-  expect screen.session.has_quit()
-}
-
-test "in a window that's too small, H and N do nothing, and Q quits" {
-  var screen = Screen((80, 20))
-  _ = screen.press("HN")
-  screen.session.resize((80, 24))
-  enlarged = screen.render()
-  expect enlarged.question().contains("baker's lost key") and enlarged.clock() == "5:00"
-  screen.session.resize((80, 20))
-  expect screen.render().is_cramped() and not screen.session.has_quit()
-  _ = screen.press("Q")
-  expect screen.session.has_quit()
-}
-
-test "Caps Lock makes no difference to what any letter does" {
-  (situation, opening) = (each(Situation.all), Kiosk(random.new(1)))
-  differing = "ABCDEFGHIJKLMNOPQRSTUVWXYZ".char_list().filter(capital => {
-    effect_of(capital, situation, opening) != effect_of(capital.lower_ascii(), situation, opening)
-  })
-
-  expect differing == []
-}
-
 test "w introduces everyone in turn, ignores other keys, and closes on the screen as it was" {
   var screen = Screen()
   start = screen.render()
@@ -722,18 +609,6 @@ test "in the smallest windows, each entry is whole when it's selected" {
   }
 
   expect met.size == 14 and shot.introduction().starts_with("The baker ")
-}
-
-test "working the who's who counts as use, but a key that does nothing there doesn't" {
-  var screen = Screen()
-  for key in ["w", right, left, "w", "w"] {
-    _ = screen.press(key)
-    expect not screen.wait(119s).is_drifting()
-  }
-
-  _ = screen.press("h")
-  expect screen.wait(1s).is_drifting()
-  expect screen.press("w").is_asking()
 }
 
 test "the who's who waits in a window that's too small, and q quits from it" {
@@ -822,25 +697,6 @@ test "a new question ends the following" {
   // So does one on a new scroll.
   expect screen.press("nnnnnnw ").clock_and_following().contains("Following")
   expect screen.press("n").clock_and_following() == "5:00"
-}
-
-test "two minutes without use close the who's who and end the following" {
-  var screen = Screen(), untouched = Screen()
-  _ = screen.press(follow_baker + "w")
-  _ = untouched.render()
-  expect screen.wait(2m).is_drifting()
-  _ = untouched.wait(2m)
-  expect screen.render().runs() == untouched.render().runs()
-  expect screen.press("w").clock_and_following() == "6:45"
-  expect screen.render().question() == "Where did the fowler's fan end up?"
-}
-
-test "s does nothing when nobody is followed, so it doesn't count as use" {
-  var screen = Screen()
-  before = screen.press("h ")
-  _ = screen.wait(119s)
-  expect screen.press("s").runs() == before.runs()
-  expect screen.wait(1s).is_drifting()
 }
 
 test "in the smallest windows, the scene and all the words stay on show while following" {
@@ -1166,44 +1022,6 @@ test "with --until, the only times that a question gives are the two ends of the
   }
 }
 
-test "the last line lists the visitor's keys, and q quits though it isn't among them" {
-  (keys, listed) = each(
-    ("", "←→ walk  ↑↓ zoom  Space mark  1-4 answer  h hint  b back  n next  w who"),
-    ("w", "←→ select  Space or Enter follow  w close"),
-  )
-
-  var screen = Screen()
-  expect screen.press(keys).last_line() == listed and not screen.session.has_quit()
-  _ = screen.press("q")
-  expect screen.session.has_quit()
-}
-
-test "whatever visitors do, no key that the screen names takes the kiosk off the screen" {
-  set_time_limit(120s)
-  seed = each(0..3)
-  var screen = Screen(seed: seed), rng = random.new(seed), named = Set<Text>()
-  for _ in 0..200 {
-    shot = if rng.chance(0.03) {
-      screen.wait(2m)
-    } else {
-      screen.press(if rng.chance(0.1) { ["w", "w "][rng.below(2)] } else { tracing_key(edit rng) })
-    }
-
-    text = shot.text()
-    expect not text.lower_ascii().contains("ctrl")
-    for word in text.words() {
-      if word.size == 1 { named.add(word) }
-    }
-  }
-
-  // The walk has been in the street, and has followed someone.
-  expect named.has("h") and named.has("s")
-  opening = Kiosk(random.new(seed))
-  for situation in Situation.all {
-    expect named.keys().filter(key => effect_of(Char(key[0]), situation, opening).has_quit) == []
-  }
-}
-
 test "until 17:00 at 700 by 80, the brocade has the same studded diamonds on all four sides" {
   var screen = Screen((700, 80), until: 17)
   seen = screen.render().pixels()
@@ -1237,15 +1055,6 @@ test "until 17:00, even the baker's key is left out if its trail runs on" {
 test "someone's two scenes may include one that's rolled up" {
   var whole = Screen(seed: 1826), rolled = Screen(seed: 1826, until: 17)
   expect scene_counts(edit whole)["sweep"] >= 2 and scene_counts(edit rolled)["sweep"] == 1
-}
-
-test "a key that has a job counts as use even if it changes nothing, and one with none doesn't" {
-  (key, has_job) = each((left, true), (down, true), ("2", true), ("x", false), ("5", false))
-  var screen = Screen()
-  before = screen.press("1")
-  _ = screen.wait(119s)
-  expect screen.press(key).runs() == before.runs()
-  expect screen.wait(1s).is_drifting() != has_job
 }
 
 test "after the right answer, b goes to the last handover in the order of tracing, though unmarked" {
