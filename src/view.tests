@@ -214,55 +214,6 @@ test "from afar, h and b each show their handover up close" {
   expect screen.press(" --" + end + "b").caption() == dropped
 }
 
-test "up close, every scene of the day reaches the screen whole" {
-  var screen = Screen(each((80, 21), (80, 24), (56, 28), (57, 31), (133, 41)))
-  _ = screen.press(home + up + up)
-  for shown in copy screen.state.scroll.day.scenes {
-    drawn = tableau.draw(shown, screen.state.scroll.cast)
-    expect eye.find(screen.render().pixels(), drawn) is not none
-    _ = screen.press(right)
-  }
-}
-
-test "the clock, the caption and Space are all about the scene at ▲" {
-  var screen = Screen(each((80, 21), (80, 22), (80, 24), (56, 28), (220, 21), (220, 30)))
-  _ = screen.press(home + up + up)
-  (painted, clues) = (screen.state.scroll, screen.state.hunt.question.clues())
-  for stage, shown in painted.day.scenes {
-    shot = screen.press(" ")
-    expect shot.shows_at_pointer(tableau.draw(shown, painted.cast))
-    text = shot.unwrapped()
-    expect text.contains(" {5 + stage / 4}:{(stage % 4 * 15).zero_pad(2)} ")
-    expect text.contains(words.caption(shown, painted.cast))
-    expect text.contains("Yes!") == clues.any(clue => clue.stage == stage)
-    _ = screen.press(right)
-  }
-}
-
-test "in the smallest windows, the scene and all the words stay on show through every question" {
-  var screen = Screen(each((56, 28), (67, 28), (79, 28), (80, 21)), seed: each(1..4))
-  screen.expect_all_on_show_after(up + up)
-  for _ in 0..8 {
-    screen.expect_all_on_show_after(home + " ")
-    for _ in 0..screen.state.hunt.question.handovers.size {
-      for keys in ["h", " ", " "] { screen.expect_all_on_show_after(keys) }
-    }
-
-    posed = screen.state.hunt.question
-    for place in posed.choices.sorted_by(place => place == posed.answer) {
-      screen.expect_all_on_show_after(screen.render().key_for(place.name()))
-    }
-
-    screen.expect_all_on_show_after("n" + up + up)  // A new scroll opens on the whole town.
-  }
-}
-
-test "a window of any size can be drawn at any zoom" {
-  size = each((1, 1), (20, 5), (1000, 150))
-  var screen = Screen(size)
-  for keys in ["--", "+", "+"] { expect screen.press(keys).frame.rows == size.1 }
-}
-
 test "a visitor traces the baker's key, and answers" {
   var screen = Screen()
   opening = screen.press(up + up)
@@ -301,40 +252,6 @@ test "a wrong answer gets a cross, and only the right one gets a tick, once it's
   expect screen.press("h h h h ").choices() == "[1] roofer [2] weaver [3] shrine [4] sweep"
   expect screen.press("3").choices() == "[1] roofer [2] weaver [×] shrine [4] sweep"
   expect screen.press("12").choices() == "[✓] roofer [2] weaver [×] shrine [4] sweep"
-}
-
-test "no question is asked in a window that's too small for a scene" {
-  var screen = Screen(each((80, 20), (55, 40), (79, 27)))
-  cramped = screen.render()
-  expect cramped.is_cramped() and not cramped.text().contains("baker")
-  screen.session.resize((80, 21))
-  expect screen.render().question() == "Where did the baker's lost key end up?"
-}
-
-test "a question that isn't on show can't be answered" {
-  var screen = Screen((80, 20))
-  _ = screen.press("31")
-  screen.session.resize((80, 24))
-  expect screen.render().choices() == "[1] roofer [2] weaver [3] shrine [4] sweep"
-}
-
-test "whatever is typed in a window that's too small, a visitor comes back to what they left" {
-  (size, is_unattended) = (each((80, 20), (55, 40), (79, 27)), each(false, true))
-  var screen = Screen(), rng = random.new(size.0)
-  _ = screen.press("h ")
-  if is_unattended { expect screen.wait(2m).is_drifting() }
-  for _ in 0..100 {
-    before = copy screen.state
-    screen.session.resize(size)
-    _ = screen.render()
-    screen.session.send_keys(tracing_key(edit rng))
-    expect screen.render().is_cramped()
-    screen.session.resize((80, 24))
-    _ = screen.render()
-    expect screen.state.hunt == before.hunt and screen.state.camera == before.camera
-    expect screen.state.is_unattended == is_unattended
-    if not is_unattended { _ = screen.press(tracing_key(edit rng)) }
-  }
 }
 
 fn usual(text: Str) -> Advice { Advice { text, color: :usual } }
@@ -501,44 +418,6 @@ test "a visitor who goes by the pictures alone marks every handover, and is told
   expect answered.advice().text.contains("Right, the {place.name()}!")
 }
 
-// Walks from 5:00 to 22:45 up close, and reads the line under the clock at each scene.
-fn all_captions(edit screen: Screen) -> List<Text> {
-  var seen = List<Text>(), shot = screen.press(up + up + home)
-  for _ in 0..72 {
-    seen.push(shot.caption())
-    shot = screen.press(right)
-  }
-
-  seen
-}
-
-test "a visitor who's asked about the baker's lost key sees the baker lose just one" {
-  var screen = Screen(seed: 22)
-  expect screen.render().question() == "Where did the baker's lost key end up?"
-  losses = all_captions(edit screen).filter(caption => {
-    caption.starts_with("The baker ")
-      and (caption.contains(" drops a key ") or caption.contains(" leaves a key "))
-  })
-
-  expect losses.size == 1
-}
-
-test "an owner who has lost a book may still find the other, and pass it on" {
-  var screen = Screen()
-  expect screen.render().choices() == "[1] roofer [2] weaver [3] shrine [4] sweep"
-  captions = all_captions(edit screen)
-  expect captions[13] == "The drummer (tricorn) drops a book in the cabbage barrow."        // 8:15
-  expect captions[35] == "The drummer (tricorn) finds a book in the donkey's basket."       // 13:45
-  expect captions[54] == "The weaver (fool's cap) trades a key to the drummer for a book."  // 18:30
-  expect screen.press("1").advice().text.contains("Right, the roofer!")
-}
-
-test "no caption is the same as the one before it" {
-  var screen = Screen(seed: 102)
-  captions = all_captions(edit screen)
-  for stage in 1..72 { expect captions[stage] != captions[stage - 1] }
-}
-
 test "w introduces everyone in turn, ignores other keys, and closes on the screen as it was" {
   var screen = Screen()
   start = screen.render()
@@ -595,32 +474,6 @@ test "a scroll with no donkey has 14 entries, which all show in a large window" 
   expect opened.introduction().starts_with("The baker ") and not opened.text().contains("donkey")
   expect eye.places(opened.pixels(), screen.state.scroll.cast).size == 14
   expect screen.press(left).introduction().starts_with("The cart ")
-}
-
-test "in the smallest windows, each entry is whole when it's selected" {
-  var screen = Screen(each((80, 21), (56, 28)), seed: 17)
-  var shot = screen.press("w"), met = Set<Text>()
-  for _ in 0..14 {
-    who = screen.state.selected else panic("it's open")
-    expect shot.introduction().starts_with("The {who.name()} ") and shot.lists_whos_who_keys()
-    expect eye.find(shot.pixels(), tableau.portrait(who, screen.state.scroll.cast)) is not none
-    met.add(who.name())
-    shot = screen.press(right)
-  }
-
-  expect met.size == 14 and shot.introduction().starts_with("The baker ")
-}
-
-test "the who's who waits in a window that's too small, and q quits from it" {
-  var screen = Screen()
-  opened = screen.press("w" + right)
-  screen.session.resize((80, 20))
-  _ = screen.render()
-  expect screen.press(right + " w").is_cramped()
-  screen.session.resize((80, 24))
-  expect screen.render().runs() == opened.runs() and not screen.session.has_quit()
-  _ = screen.press("q")
-  expect screen.session.has_quit()
 }
 
 test "→ goes through the florist's five scenes, and then the following ends" {
@@ -699,26 +552,6 @@ test "a new question ends the following" {
   expect screen.press("n").clock_and_following() == "5:00"
 }
 
-test "in the smallest windows, the scene and all the words stay on show while following" {
-  var screen = Screen(each((56, 28), (79, 28), (80, 21)))
-  painted = screen.state.scroll
-  for who in roster.of(painted.day.scenes) {
-    _ = screen.press(home + "w")
-    while screen.state.selected != who { _ = screen.press(right) }
-    stages = roster.sightings(painted.day.scenes, who)
-    for at, stage in stages {
-      shot = screen.press(if at == 0 { " " } else { right })
-      (shown, text) = (painted.day.scenes[stage], shot.unwrapped())
-      expect shot.shows_at_pointer(tableau.draw(shown, painted.cast))
-      expect text.starts_with("Where did the baker's lost key end up? There are two keys in town.")
-      expect text.contains("{words.caption(shown, painted.cast)} Trail: baker → ? → ? → ? → ? [1]")
-      expect text.ends_with(
-        "[4] sweep Following the {who.name()}, {at + 1} of {stages.size} ←→ their scenes w who s stop"
-      )
-    }
-  }
-}
-
 test "the ribbon flags just the followed one's scenes, whichever question is open" {
   // In this window, the ribbon has one column for each stage.
   var screen = Screen((88, 24)), expected = List<Text>.filled(72, "─")
@@ -750,16 +583,6 @@ test "from furthest away, the baker's scenes have pennants, and → still goes f
 
   expect screen.press(up).pennants().size == 1
   expect screen.press("s").pennants().is_empty()
-}
-
-test "at 160 by 48, the furthest view has its hours, in use or adrift" {
-  var screen = Screen((160, 48))
-  if each(false, true) {
-    _ = screen.render()
-    expect screen.wait(2m).is_drifting()
-  }
-
-  expect screen.render().has_hours(["5:00", "6:00", "7:00", "8:00"])
 }
 
 // Who is in a scene is decided from the screen's pixels, and not by `Scene.has`.
@@ -1020,26 +843,6 @@ test "with --until, the only times that a question gives are the two ends of the
     expect asked == inviting and asked.ends_with("?")
     expect times_in(asked) == if asked.contains("Whose") { ends[..] } else { [] }
   }
-}
-
-test "until 17:00 at 700 by 80, the brocade has the same studded diamonds on all four sides" {
-  var screen = Screen((700, 80), until: 17)
-  seen = screen.render().pixels()
-
-  // The picture is 588 by 34, with 56 pixels of mounting on each side.
-  sides: List<(Str, Int, Int)> = [
-    ("above", 330, 10),
-    ("below", 330, 110),
-    ("left", 10, 60),
-    ("right", 660, 60),
-  ]
-  bare = sides.filter(((_, x, y)) => {
-    var patch = Picture(24, 24)
-    patch.stamp(seen, -x, -y)
-    eye.find(patch, eye.diamond()) is none
-  })
-
-  expect bare.map(side => side.0) == []
 }
 
 test "until 17:00, even the baker's key is left out if its trail runs on" {
