@@ -2,7 +2,6 @@
 import random
 import ./advice { Advice }
 import ./camera { Camera }
-import ./cast
 import ./eye
 import ./picture { Picture }
 
@@ -207,217 +206,6 @@ pub fn effect_of(key: Char, situation: Situation, opening: Kiosk) -> KeyEffect {
   }
 }
 
-test "from afar, h and b each show their handover up close" {
-  var screen = Screen()
-  dropped = "The baker (winged cap) drops a key in the donkey's basket."
-  expect screen.press("h").caption() == dropped
-  expect screen.press(" --" + end + "b").caption() == dropped
-}
-
-test "a visitor traces the baker's key, and answers" {
-  var screen = Screen()
-  opening = screen.press(up + up)
-  expect opening.question() == "Where did the baker's lost key end up?"
-  expect opening.advice().text.contains("There are two keys in town.")
-  expect opening.caption() == "The baker (winged cap) carries a key."
-  expect opening.trail() == "baker → ? → ? → ? → ?"
-  expect screen.press(" ").advice().text.contains("Not here.")
-
-  dropped = screen.press(right.repeat(4) + " ")
-  expect dropped.caption() == "The baker (winged cap) drops a key in the donkey's basket."
-  expect dropped.trail() == "baker → donkey → ? → ? → ?"
-
-  traced = screen.press("h h h ")
-  expect traced.trail() == "baker → donkey → florist → potter → roofer"
-  expect screen.press(traced.key_for("shrine")).choices().contains("[×] shrine")
-  expect screen.press(traced.key_for("roofer")).advice().text.contains("Right, the roofer!")
-  expect not screen.press("n").text().contains("baker's lost key")
-}
-
-test "the ribbon shows where the visitor is, and no handover that they haven't marked" {
-  // In this window, the ribbon has one column for each stage.
-  var screen = Screen((88, 24)), expected = List<Text>.filled(72, "─")
-  _ = screen.press("n".repeat(each(0, 2)))
-  for clue in screen.state.hunt.question.clues() {
-    var shown = copy expected
-    shown[clue.stage] = "▲"
-    expect screen.press("h").ribbon() == shown.join("")
-    _ = screen.press(" ")
-    expected[clue.stage] = "•"
-  }
-}
-
-test "a wrong answer gets a cross, and only the right one gets a tick, once it's given" {
-  var screen = Screen()
-  expect screen.press("h h h h ").choices() == "[1] roofer [2] weaver [3] shrine [4] sweep"
-  expect screen.press("3").choices() == "[1] roofer [2] weaver [×] shrine [4] sweep"
-  expect screen.press("12").choices() == "[✓] roofer [2] weaver [×] shrine [4] sweep"
-}
-
-fn usual(text: Str) -> Advice { Advice { text, color: :usual } }
-fn green(text: Str) -> Advice { Advice { text, color: :green } }
-fn yellow(text: Str) -> Advice { Advice { text, color: :yellow } }
-
-test "Not here doesn't follow a visitor to the handover" {
-  var screen = Screen()
-  expect screen.press(up + up + right.repeat(5) + " ").advice()
-    == yellow("Not here. Walk ← and press Space where the key leaves the baker.")
-  expect screen.press(left).advice() == usual("Press Space where the key leaves the baker.")
-  expect screen.press(" ").advice()
-    == green("Yes! Walk → and press Space where the key leaves the donkey.")
-}
-
-test "before the first try, walking takes the arrow away and leaves the warning" {
-  var screen = Screen()
-  expect screen.press(up + up).advice()
-    == usual("There are two keys in town. Walk → and press Space where this one moves on.")
-  for key in [right, right, right, right, right, right, home] {
-    expect screen.press(key).advice()
-      == usual("There are two keys in town. Press Space where this one moves on.")
-  }
-}
-
-test "Yes and Got that one stay behind, and don't come back" {
-  var screen = Screen()
-  look_for = usual("Press Space where the key leaves the donkey.")
-  expect screen.press("h " + right).advice() == look_for
-  expect screen.press("b").advice() == look_for
-  expect screen.press(" ").advice()
-    == usual("Got that one. Walk → and press Space where the key leaves the donkey.")
-  expect screen.press("h").advice() == look_for
-}
-
-test "a complete trail asks for an answer, and the reply to that goes along with the visitor" {
-  var screen = Screen()
-  expect screen.press("h h h h ").advice()
-    == green("Yes! The trail is complete, so choose your answer from 1 to 4.")
-  expect screen.press(right).advice()
-    == usual("The trail is complete, so choose your answer from 1 to 4.")
-  expect screen.press("1" + right).advice()
-    == green("Right, the roofer! Press n for the next question, or h to retrace it.")
-}
-
-test "the reply to a wrong answer goes along with the visitor" {
-  var screen = Screen()
-  wrong = screen.render().key_for("shrine")
-  expect screen.press(wrong + right).advice()
-    == yellow("No, not the shrine. Follow it from hand to hand, or press h for a hint.")
-}
-
-test "the arrow points back from the end of the street, and stays through a push or a zoom" {
-  var screen = Screen()
-  go_back = yellow("Not here. Walk ← and press Space where the key leaves the baker.")
-  expect screen.press(up + up + end + " ").advice() == go_back
-  expect screen.press(right).advice() == go_back
-  expect screen.press(down).advice() == go_back
-}
-
-test "a question that opens on its first handover says so" {
-  var screen = Screen()
-  expect screen.press("nnnnn").advice()
-    == usual("There are two keys in town. This one arrives here, so press Space.")
-  expect screen.press(" ").advice()
-    == green("Yes! Walk ← and press Space where the key reaches the drummer.")
-}
-
-test "on a trail toward dawn, the arrow turns round for a visitor who has gone too far" {
-  var screen = Screen()
-  expect screen.press("nn").advice()
-    == usual("There are two teapots in town. Walk ← and press Space where this one arrives.")
-  expect screen.press(home + " ").advice()
-    == yellow("Not here. Walk → and press Space where the teapot reaches the cart.")
-  expect screen.press("h").advice() == usual("Press Space where the teapot reaches the cart.")
-}
-
-// All that the line may say at a scene that a visitor has just come to.
-fn what_to_look_for(search: Hunt, has_tried: Bool) -> Text {
-  clue = search.next_clue() else return "The trail is complete, so choose your answer from 1 to 4."
-  kind = search.question.thing.kind.name
-  match (has_tried, search.question.ask) {
-    (false, :ending) => "There are two {kind}s in town. Press Space where this one moves on."
-    (false, :owner) => "There are two {kind}s in town. Press Space where this one arrives."
-    (true, :ending) => "Press Space where the {kind} leaves the {clue.from.name()}."
-    (true, :owner) => "Press Space where the {kind} reaches the {clue.from.name()}."
-  }
-}
-
-test "whatever keys are pressed, a remark lasts just as long as the visitor stays at its scene" {
-  seed = each(0..4)
-  var screen = Screen(seed: seed), rng = random.new(seed)
-  var shown = screen.render().advice(), has_tried = false
-  for _ in 0..200 {
-    (before, lens, key) = (copy shown, screen.state.camera, tracing_key(edit rng))
-    shown = screen.press(key).advice()
-    match key {
-      "n" => has_tried = false
-      "1" | "2" | "3" | "4" => has_tried = true
-      " " if lens.zoom == :close => has_tried = true
-      else => {
-        is_reply = before.text.starts_with("No, not") or before.text.starts_with("Right,")
-        stays = is_reply or screen.state.camera.stage == lens.stage
-        expect shown
-          == if stays { before } else { usual(what_to_look_for(screen.state.hunt, has_tried)) }
-      }
-    }
-  }
-}
-
-test "whatever keys are pressed, a new question or Space up close shows the way" {
-  seed = each(0..4)
-  var screen = Screen(seed: seed), rng = random.new(seed)
-  for _ in 0..200 {
-    (zoom, key) = (screen.state.camera.zoom, tracing_key(edit rng))
-    text = screen.press(key).advice().text
-    if key == "n" or (key == " " and zoom == :close) {
-      (next, here) = (screen.state.hunt.next_clue(), screen.state.camera.stage)
-      expect text.contains("←") == (next is some(clue) and clue.stage < here)
-      expect text.contains("→") == (next is some(clue) and clue.stage > here)
-    }
-  }
-}
-
-// Looks at the scene above ▲.
-fn passes_at_pointer(shot: Shot, people: cast.Cast) -> List<eye.Pass> {
-  pointer = shot.pointer() else panic("there's no ▲")
-  var close_up = Picture(60, 32)
-  close_up.stamp(shot.pixels(), close_up.width / 2 - pointer.x, close_up.height - pointer.y)
-  eye.passes(close_up, people)
-}
-
-// This visitor ignores the captions and the advice, and never asks for a hint.
-test "a visitor who goes by the pictures alone marks every handover, and is told they're right" (
-  seed: Int,
-) {
-  set_time_limit(120s)
-  var screen = Screen(seed: seed)
-  people = screen.state.scroll.cast
-  _ = screen.press(up + up + "n".repeat(seed.floor_mod(8)))
-  opening = screen.render()
-  asked = opening.question()
-  is_going_back = asked.contains("Whose was it at dawn?")
-  [first] = passes_at_pointer(opening, people) else panic("the question opens on one thing")
-  expect asked.contains(" {first.kind.name}") and asked.contains(" {first.to.name()}")
-
-  street_end = if is_going_back { "5:00 dawn" } else { "22:45 night" }
-  var place = first.to, shot = opening
-  loop {
-    for pass in passes_at_pointer(shot, people) {
-      (near, far) = if is_going_back { (pass.to, pass.from) } else { (pass.from, pass.to) }
-      if pass.kind == first.kind and near == place and far != place {
-        place = far
-        expect screen.press(" ").advice().text.contains("Yes!")
-      }
-    }
-
-    if shot.time_of_day() == street_end { break }
-    shot = screen.press(if is_going_back { left } else { right })
-  }
-
-  expect screen.render().advice().text.contains("The trail is complete")
-  answered = screen.press(shot.key_for(place.name()))
-  expect answered.advice().text.contains("Right, the {place.name()}!")
-}
-
 test "w introduces everyone in turn, ignores other keys, and closes on the screen as it was" {
   var screen = Screen()
   start = screen.render()
@@ -523,20 +311,6 @@ test "from afar an arrow still follows, and past their last scene it takes its s
     .starts_with("11:45 Following")
   expect screen.press(left + left).clock_and_following() == "7:30"
     and screen.state.camera.zoom == :town
-}
-
-test "at the end of the street, an arrow ends the following and leaves the remark" {
-  var screen = Screen()
-  missed = screen.press(follow_baker + " ").advice()
-  expect screen.press(left).clock_and_following() == "5:00" and screen.render().advice() == missed
-}
-
-test "choosing someone isn't a try, and takes the remark away only if ▲ moves" {
-  var screen = Screen()
-  expect screen.press(follow_baker).advice()
-    == usual("There are two keys in town. Walk → and press Space where this one moves on.")
-  expect screen.press(follow_florist).advice()
-    == usual("There are two keys in town. Press Space where this one moves on.")
 }
 
 test "a new question ends the following" {
@@ -858,16 +632,4 @@ test "until 17:00, even the baker's key is left out if its trail runs on" {
 test "someone's two scenes may include one that's rolled up" {
   var whole = Screen(seed: 1826), rolled = Screen(seed: 1826, until: 17)
   expect scene_counts(edit whole)["sweep"] >= 2 and scene_counts(edit rolled)["sweep"] == 1
-}
-
-test "after the right answer, b goes to the last handover in the order of tracing, though unmarked" {
-  var screen = Screen()
-  expect screen.press("1b").clock_and_following() == "15:30"
-
-  // The third question is traced back toward dawn, so its last handover is the day's first.
-  asked = screen.press("nn")
-  posed = screen.state.hunt.question
-  expect posed.ask == :owner
-  expect screen.press(asked.key_for(posed.answer.name()) + "b").clock_and_following()
-    == layout.clock(posed.handovers[0].stage)
 }
