@@ -1,4 +1,5 @@
-// A Session runs the view with no terminal.
+// Presses keys and reads the screen back, for the tests in visits/, which has a file for each
+// subject.
 import random
 import ./advice { Advice }
 import ./camera { Camera }
@@ -204,246 +205,4 @@ pub fn effect_of(key: Char, situation: Situation, opening: Kiosk) -> KeyEffect {
     action_count: screen.state.action_count,
     has_quit: screen.session.has_quit(),
   }
-}
-
-// Goes once round the who's who, and reads each name with its number of scenes.
-fn scene_counts(edit screen: Screen) -> Map<Text, Int> {
-  var counts = Map<Text, Int>(), shot = screen.press("w")
-  loop {
-    said = shot.introduction().words().map(word => copy word)
-    if counts.has(said[1]) { return counts }
-    counts[said[1]] = said[said.size - 2].to_int() else panic("it gives a number")
-    shot = screen.press(right)
-  }
-}
-
-test "until 18:00, the who's who counts only the scenes on show" {
-  var screen = Screen(until: 18)
-  counts = scene_counts(edit screen)
-  expect counts.size == 15
-  expect ["baker", "florist", "logger", "weaver", "cart"].map(name => counts[name])
-    == [6, 4, 9, 5, 3]
-}
-
-test "whoever is only in scenes that are rolled up is left out of the who's who" {
-  var whole = Screen(seed: 26), rolled = Screen(seed: 26, until: 17)
-  counts = scene_counts(edit rolled)
-  expect scene_counts(edit whole).keys().filter(name => not counts.has(name)) == ["donkey"]
-}
-
-test "until 18:00, → goes through four of the florist's scenes, and then the following ends" {
-  var screen = Screen(until: 18)
-  expect screen.press(follow_florist).clock_and_following() == "8:00 Following the florist, 1 of 4"
-  expect screen.press(right.repeat(3)).clock_and_following()
-    == "16:15 Following the florist, 4 of 4"
-  (before, some(after)) = screen.render().ribbon().cut_text("▲") else panic("there's no ▲")
-  expect before.count("⚑") == 3 and after.count("⚑") == 0
-  expect screen.press(right).clock_and_following() == "16:30"
-}
-
-test "until 20:00, →, Page Down and End stop at that scene, which is at the ribbon's end" {
-  var screen = Screen(until: 20)
-  expect screen.render().clock_and_following() == "5:00"
-  expect screen.render().question() == "Where did the baker's lost key end up?"
-  expect screen.press(up + up + end).clock_and_following() == "20:00"
-  at_the_end = screen.render()
-  expect at_the_end.caption() == "The miller (top hat) carries a fan."
-  expect at_the_end.ribbon() == "─".repeat(63) + "▲"
-  for key in [right, page_down] { expect screen.press(key).runs() == at_the_end.runs() }
-  expect screen.press(left).clock_and_following() == "19:45"
-}
-
-// The pixels of the stage at ▲, from there up to the sky. The brocade above that doesn't move with
-// the scroll.
-fn stage_at_pointer(shot: Shot, scale: Int) -> Picture {
-  pointer = shot.pointer() else panic("there's no ▲")
-  var cut_out = Picture(72 / scale, (layout.tableau_top + tableau.height) / scale)
-  cut_out.stamp(shot.pixels(), cut_out.width / 2 - pointer.x, cut_out.height - pointer.y)
-  cut_out
-}
-
-test "until 18:00, that scene ends the picture at every zoom, and looks as on the whole scroll" {
-  var screen = Screen((160, 48), until: 18), whole = Screen((160, 48))
-  expect screen.press(end).clock_and_following() == "18:00"
-  expect whole.press(page_down.repeat(13)).clock_and_following() == "18:00"
-  expect screen.render().has_hours(["15:00", "16:00", "17:00", "18:00"])
-  expect screen.press(left).clock_and_following() == "17:30"
-  expect screen.press(page_down).clock_and_following() == "18:00"
-
-  for (keys, scale) in [("", 6), (up, 3), (up, 1)] {
-    (shot, unrolled) = (screen.press(keys), whole.press(keys))
-    expect shot.pointer()?.x == 160 - 36 / scale  // The stage's edge is the window's.
-    expect stage_at_pointer(shot, scale) == stage_at_pointer(unrolled, scale)
-  }
-
-  expect screen.render().caption().starts_with("The weaver ")
-}
-
-test "until 20:00, the baker's key can still be traced to the roofer" {
-  var screen = Screen(until: 20)
-  traced = screen.press("h h h h ")
-  expect traced.trail() == "baker → donkey → florist → potter → roofer"
-  expect screen.press(traced.key_for("roofer")).advice().text.contains("Right, the roofer!")
-}
-
-test "until 20:00, the drift starts again at dawn from there" {
-  var screen = Screen(until: 20), times = List<Text>()
-  _ = screen.render()
-  var shot = screen.wait(2m)
-  for _ in 0..62 * 12 {
-    times.push(shot.clock())
-    shot = screen.wait(screen.time_per_frame())
-  }
-
-  times.dedup()
-  expect times.first_items(62) == List.filled_by(61, stage => layout.clock(stage)) + ["5:00"]
-}
-
-test "without --until, End goes to 22:45, and the logger is in 11 scenes" {
-  var screen = Screen()
-  expect screen.press(end).clock_and_following() == "22:45"
-    and scene_counts(edit screen)["logger"] == 11
-}
-
-test "with --until, the clock never passes that hour, whatever is pressed and however long it's left" {
-  set_time_limit(120s)
-  (hour, seed) = each((17, 52), (18, 247), (20, 0), (22, 1))
-  var screen = Screen(seed: seed, until: hour), rng = random.new(seed)
-  var days = Set<List<scene.Scene>>(), latest = 0
-  for _ in 0..400 {
-    if rng.chance(0.03) {
-      _ = screen.wait(2m)
-      for _ in 0..rng.below(1_000) { screen.state.animate() }
-    } else {
-      follow = "w" + right.repeat(rng.below(15)) + " " + right.repeat(rng.below(8))
-      _ = screen.press(
-        if rng.chance(0.1) { follow } else if rng.chance(0.1) { "n" } else { tracing_key(edit rng) }
-      )
-    }
-
-    (hours, some(minutes)) = screen.render().clock().cut(':') else panic("no clock")
-    latest = max(latest, "{hours}{minutes}".to_int() else panic("no time"))
-    days.add(screen.state.scroll.day.scenes)
-  }
-
-  expect latest == 100 * hour and days.size >= 3
-}
-
-test "with --until, each question can be traced by walking, and its answer is where the walk led" {
-  set_time_limit(120s)
-  (hour, seed) = each((17, 1), (17, 52), (19, 0), (22, 3))
-  var screen = Screen(seed: seed, until: hour)
-  for _ in 0..8 {
-    var shot = screen.press(up + up)
-    is_going_back = shot.question().contains("Whose was it at dawn?")
-    for _ in 0..=4 * (hour - 5) {
-      shot = screen.press(" ")
-      if shot.advice().text.contains("The trail is complete") { break }
-      _ = screen.press(if is_going_back { left } else { right })
-    }
-
-    names = shot.trail().split_text(" → ").map(name => copy name)
-    answer = names[if is_going_back { 0 } else { names.size - 1 }]
-    expect not names.has("?")
-    expect screen.press(shot.key_for(answer)).advice().text.contains("Right, the {answer}!")
-    _ = screen.press("n")
-  }
-}
-
-test "until 17:00, the weaver is a choice for the baker's key, since the weaver has the other" {
-  var screen = Screen(until: 17)
-  asked = screen.render()
-  expect asked.question() == "Where did the baker's lost key end up?"
-  expect asked.choices() == "[1] roofer [2] drummer [3] weaver [4] sweep"
-  expect screen.press("3").choices() == "[1] roofer [2] drummer [×] weaver [4] sweep"
-  expect screen.press("1").choices() == "[✓] roofer [2] drummer [×] weaver [4] sweep"
-}
-
-test "until 17:00, the choices ignore a handover at 17:15, and are as fair on the next scroll" {
-  var screen = Screen(until: 17)
-  asked = screen.press("n3")
-  expect asked.question() == "Where did the logger's teapot end up?"
-  expect asked.choices() == "[1] farmer [2] roofer [✓] barrow [4] logger"
-
-  later = screen.press("nn3")
-  expect later.question() == "Where did the baker's lost key end up?"
-  expect later.choices() == "[1] farmer [2] sweep [✓] roofer [4] potter"
-}
-
-test "until 17:00, the choices count a handover in the very last scene" {
-  var screen = Screen(seed: 3, until: 17)
-  asked = screen.press("n2")
-  expect asked.question() == "Where did the weaver's lost teapot end up?"
-  expect asked.choices() == "[1] weaver [✓] farmer [3] drummer [4] fowler"
-}
-
-test "the choices for the baker's key follow the hour at which the street ends" {
-  (hour, third): (layout.LastHour?, Str) = each((20, "drummer"), (22, "shrine"), (none, "shrine"))
-  var screen = Screen(until: hour)
-  asked = screen.render()
-  expect asked.question() == "Where did the baker's lost key end up?"
-  expect asked.choices() == "[1] roofer [2] weaver [3] {third} [4] sweep"
-}
-
-test "until 17:00, a question that's traced back toward dawn starts from that hour" {
-  var screen = Screen(seed: 0, until: 17)
-  asked = screen.render()
-  expect asked.question() == "By 17:00 the farmer has a fan. Whose was it at dawn?"
-  expect asked.choices() == "[1] miller [2] fisher [3] sweep [4] logger"
-}
-
-test "a question says \"By night\" only if nothing is rolled up" {
-  (hour, time): (layout.LastHour?, Str) = each((20, "20:00"), (22, "22:00"), (none, "night"))
-  var screen = Screen(until: hour)
-  asked = screen.press("nn")
-  expect asked.question() == "By {time} a teapot lies on the hay cart. Whose was it at dawn?"
-  expect asked.choices() == "[1] logger [2] miller [3] fowler [4] roofer"
-}
-
-test "until 20:00, the question under the drifting picture gives that hour too" {
-  var screen = Screen(until: 20)
-  _ = screen.press("n")
-  invitation = screen.wait(2m)
-  expect invitation.is_drifting()
-  expect invitation.question() == "By 20:00 a teapot lies on the hay cart. Whose was it at dawn?"
-}
-
-// Returns each word that's a time by the clock, or the name of a part of the day.
-fn times_in(text: Str) -> List<Text> {
-  names = List.filled_by(72, stage => daylight.name_at(layout.stage_center(stage)))
-  text.words()
-    .map(word => word.trim_chars(ascii_set(".,?")).lower_ascii())
-    .filter(word => word.contains(":") or names.has(word))
-}
-
-test "with --until, the only times that a question gives are the two ends of the street" (
-  seed: Int,
-  hour: layout.LastHour,
-) {
-  set_time_limit(120s)
-  var screen = Screen(seed: seed, until: hour)
-  _ = screen.render()
-  for _ in 0..4 {
-    inviting = screen.wait(2m).question()
-    asked = screen.press(" ").question()
-    (first, last) = (screen.press(home), screen.press(end))
-    ends = [last.clock(), times_in(first.time_of_day())[1]]
-    expect asked == inviting and asked.ends_with("?")
-    expect times_in(asked) == if asked.contains("Whose") { ends[..] } else { [] }
-  }
-}
-
-test "until 17:00, even the baker's key is left out if its trail runs on" {
-  var whole = Screen(seed: 0), rolled = Screen(seed: 0, until: 17)
-  expect whole.render().question() == "Where did the baker's lost key end up?"
-  expect whole.state.hunt.question.handovers.any(step => step.stage > layout.stage_at(17))
-  while rolled.state.scroll.day.scenes == whole.state.scroll.day.scenes {
-    expect rolled.state.hunt.question.thing != :first_key
-    _ = rolled.press("n")
-  }
-}
-
-test "someone's two scenes may include one that's rolled up" {
-  var whole = Screen(seed: 1826), rolled = Screen(seed: 1826, until: 17)
-  expect scene_counts(edit whole)["sweep"] >= 2 and scene_counts(edit rolled)["sweep"] == 1
 }
