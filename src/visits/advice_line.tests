@@ -95,6 +95,18 @@ test "the reply to a wrong answer goes along with the visitor" {
     == yellow("No, not the shrine. Follow it from hand to hand, or press h for a hint.")
 }
 
+test "a mark replaces the reply to a wrong answer, and giving that answer again costs nothing" {
+  var screen = Screen()
+  marked = screen.press("3h ")
+  expect marked.advice() == green("Yes! Walk → and press Space where the key leaves the donkey.")
+  expect marked.choices() == "[1] roofer [2] weaver [×] shrine [4] sweep"
+
+  again = screen.press("3")
+  expect again.advice()
+    == yellow("No, not the shrine. Follow it from hand to hand, or press h for a hint.")
+  expect again.trail() == "baker → donkey → ? → ? → ?" and again.choices() == marked.choices()
+}
+
 // All that the line may say at a scene that a visitor has just come to.
 fn what_to_look_for(search: Hunt, has_tried: Bool) -> Text {
   clue = search.next_clue() else return "The trail is complete, so choose your answer from 1 to 4."

@@ -3,7 +3,7 @@ import ../cast
 import ../eye
 import ../layout
 import ../picture { Picture }
-import ../view { Screen, Shot, end, left, right, up }
+import ../view { Screen, Shot, end, home, left, right, up }
 
 test "a visitor traces the baker's key, and answers" {
   var screen = Screen()
@@ -50,6 +50,31 @@ test "from afar, h and b each show their handover up close" {
   dropped = "The baker (winged cap) drops a key in the donkey's basket."
   expect screen.press("h").caption() == dropped
   expect screen.press(" --" + end + "b").caption() == dropped
+}
+
+test "with nothing marked, b goes to where the question opened" {
+  var screen = Screen()
+  back = screen.press(end + "b")
+  expect back.clock() == "5:00" and back.caption() == "The baker (winged cap) carries a key."
+  expect back.advice().text == "There are two keys in town. Press Space where this one moves on."
+}
+
+test "on a trail toward dawn with nothing marked, b goes to the thing's last scene on show" {
+  (hour, time): (layout.LastHour?, Str) = each((none, "22:15"), (20, "19:45"))
+  var screen = Screen(until: hour)
+  back = screen.press("nn" + home + "b")
+  expect back.clock() == time and back.caption() == "A teapot rides along on the hay cart."
+}
+
+test "after the right answer, h goes round the trail in the order of tracing" {
+  var screen = Screen()
+  expect screen.press("nn4").trail() == "roofer → miller → farmer → potter → cart"
+  for time in ["17:45", "17:15", "14:45", "10:45", "17:45"] {
+    hinted = screen.press("h")
+    expect hinted.clock() == time
+    expect hinted.advice().text
+      == "Right, the roofer! Press n for the next question, or h to retrace it."
+  }
 }
 
 test "after the right answer, b goes to the last handover in the order of tracing, though unmarked" {

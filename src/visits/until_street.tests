@@ -111,6 +111,15 @@ test "someone's two scenes may include one that's rolled up" {
   expect scene_counts(edit whole)["sweep"] >= 2 and scene_counts(edit rolled)["sweep"] == 1
 }
 
+test "following someone with one scene on show flags no other, and the next arrow ends it" {
+  var screen = Screen(seed: 1826, until: 17)
+  expect screen.press("w" + right.repeat(3)).introduction() == "The sweep (tricorn) is in 1 scene."
+  chosen = screen.press(" ")
+  expect chosen.clock_and_following() == "11:30 Following the sweep, 1 of 1"
+  expect not chosen.ribbon().contains("⚑")
+  expect screen.press(right).clock_and_following() == "11:45"
+}
+
 test "until 18:00, → goes through four of the florist's scenes, and then the following ends" {
   var screen = Screen(until: 18)
   expect screen.press(follow_florist).clock_and_following() == "8:00 Following the florist, 1 of 4"

@@ -19,6 +19,14 @@ test "Page Up goes back an hour, Enter marks, and a key with no job changes noth
   expect screen.press("x5\t").text() == marked.text()
 }
 
+test "Page Up and Page Down stop at an end of the street that's less than an hour away" {
+  var screen = Screen()
+  expect screen.press(right).clock() == "5:30"
+  expect screen.press(page_up).clock() == "5:00"
+  expect screen.press(end + left).clock() == "22:15"
+  expect screen.press(page_down).clock() == "22:45"
+}
+
 test "an arrow passes two scenes from furthest away, and one from nearer" {
   var screen = Screen()
   for (keys, time) in [("", "5:30"), ("=", "5:45"), ("=", "6:00"), ("-", "6:15"), ("-", "6:45")] {
