@@ -76,7 +76,7 @@ pub fn Screen.expect_all_on_show_after(edit self, keys: Str) {
   expect text.starts_with("{words.ask(search.question)} {advice.of(@state).text} ")
   expect text.contains("{words.caption(shown, painted.cast)} {words.trail_so_far(search)} [")
   for place in search.question.choices { expect text.contains("] {place.name()} ") }
-  expect text.ends_with(key_help.words().list().join(" "))
+  expect text.ends_with(single_spaced(key_help))
 }
 
 // What's on the screen at one moment.
@@ -102,9 +102,10 @@ pub fn Shot.is_asking(self) -> Bool { @text().contains("Trail:") }
 // The picture takes up any spare rows, so the lines under it are counted from the bottom, from 1.
 fn Shot.line_from_bottom(self, count: Int) -> Text { @text().lines()[@frame.rows - count] }
 
-pub fn Shot.question(self) -> Text {
-  if @is_drifting() { @line_from_bottom(3).trim() } else { @text().lines()[0].trim() }
-}
+pub fn Shot.question(self) -> Text { @text().lines()[0].trim() }
+
+// The question under the picture while the kiosk drifts.
+pub fn Shot.inviting_question(self) -> Text { @line_from_bottom(3).trim() }
 
 pub fn Shot.advice(self) -> Advice {
   [run] = @runs()[1].filter(part => not part.text.is_blank()) else panic("the line has one style")

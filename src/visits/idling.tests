@@ -37,9 +37,12 @@ test "the question that invites a visitor is the one that they get, even on a ne
   _ = screen.render()
   for _ in 0..9 {
     invitation = screen.wait(2m)
-    asked = screen.press(" ").question()
-    expect invitation.is_drifting() and invitation.question() == asked
-    expect asked.ends_with("?")
+    woken = screen.press(" ")
+    expect invitation.is_drifting() and invitation.inviting_question() == woken.question()
+    expect woken.question().ends_with("?")
+
+    // It keeps its columns and its style, too.
+    expect woken.runs().first() is some(row) and invitation.runs().has(row)
     screen.expect_all_on_show_after("h")
   }
 }

@@ -96,7 +96,8 @@ test "until 20:00, the question under the drifting picture gives that hour too" 
   _ = screen.press("n")
   invitation = screen.wait(2m)
   expect invitation.is_drifting()
-  expect invitation.question() == "By 20:00 a teapot lies on the hay cart. Whose was it at dawn?"
+  expect invitation.inviting_question()
+    == "By 20:00 a teapot lies on the hay cart. Whose was it at dawn?"
 }
 
 // Returns each word that's a time by the clock, or the name of a part of the day.
@@ -115,7 +116,7 @@ test "with --until, the only times that a question gives are the two ends of the
   var screen = Screen(seed: seed, until: hour)
   _ = screen.render()
   for _ in 0..4 {
-    inviting = screen.wait(2m).question()
+    inviting = screen.wait(2m).inviting_question()
     asked = screen.press(" ").question()
     (first, last) = (screen.press(home), screen.press(end))
     ends = [last.clock(), times_in(first.time_of_day())[1]]

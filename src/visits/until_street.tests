@@ -133,5 +133,5 @@ test "until 18:00, → goes through four of the florist's scenes, and then the f
 test "without --until, End goes to 22:45, and the logger is in 11 scenes" {
   var screen = Screen()
   expect screen.press(end).clock_and_following() == "22:45"
-    and scene_counts(edit screen)["logger"] == 11
+  expect scene_counts(edit screen)["logger"] == 11
 }
