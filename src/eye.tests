@@ -140,45 +140,97 @@ pub fn is_in_color(seen: Picture) -> Bool {
   3 * painted.count(((_, _, paint)) => not paint.red == paint.green == paint.blue) > painted.size
 }
 
-// Returns each pixel at the edge of a drawing whose brightness on the screen is within a quarter of
-// the range of that of the town beside it. Hues don't count, since not every visitor can see them.
-pub fn faint_edges(seen: Picture, drawn: Picture, left: Int, top: Int) -> List<Point> {
-  var faint = List<Point>()
+// Returns each pixel at the edge of a drawing that blends with one beside it, outside the drawing.
+// The drawing is at `corner` on the screen, and `blends` is given those two pixels of the screen.
+fn edges_where(drawn: Picture, corner: Point, blends: fn(Point, Point) -> Bool) -> List<Point> {
+  var found = List<Point>()
   for y in 0..drawn.height {
     for x in 0..drawn.width {
       if drawn.at(x, y) is none { continue }
-      edge = seen.at(left + x, top + y) else panic("the whole drawing is on the screen")
-      is_faint = [(x - 1, y), (x + 1, y), (x, y - 1), (x, y + 1)].any(((across, down)) => {
-        drawn.at(across, down) is none
-          and seen.at(left + across, top + down) is some(town)
-          and (town.brightness() - edge.brightness()).abs() < 64
+      edge = Point { x: corner.x + x, y: corner.y + y }
+      is_found = [(-1, 0), (1, 0), (0, -1), (0, 1)].any(((dx, dy)) => {
+        drawn.at(x + dx, y + dy) is none and blends(edge, Point { x: edge.x + dx, y: edge.y + dy })
       })
 
-      if is_faint { faint.push(Point { x, y }) }
+      if is_found { found.push(Point { x, y }) }
     }
   }
 
-  faint
+  found
 }
 
-// Turns the half blocks of a frame back into pixels.
-pub fn pixels(frame: tui.Frame) -> Picture {
-  var seen = Picture(frame.columns, 2 * frame.rows)
-  for row, runs in frame.runs() {
-    var column = 0
-    for run in runs {
-      for glyph in run.text.chars {
-        if glyph == '▀' {
-          seen.set(column, 2 * row, color_of(run.style.color))
-          seen.set(column, 2 * row + 1, color_of(run.style.background))
-        }
+// Returns each pixel at the edge of a drawing that has the very same tone as the town beside it.
+// This is the test for a terminal with few colors or none.
+pub fn lost_edges(frame: tui.Frame, drawn: Picture, corner: Point) -> List<Point> {
+  seen = tones(frame)
+  edges_where(drawn, corner, (edge, town) => seen[edge.y][edge.x] == seen[town.y][town.x])
+}
 
-        column += 1
+// Returns each pixel at the edge of a drawing whose brightness on the screen is within a quarter of
+// the range of that of the town beside it. Hues don't count, since not every visitor can see them.
+pub fn faint_edges(seen: Picture, drawn: Picture, corner: Point) -> List<Point> {
+  is_all_on_screen = every y in 0..drawn.height {
+    every x in 0..drawn.width {
+      drawn.at(x, y) is none or seen.at(corner.x + x, corner.y + y) is not none
+    }
+  }
+
+  expect is_all_on_screen
+  edges_where(drawn, corner, (edge, town) => {
+    (seen.at(edge.x, edge.y), seen.at(town.x, town.y)) is (some(inside), some(outside))
+      and (inside.brightness() - outside.brightness()).abs() < 64
+  })
+}
+
+// Unpacks a frame's half blocks. `visit` gets each pixel's x and y, its cell's glyph and its tone.
+// It doesn't get the blanks at the end of a row, which aren't among the frame's runs.
+fn for_each_pixel(frame: tui.Frame, visit: fn(Int, Int, Char, tui.Color)) {
+  for row, runs in frame.runs() {
+    var x = 0
+    for run in runs {
+      front: tui.Color = if run.style.color == :usual { :white } else { run.style.color }
+      back = run.style.background
+      for glyph in run.text.chars {
+        visit(x, 2 * row, glyph, if glyph is '▀' | '█' { front } else { back })
+        visit(x, 2 * row + 1, glyph, if glyph is '▄' | '█' { front } else { back })
+        x += 1
       }
     }
   }
+}
+
+// The picture on a frame that has 256 colors or more. It has holes where there's text.
+pub fn pixels(frame: tui.Frame) -> Picture {
+  var seen = Picture(frame.columns, 2 * frame.rows)
+  for_each_pixel(frame, (x, y, glyph, tone) => {
+    if glyph == '▀' { seen.set(x, y, color_of(tone)) }
+  })
 
   seen
+}
+
+// What the terminal shows for each pixel, a row at a time. Text, such as the ▲, counts as its
+// background.
+fn tones(frame: tui.Frame) -> List<List<tui.Color>> {
+  var rows = List.filled(2 * frame.rows, List<tui.Color>.filled(frame.columns, :usual))
+  for_each_pixel(frame, (x, y, _, tone) => { rows[y][x] = tone })
+  rows
+}
+
+// How bright each pixel of a frame is, a row at a time, in any color mode.
+pub fn brightnesses(frame: tui.Frame) -> List<List<Int>> {
+  tones(frame).map(row => row.map(tone => brightness_of(tone)))
+}
+
+fn brightness_of(shown: tui.Color) -> Int {
+  match shown {
+    :usual | :black => 0
+    :numbered(8) => 127
+    :white => 229
+    :numbered(15) => 255
+    :rgb(_, _, _) | :numbered(16..=255) => color_of(shown).brightness()
+    else => 0  // Only the words and the ribbon have other colors.
+  }
 }
 
 // Returns the pixel at the top of the picture's ▲. The ribbon has one too, but that's never on red.
@@ -196,40 +248,6 @@ pub fn find_pointer(frame: tui.Frame) -> Point? {
   }
 
   none
-}
-
-// How bright each pixel of a frame is, a row at a time, in any color mode.
-pub fn brightnesses(frame: tui.Frame) -> List<List<Int>> {
-  var rows = List<List<Int>>()
-  for runs in frame.runs() {
-    var upper = List<Int>(), lower = List<Int>()
-    for run in runs {
-      front = if run.style.color == :usual { 229 } else { brightness_of(run.style.color) }
-      back = brightness_of(run.style.background)
-      for glyph in run.text.chars {
-        upper.push(if glyph is '▀' | '█' { front } else { back })
-        lower.push(if glyph is '▄' | '█' { front } else { back })
-      }
-    }
-
-    // The blanks at the end of a row aren't among its runs.
-    upper.grow_to(frame.columns, 0)
-    lower.grow_to(frame.columns, 0)
-    rows.extend([upper, lower])
-  }
-
-  rows
-}
-
-fn brightness_of(shown: tui.Color) -> Int {
-  match shown {
-    :usual | :black => 0
-    :numbered(8) => 127
-    :white => 229
-    :numbered(15) => 255
-    :rgb(_, _, _) | :numbered(16..=255) => color_of(shown).brightness()
-    else => 0  // Only the words and the ribbon have other colors.
-  }
 }
 
 const pennant = [

@@ -63,7 +63,7 @@ test "with 256 colors, an evening's trade is in color, and both of its arrows st
   expect eye.find(seen, arrow) is not none and eye.find(seen, arrow.mirrored()) is not none
   painted = Kiosk(random.new(1)).scroll
   drawn = tableau.draw(painted.day.scenes[54], painted.cast)
-  expect eye.faint_edges(seen, drawn, left: 12, top: 7) == []
+  expect eye.faint_edges(seen, drawn, eye.Point { x: 12, y: 7 }) == []
 }
 
 test "each run paints a new town, unless it's given a seed" {

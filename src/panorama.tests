@@ -27,51 +27,18 @@ test "with no colors, an arrow stands out by its shape" {
   expect cell.text.starts_with("▄███") and cell.style == tui.Style {}
 }
 
-// What the terminal shows for each pixel, a row at a time. The ▲'s two have its background.
-fn tones(frame: tui.Frame) -> List<List<tui.Color>> {
-  var rows = List<List<tui.Color>>()
-  for runs in frame.runs() {
-    var upper = List<tui.Color>(), lower = List<tui.Color>()
-    for run in runs {
-      light: tui.Color = if run.style.color == :usual { :white } else { run.style.color }
-      for glyph in run.text.chars {
-        upper.push(if glyph is '▀' | '█' { light } else { run.style.background })
-        lower.push(if glyph is '▄' | '█' { light } else { run.style.background })
-      }
-    }
-
-    rows.extend([upper, lower])
-  }
-
-  rows
-}
-
-// Returns each pixel at the edge of a scene's drawing that looks the same as the town beside it.
-fn lost_edges(
+// Draws a stage up close, and returns the frame with the pixel at the top left of its scene.
+fn close_up(
   page: Picture,
-  drawn: Picture,
-  stage: layout.Stage,
+  stage: Stage,
   medium: Medium,
   columns: Int = 60,
-) -> List<(Int, Int)> {
-  var frame = tui.Frame.new((columns, 17)), lost = List<(Int, Int)>()
+) -> (tui.Frame, eye.Point) {
+  var frame = tui.Frame.new((columns, 17))
   lens = Camera(stage, :close)
   draw(edit frame, page, lens, medium)
-  (seen, corner) = (tones(frame), lens.corner(frame.columns, 2 * frame.rows))
-  (left, top) = (layout.tableau_left(stage) - corner.0, layout.tableau_top - corner.1)
-  for y in 0..drawn.height {
-    for x in 0..drawn.width {
-      if drawn.at(x, y) is none { continue }
-      is_lost = [(x - 1, y), (x + 1, y), (x, y - 1), (x, y + 1)].any(((across, down)) => {
-        drawn.at(across, down) is none
-          and seen[top + down][left + across] == seen[top + y][left + x]
-      })
-
-      if is_lost { lost.push((x, y)) }
-    }
-  }
-
-  lost
+  (left, top) = lens.corner(frame.columns, 2 * frame.rows)
+  (frame, eye.Point { x: layout.tableau_left(stage) - left, y: layout.tableau_top - top })
 }
 
 test "with few colors or none, the upper arrow of an evening's trade can be made out" {
@@ -79,7 +46,8 @@ test "with few colors or none, the upper arrow of an evening's trade can be made
   painted = Scroll.new(edit rng)
   expect painted.day.scenes[54] is :trade(_, _, _, _)
   drawn = tableau.draw(painted.day.scenes[54], painted.cast)
-  expect lost_edges(painted.picture, drawn, 54, each(:ink_wash, :woodcut)) == []
+  (frame, corner) = close_up(painted.picture, 54, each(:ink_wash, :woodcut))
+  expect eye.lost_edges(frame, drawn, corner) == []
 }
 
 // Hatching depends on the column, so this tries a scene at both an even and an odd one.
@@ -96,7 +64,8 @@ test "with few colors or none, every sort of scene stands out from the town at e
     var page = copy backdrop
     for stage in 0..story.scene_count {
       page.stamp(drawn, layout.tableau_left(stage), layout.tableau_top)
-      expect (stage, shown, lost_edges(page, drawn, stage, medium, columns)) == (stage, shown, [])
+      (frame, corner) = close_up(page, stage, medium, columns)
+      expect (stage, shown, eye.lost_edges(frame, drawn, corner)) == (stage, shown, [])
     }
   }
 }
@@ -119,12 +88,9 @@ test "with 256 colors, every sort of scene is in color and stands out from the t
     var page = copy backdrop
     for stage in 0..story.scene_count {
       page.stamp(drawn, layout.tableau_left(stage), layout.tableau_top)
-      var frame = tui.Frame.new((60, 17))
-      lens = Camera(stage, :close)
-      draw(edit frame, page, lens, cells.medium_for(:ansi256))
-      (seen, corner) = (eye.pixels(as_sent(frame, :ansi256)), lens.corner(60, 34))
-      (left, top) = (layout.tableau_left(stage) - corner.0, layout.tableau_top - corner.1)
-      expect (stage, shown, eye.faint_edges(seen, drawn, left, top)) == (stage, shown, [])
+      (frame, corner) = close_up(page, stage, cells.medium_for(:ansi256))
+      seen = eye.pixels(as_sent(frame, :ansi256))
+      expect (stage, shown, eye.faint_edges(seen, drawn, corner)) == (stage, shown, [])
       expect (stage, shown, eye.is_in_color(seen)) == (stage, shown, true)
     }
   }
