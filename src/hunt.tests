@@ -1,11 +1,10 @@
-import random
 import ./question { Ask }
-import ./scroll { Scroll }
+import ./samples
 
 fn hunt_for_the_key(ask: Ask) -> Hunt {
-  var rng = random.new(1)
-  painted = Scroll.new(edit rng)
-  Hunt(question.pose(painted, :first_key, ask, edit rng))
+  (_, questions) = samples.scroll_and_questions(1)
+  about_the_key = questions.first_where(posed => posed.thing == :first_key and posed.ask == ask)
+  Hunt(about_the_key else panic("each thing has both sorts"))
 }
 
 test "handovers are traced one at a time, in order" {

@@ -4,14 +4,21 @@ import ./cast { Cast, Person }
 import ./eye
 import ./samples
 import ./scene { Thing }
-import ./scroll { Scroll }
 import ./story
-import ./town
+
+const gray = rgb(0x808080)
+
+// A scroll that's all one color.
+fn flat_page(paint: Color, width: Int = layout.width) -> Picture {
+  var page = Picture(width, layout.height)
+  page.fill(0, 0, page.width, page.height, paint)
+  page
+}
 
 // Returns the first cell of a view in which a red arrow's pixel is above the street at dawn.
 fn arrow_cell(medium: Medium) -> tui.Run {
-  var page = Picture(layout.stage_width, layout.height), frame = tui.Frame.new((72, 14))
-  page.fill(0, 0, page.width, page.height, rgb(0xb8947c))
+  var frame = tui.Frame.new((72, 14))
+  var page = flat_page(rgb(0xb8947c), layout.stage_width)
   page.set(0, layout.tableau_top, rgb(0x9e2228))
   draw(edit frame, page, Camera(0, :close), medium)
   frame.runs()[0][0]
@@ -42,8 +49,7 @@ fn close_up(
 }
 
 test "with few colors or none, the upper arrow of an evening's trade can be made out" {
-  var rng = random.new(1)
-  painted = Scroll.new(edit rng)
+  painted = samples.seeded_scroll(1)
   expect painted.day.scenes[54] is :trade(_, _, _, _)
   drawn = tableau.draw(painted.day.scenes[54], painted.cast)
   (frame, corner) = close_up(painted.picture, 54, each(:ink_wash, :woodcut))
@@ -55,8 +61,7 @@ test "with few colors or none, every sort of scene stands out from the town at e
   set_time_limit(120s)
   (medium, columns): (Medium, Int) = (each(:ink_wash, :woodcut), each(60, 62))
   i = each(0..12)
-  var rng = random.new(columns + i)
-  (people, backdrop) = (Cast.new(edit rng), town.paint(edit rng))
+  (people, backdrop) = samples.cast_and_town(columns + i)
   for shown in samples.scenes_with(Person.all[i], Person.all[(i + 1) % 12], Thing.all[i % 8]) {
     if shown is :find(spot, _, _) and not spot.moves { continue }  // No day has such a scene.
 
@@ -81,8 +86,7 @@ fn as_sent(frame: tui.Frame, palette: colors.ColorSupport) -> tui.Frame {
 test "with 256 colors, every sort of scene is in color and stands out from the town at every hour" {
   set_time_limit(120s)
   i = each(0..12)
-  var rng = random.new(i)
-  (people, backdrop) = (Cast.new(edit rng), town.paint(edit rng))
+  (people, backdrop) = samples.cast_and_town(i)
   for shown in samples.scenes_with(Person.all[i], Person.all[(i + 1) % 12], Thing.all[i % 8]) {
     drawn = tableau.draw(shown, people)
     var page = copy backdrop
@@ -115,8 +119,7 @@ test "from afar, a pennant can be spotted over its scene at every hour, in every
   set_time_limit(120s)
   palette: colors.ColorSupport = each(:true_color, :ansi256, :ansi16, :no_color, :plain)
   zoom: Zoom = each(:town, :street)
-  var rng = random.new(1)
-  page = Scroll.new(edit rng).picture
+  page = samples.seeded_scroll(1).picture
   for stage in 0..story.scene_count {
     var frame = tui.Frame.new((80, 14))
     lens = Camera(stage, zoom)
@@ -128,8 +131,7 @@ test "from afar, a pennant can be spotted over its scene at every hour, in every
 
 test "pennants cover no scene, stand only over flagged stages, and aren't there up close" {
   (zoom, size) = (each(Zoom.all), each((56, 15), (80, 14), (81, 17), (160, 41)))
-  var page = Picture(layout.width, layout.height)
-  page.fill(0, 0, page.width, page.height, rgb(0x808080))
+  page = flat_page(gray)
   flagged: List<Stage> = [0, 1, 4, 6, 9, 30, 33, 34, 69, 71]
   for stage in [0, 3, 5, 8, 31, 32, 71] {
     var plain = tui.Frame.new(size), marked = tui.Frame.new(size)
@@ -178,8 +180,7 @@ test "on the mounting, each hour in view is written whole under the scene with t
   )
 
   medium = each(Medium.all)
-  var page = Picture(layout.width, layout.height)
-  page.fill(0, 0, page.width, page.height, rgb(0x808080))
+  page = flat_page(gray)
   for stage in [0, 4, 43, 44, 45, 46, 47, 48, 71] {
     var frame = tui.Frame.new(size)
     lens = Camera(stage, zoom)
@@ -199,13 +200,11 @@ test "on the mounting, each hour in view is written whole under the scene with t
 }
 
 test "the mounting and its hours take nothing from the picture, and no row of brocade is blank" {
-  var page = Picture(layout.width, layout.height), frame = tui.Frame.new((160, each(17..42)))
-  paint = rgb(0x808080)
-  page.fill(0, 0, page.width, page.height, paint)
-  draw(edit frame, page, Camera(30, :town), :full_color)
+  var frame = tui.Frame.new((160, each(17..42)))
+  draw(edit frame, flat_page(gray), Camera(30, :town), :full_color)
   seen = eye.pixels(frame)
   for x in 0..60 {
-    expect List.filled_by(seen.height, y => seen.at(x, y)).count(tone => tone == paint)
+    expect List.filled_by(seen.height, y => seen.at(x, y)).count(tone => tone == gray)
       == layout.height / 6
   }
 
@@ -218,8 +217,8 @@ test "the ▲ is bolder wherever there's a row for it, and keeps clear of every 
   (zoom, medium, rows) = (each(Zoom.all), each(Medium.all), each(14..20))
 
   // One of the wedge's two tones has to show, whether the street is light or dark.
-  var page = Picture(layout.width, layout.height), frame = tui.Frame.new((80, rows))
-  page.fill(0, 0, page.width, page.height, rgb(each(0x000000, 0xffffff)))
+  var frame = tui.Frame.new((80, rows))
+  page = flat_page(rgb(each(0x000000, 0xffffff)))
   lens = Camera(30, zoom)
   draw(edit frame, page, lens, medium)
   pointer = eye.find_pointer(frame) else panic("there's no ▲")
@@ -242,11 +241,11 @@ test "the ▲ is bolder wherever there's a row for it, and keeps clear of every 
 test "the street ends after the last stage on show, and the rest of the view is the mounting" {
   (zoom, size) = (each(Zoom.all), each((56, 15), (81, 17), (160, 41), (701, 22), (4_601, 14)))
   last = each(48, 52, 68)
-  (shown, rolled_up) = (rgb(0x808080), rgb(0xff00ff))
-  var page = Picture(layout.width, layout.height), other = Picture(layout.width, layout.height)
-  page.fill(0, 0, page.width, page.height, shown)
-  other.fill(0, 0, page.width, page.height, rolled_up)
-  other.fill(0, 0, (last + 1) * 72, page.height, shown)
+
+  // These two differ only where they're rolled up.
+  page = flat_page(gray)
+  var other = flat_page(rgb(0xff00ff))
+  other.fill(0, 0, (last + 1) * 72, page.height, gray)
   for stage in [0, last - 3, last - 1, last] {
     var frame = tui.Frame.new(size), again = tui.Frame.new(size)
     draw(edit frame, page, Camera(stage, zoom, last), :full_color)
@@ -255,7 +254,7 @@ test "the street ends after the last stage on show, and the rest of the view is 
 
     seen = eye.pixels(frame)
     row = List.filled_by(seen.width, x => seen.at(x, seen.height / 2 - 2))
-    expect row.count(tone => tone == shown) == min(size.0, (last + 1) * 72 / zoom.scale)
+    expect row.count(tone => tone == gray) == min(size.0, (last + 1) * 72 / zoom.scale)
     expect not row.has(none)
   }
 }
@@ -263,8 +262,8 @@ test "the street ends after the last stage on show, and the rest of the view is 
 test "no hour that's rolled up is written on the mounting" {
   (zoom, size): (Zoom, (Int, Int)) = each((:town, (900, 22)), (:street, (1_800, 41)))
   hour = each(17..=22)
-  var page = Picture(layout.width, layout.height), frame = tui.Frame.new(size)
-  page.fill(0, 0, page.width, page.height, rgb(0x808080))
+  var frame = tui.Frame.new(size)
+  page = flat_page(gray)
   draw(edit frame, page, Camera(0, zoom, last: 4 * (hour - 5)), each(Medium.all))
   expect words_on(frame).map(word => word.0) == List.filled_by(hour - 4, i => "{i + 5}:00")
 }
@@ -291,14 +290,12 @@ test "in any window and at any zoom, all of the brocade is one unbroken lattice"
   columns = max(layout.width_through(last) / zoom.scale + rng.between(-20, 80), 56)
   rows = max(layout.height / zoom.scale / 2 + rng.between(-10, 40), 14)
 
-  paint = rgb(0x808080)
-  var page = Picture(layout.width_through(last), layout.height)
+  page = flat_page(gray, layout.width_through(last))
   var frame = tui.Frame.new((columns, rows))
-  page.fill(0, 0, page.width, page.height, paint)
   draw(edit frame, page, Camera(rng.below(last + 1), zoom, last), :full_color)
 
   (seen, diamond) = (eye.pixels(frame), eye.diamond())
-  brocade = past_the_border(seen, paint)
+  brocade = past_the_border(seen, gray)
   shifts = List.filled_by(12 * 12, i => (i % 12, i / 12))
   expect shifts.any(((across, down)) => {
     brocade.all(((x, y)) => seen.at(x, y) == diamond.at((x + across) % 12, (y + down) % 12))

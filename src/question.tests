@@ -24,14 +24,10 @@ fn visitors_answer(scenes: [Scene], posed: Question) -> Place {
 }
 
 test "a visitor who follows a thing from hand to hand gets the right answer" {
-  var rng = random.new(each(0..12))
-  painted = Scroll.new(edit rng)
-  for thing in Thing.all {
-    for ask in Ask.all {
-      posed = pose(painted, thing, ask, edit rng)
-      expect visitors_answer(painted.day.scenes, posed) == posed.answer
-      expect posed.choices.size == 4 and Set.of(posed.choices).size == 4
-    }
+  (painted, questions) = samples.scroll_and_questions(each(0..12))
+  for posed in questions {
+    expect visitors_answer(painted.day.scenes, posed) == posed.answer
+    expect posed.choices.size == 4 and Set.of(posed.choices).size == 4
   }
 }
 
@@ -59,29 +55,26 @@ test "where a choice stands in the row says nothing about whether it's right" {
 }
 
 test "a question is kept just if its thing stays put in the hours that are rolled up" {
-  var rng = random.new(each(0..12))
-  painted = Scroll.new(edit rng)
+  (painted, questions) = samples.scroll_and_questions(each(0..12))
   today = painted.day
-  for thing in Thing.all {
-    for ask in Ask.all {
-      posed = pose(painted, thing, ask, edit rng)
-      for last in 0..72 {
-        stays_put = today.moments[last + 1..].all(moment => {
-          moment.place(thing) == today.latest().place(thing)
-        })
+  for posed in questions {
+    thing = posed.thing
+    for last in 0..72 {
+      stays_put = today.moments[last + 1..].all(moment => {
+        moment.place(thing) == today.latest().place(thing)
+      })
 
-        found = posed.within(today, last)
-        expect (found is not none) == stays_put
-        kept = found else continue
-        expect kept.start <= last and kept.answer == posed.answer
-        expect today.scenes[kept.start].move_of(thing) is not none
-        if ask == :owner {
-          expect kept.choices == posed.choices
-          expect today.scenes[kept.start + 1..last + 1].all(shown => shown.move_of(thing) is none)
-        }
+      found = posed.within(today, last)
+      expect (found is not none) == stays_put
+      kept = found else continue
+      expect kept.start <= last and kept.answer == posed.answer
+      expect today.scenes[kept.start].move_of(thing) is not none
+      if posed.ask == :owner {
+        expect kept.choices == posed.choices
+        expect today.scenes[kept.start + 1..last + 1].all(shown => shown.move_of(thing) is none)
       }
-
-      expect posed.within(today, 71) == posed
     }
+
+    expect posed.within(today, 71) == posed
   }
 }

@@ -1,9 +1,7 @@
-import random
 import ./cast { Cast, Person }
 import ./eye
 import ./samples
 import ./scene { Spot, Thing }
-import ./story
 import ./tableau
 
 test "the lineup is the townspeople and then all that moves, each in alphabetical order" {
@@ -29,8 +27,7 @@ test "whoever a day never shows is left out, and so is a fixed place" {
 }
 
 test "in every sort of scene, the rightmost entry is the one that an eye sees there" {
-  var rng = random.new(1)
-  people = Cast.new(edit rng)
+  people = samples.seeded_cast(1)
   for shown in samples.scenes_with(:weaver, :baker, :first_fan) {
     seen = eye.places(tableau.draw(shown, people), people)
     if seen.last_where(who => lineup.has(who)) is some(who) { expect rightmost_in(shown) == who }
@@ -38,8 +35,7 @@ test "in every sort of scene, the rightmost entry is the one that an eye sees th
 }
 
 test "every scene of a day has someone to follow" {
-  var rng = random.new(each(0..500))
-  today = story.make_up(edit rng)
+  today = samples.seeded_day(each(0..500))
   entries = of(today.scenes)
   for shown in today.scenes { expect entries.has(rightmost_in(shown)) }
 }

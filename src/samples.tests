@@ -1,9 +1,49 @@
-// Days, scenes and casts that are chosen by hand, for the tests of several modules.
+// Scrolls, days, scenes and casts, for the tests of several modules.
 import random
 import ./cast { Cast, Hat, Person }
 import ./day { Day, Whereabouts }
 import ./eye { Pass }
+import ./picture { Picture }
+import ./question { Ask, Question }
 import ./scene { Place, Scene, Spot, Thing }
+import ./scroll { Scroll }
+import ./story
+import ./town
+
+// The first scroll that `--seed` paints.
+pub fn seeded_scroll(seed: Int) -> Scroll {
+  var rng = random.new(seed)
+  Scroll.new(edit rng)
+}
+
+// That scroll, with both sorts of question about each thing.
+pub fn scroll_and_questions(seed: Int) -> (Scroll, List<Question>) {
+  var rng = random.new(seed), questions = List<Question>()
+  painted = Scroll.new(edit rng)
+  for thing in Thing.all {
+    for ask in Ask.all { questions.push(question.pose(painted, thing, ask, edit rng)) }
+  }
+
+  (painted, questions)
+}
+
+// That scroll's cast, without the time that it takes to paint.
+pub fn seeded_cast(seed: Int) -> Cast {
+  var rng = random.new(seed)
+  Cast.new(edit rng)
+}
+
+// A cast, and a town with no scenes in it yet.
+pub fn cast_and_town(seed: Int) -> (Cast, Picture) {
+  var rng = random.new(seed)
+  (Cast.new(edit rng), town.paint(edit rng))
+}
+
+// This isn't the day on that seed's scroll, which deals out its cast first.
+pub fn seeded_day(seed: Int) -> Day {
+  var rng = random.new(seed)
+  story.make_up(edit rng)
+}
 
 // At dawn the baker and the fisher have keys, the potter and the weaver have fans, the logger and
 // the florist have books, and the miller and the drummer have teapots.

@@ -1,10 +1,6 @@
+import ./samples { seeded_day }
 import ./tableau
 import ./words
-
-fn day_from(seed: Int) -> Day {
-  var rng = random.new(seed)
-  make_up(edit rng)
-}
 
 fn expect_a_full_day(made: Day) {
   expect made.scenes.size == 72
@@ -34,18 +30,17 @@ fn expect_a_full_day(made: Day) {
 test "any seed makes a full day, in which everyone recurs and everything changes hands" (
   seed: Int,
 ) {
-  expect_a_full_day(day_from(seed))
+  expect_a_full_day(seeded_day(seed))
 }
 
 test "the first 2,000 seeds each make a full day" {
-  for seed in 0..2_000 { expect_a_full_day(day_from(seed)) }
+  for seed in 0..2_000 { expect_a_full_day(seeded_day(seed)) }
 }
 
 test "at each step along the street, both the picture and the caption change" {
-  var rng = random.new(1)
-  people = cast.Cast.new(edit rng)
+  people = samples.seeded_cast(1)
   for seed in 0..300 {
-    scenes = day_from(seed).scenes
+    scenes = seeded_day(seed).scenes
     (pictures, captions) = (
       scenes.map(shown => tableau.draw(shown, people)),
       scenes.map(shown => words.caption(shown, people)),
@@ -59,7 +54,7 @@ test "at each step along the street, both the picture and the caption change" {
 }
 
 test "people carry, give, sell, trade, drop, search for and find things" {
-  scenes = day_from(1).scenes
+  scenes = seeded_day(1).scenes
   expect scenes.any(next => next is :carry(_, _))
   expect scenes.any(next => next is :give(_, _, _))
   expect scenes.any(next => next is :sell(_, _, _))
@@ -85,7 +80,7 @@ fn scenes_with_a_losers_twin(made: Day) -> List<Scene> {
 
 test "an owner who has lost their thing may keep, give, sell or trade its twin, but never lose it" {
   var scenes = List<Scene>()
-  for seed in 0..200 { scenes.extend(scenes_with_a_losers_twin(day_from(seed))) }
+  for seed in 0..200 { scenes.extend(scenes_with_a_losers_twin(seeded_day(seed))) }
   expect scenes.any(next => next is :carry(_, _))
   expect scenes.any(next => next is :give(_, _, _))
   expect scenes.any(next => next is :sell(_, _, _))
@@ -94,6 +89,6 @@ test "an owner who has lost their thing may keep, give, sell or trade its twin, 
 }
 
 test "a seed decides the day" {
-  expect day_from(1).scenes == day_from(1).scenes
-  expect day_from(1).scenes != day_from(2).scenes
+  expect seeded_day(1).scenes == seeded_day(1).scenes
+  expect seeded_day(1).scenes != seeded_day(2).scenes
 }

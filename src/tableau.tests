@@ -1,17 +1,11 @@
 // These tests look for sprites in the finished pixels, as a visitor's eye would.
-import random
 import ./eye
 import ./samples
-
-fn sample_cast() -> Cast {
-  var rng = random.new(1)
-  Cast.new(edit rng)
-}
 
 // Returns how far to the right a person or a spot is drawn.
 fn position(place: Place, drawn: Picture) -> Int? {
   match place {
-    :held(person) => eye.find_person(drawn, sample_cast().look(person))
+    :held(person) => eye.find_person(drawn, samples.seeded_cast(1).look(person))
     :resting(spot) => eye.find(drawn, draw_spot(spot))?.x
   }
 }
@@ -19,7 +13,7 @@ fn position(place: Place, drawn: Picture) -> Int? {
 test "a scene shows its people, spots and things in full, and no other things" {
   i = each(0..12)
   for shown in samples.scenes_with(Person.all[i], Person.all[(i + 1) % 12], Thing.all[i % 8]) {
-    drawn = draw(shown, sample_cast())
+    drawn = draw(shown, samples.seeded_cast(1))
     (first, second) = shown.places()
     left = position(first, drawn) else panic("{first} is missing from {shown}")
     if second is some(place) {
@@ -53,7 +47,7 @@ test "twins look the same, and every other thing and spot has its own silhouette
 }
 
 test "in a trade, each thing is next to the arrow that shows its way" {
-  drawn = draw(:trade(:baker, :first_key, :sweep, :first_fan), sample_cast())
+  drawn = draw(:trade(:baker, :first_key, :sweep, :first_fan), samples.seeded_cast(1))
   from_top = [
     sign("arrow"),
     draw_thing(:first_key),
@@ -66,7 +60,8 @@ test "in a trade, each thing is next to the arrow that shows its way" {
 test "in every sort of scene, an eye sees each thing go the way that it really does" {
   i = each(0..12)
   for shown in samples.scenes_with(Person.all[i], Person.all[(i + 5) % 12], Thing.all[i % 8]) {
-    expect eye.passes(draw(shown, sample_cast()), sample_cast()) == samples.passes_in(shown)
+    expect eye.passes(draw(shown, samples.seeded_cast(1)), samples.seeded_cast(1))
+      == samples.passes_in(shown)
   }
 }
 

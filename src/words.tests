@@ -1,4 +1,3 @@
-import random
 import ./eye { Pass }
 import ./samples
 import ./scene { Kind, Place, Thing }
@@ -6,8 +5,7 @@ import ./scroll { Scroll }
 import ./tableau
 
 test "a caption says who passes what to whom, but not whose it is" {
-  var rng = random.new(1)
-  people = Cast.new(edit rng)
+  people = samples.seeded_cast(1)
   key: Thing = each(:first_key, :second_key)
   expect caption(:give(:baker, key, :miller), people)
     == "The baker (winged cap) gives a key to the miller (top hat)."
@@ -56,8 +54,7 @@ fn passes_told(line: Str) -> List<Pass> {
 
 test "a caption tells what an eye sees in the picture" {
   i = each(0..12)
-  var rng = random.new(i)
-  people = Cast.new(edit rng)
+  people = samples.seeded_cast(i)
   for shown in samples.scenes_with(Person.all[i], Person.all[(i + 7) % 12], Thing.all[i % 8]) {
     (line, drawn) = (caption(shown, people), tableau.draw(shown, people))
     expect Set.of(places_named(line)) == Set.of(eye.places(drawn, people))
@@ -85,41 +82,36 @@ fn history(painted: Scroll, thing: Thing) -> List<Place> {
 }
 
 test "a question says only what's true of the day, and doesn't give its answer away" {
-  var rng = random.new(each(0..6))
-  painted = Scroll.new(edit rng)
-  for thing in Thing.all {
-    (places, kind) = (history(painted, thing), thing.kind.name)
+  (painted, questions) = samples.scroll_and_questions(each(0..6))
+  for posed in questions {
+    (places, kind) = (history(painted, posed.thing), posed.thing.kind.name)
     lost = if places[1] is :resting(_) { "lost " } else { "" }
-    expect ask(question.pose(painted, thing, :ending, edit rng))
-      == "Where did the {places[0].name()}'s {lost}{kind} end up?"
-
     by_night = match places[places.size - 1] {
       :held(person) => "the {person.name} has a {kind}"
       :resting(spot) => "a {kind} lies {where_in(spot)}"
     }
 
-    expect ask(question.pose(painted, thing, :owner, edit rng))
-      == "By night {by_night}. Whose was it at dawn?"
+    expect ask(posed) == match posed.ask {
+      :ending => "Where did the {places[0].name()}'s {lost}{kind} end up?"
+      :owner => "By night {by_night}. Whose was it at dawn?"
+    }
   }
 }
 
 test "the trail reads from dawn to night, and fills in from the end where the tracing starts" {
-  var rng = random.new(each(0..6))
-  painted = Scroll.new(edit rng)
-  for thing in Thing.all {
-    names = history(painted, thing).map(place => "{place.name()}")
-    for sort in question.Ask.all {
-      var search = Hunt(question.pose(painted, thing, sort, edit rng))
-      for known in 1..=names.size {
-        unknown = List<Text>.filled(names.size - known, "?")
-        expected = match sort {
-          :ending => names.first_items(known) + unknown
-          :owner => unknown + names.last_items(known)
-        }
-
-        expect trail_so_far(search) == "Trail: {expected.join(" → ")}"
-        search.mark(search.hint(0))
+  (painted, questions) = samples.scroll_and_questions(each(0..6))
+  for posed in questions {
+    names = history(painted, posed.thing).map(place => "{place.name()}")
+    var search = Hunt(posed)
+    for known in 1..=names.size {
+      unknown = List<Text>.filled(names.size - known, "?")
+      expected = match posed.ask {
+        :ending => names.first_items(known) + unknown
+        :owner => unknown + names.last_items(known)
       }
+
+      expect trail_so_far(search) == "Trail: {expected.join(" → ")}"
+      search.mark(search.hint(0))
     }
   }
 }
