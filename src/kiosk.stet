@@ -18,7 +18,7 @@ pub type Action =
   | hour_earlier
   | hour_later
   | dawn
-  | night
+  | last_on_show
   | zoom_in
   | zoom_out
   | mark
@@ -121,7 +121,7 @@ fn Kiosk.sees_the_same_as(self, other: Kiosk) -> Bool {
 pub fn Kiosk.new(take rng: Rng, last: Stage = layout.last_stage) -> Kiosk {
   require last >= layout.stage_at(17)  // A much shorter stretch might never hold a whole trail.
   claim result.has_just_opened() and result.camera.last == last
-  claim if last == layout.last_stage { result.hunt.question.thing == :first_key }
+  claim if layout.is_whole_scroll(last) { result.hunt.question.thing == :first_key }
 
   // A scroll that has no whole trail on show has nothing to ask, so it's passed over.
   loop {
@@ -246,7 +246,7 @@ pub fn Kiosk.act(edit self, action: Action) {
     :hour_earlier => @walk(-stages_per_hour)
     :hour_later => @walk(stages_per_hour)
     :dawn => @go_to(0)
-    :night => @go_to(@camera.last)
+    :last_on_show => @go_to(@camera.last)
     :zoom_in => @camera.zoom = @camera.zoom.closer
     :zoom_out => @camera.zoom = @camera.zoom.further
     :mark if @camera.zoom == :close => @hunt.mark(@camera.stage)

@@ -23,7 +23,7 @@ test "a handover can only be marked up close" {
 
 test "a visitor who wanders off can go back to the last handover they traced" {
   var state = Kiosk(random.new(1))
-  for action in [Action.hint, :mark, :night, :back_to_trail] { state.act(action) }
+  for action in [Action.hint, :mark, :last_on_show, :back_to_trail] { state.act(action) }
   expect state.camera.stage == state.hunt.question.handovers[0].stage
 }
 

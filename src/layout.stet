@@ -28,7 +28,19 @@ const minutes_per_stage = 15
 pub fn stage_center(stage: Stage) -> Int { stage * stage_width + stage_width / 2 }
 
 // How wide the street is from dawn to the end of a stage.
-pub fn width_through(last: Stage) -> Int { (last + 1) * stage_width }
+pub fn width_through(last: Stage) -> Int {
+  // The column just before this is on that stage, and the column at it is on the next.
+  claim (result - 1) / stage_width == last and result / stage_width == last + 1
+
+  (last + 1) * stage_width
+}
+
+// Nothing is rolled up if the stretch on show ends at this stage.
+pub fn is_whole_scroll(last: Stage) -> Bool {
+  claim result == (last + 1 == story.scene_count)
+
+  last == last_stage
+}
 
 pub fn tableau_left(stage: Stage) -> Int { stage_center(stage) - tableau.width / 2 }
 

@@ -11,15 +11,24 @@ const brocade = rgb(0x1c3840)
 const thread = rgb(0x38585c)
 
 // The pixels of a view that the stretch on show covers. The ends are just past it.
-pub data Opening { left: Int, top: Int, right: Int, bottom: Int }
+pub data Opening {
+  left: Int,
+  top: Int,
+  right: Int,
+  bottom: Int,
+  scale: Int,   // how many of the scroll's pixels go across one of the view's
+  last: Stage,  // the last stage on show
+}
 
-// Takes the point of the scroll at the top left of the view, and the last stage on show.
+// Takes the point of the scroll at the top left of the view.
 pub fn Opening.new(left: Int, top: Int, scale: Int, last: Stage) -> Opening {
   Opening {
     left: (-left).floor_div(scale),
     top: (-top).floor_div(scale),
     right: (layout.width_through(last) - left).ceil_div(scale),
     bottom: (layout.height - top).ceil_div(scale),
+    scale,
+    last,
   }
 }
 
@@ -49,12 +58,12 @@ fn brocade_at(x: Int, y: Int) -> Color {
 }
 
 // Writes each hour under the scene that has that time, if a whole row is free for it.
-pub fn Opening.write_hours(self, edit frame: tui.Frame, scale: Int, last: Stage, medium: Medium) {
+pub fn Opening.write_hours(self, edit frame: tui.Frame, medium: Medium) {
   row = min(@bottom / 2 + 1, frame.rows - 1)
   if 2 * row < @bottom { return }
 
-  for stage in 0..=last {
-    middle = @left + layout.stage_center(stage) / scale
+  for stage in 0..=@last {
+    middle = @left + layout.stage_center(stage) / @scale
     if layout.stage_minute(stage) % 60 != 0 or not 0 <= middle < frame.columns { continue }
 
     // An hour is never cut off, or 16:00 could read as 6:00.

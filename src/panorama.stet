@@ -59,14 +59,14 @@ pub fn draw(
   view.stamp(wedge, column - wedge.width / 2, wedge_top(row, top, lens.zoom))
 
   cells.fill(edit frame, view, medium)
-  opening.write_hours(edit frame, scale, lens.last, medium)
+  opening.write_hours(edit frame, medium)
   frame.put(column, row, "▲", cells.style(rgb(0xffffff), pointer_red))
 }
 
 // Returns the screen's pixel for the square of the scroll that has this point at its top left.
 fn color_seen(page: Picture, lens: Camera, x: Int, y: Int) -> Color {
   // Nothing that's rolled up gets into the picture, even as part of a blur.
-  proved require x + lens.zoom.scale <= (lens.last + 1) * layout.stage_width
+  proved require x + lens.zoom.scale <= layout.width_through(lens.last)
 
   page.average(x, y, lens.zoom.scale) else panic("the scroll has no holes")
 }

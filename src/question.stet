@@ -70,7 +70,7 @@ spec fn are_fair(offered: [Place], moment: Whereabouts, thing: Thing) -> Bool {
 pub fn pose(painted: Scroll, thing: Thing, ask: Ask, edit rng: Rng) -> Question {
   claim never panics
   claim result.thing == thing and result.ask == ask and result.is_about(painted.day)
-  claim result.last == layout.last_stage
+  claim layout.is_whole_scroll(result.last)
 
   today = painted.day
   (start, moment) = match ask {
@@ -196,14 +196,14 @@ fn rewind(places: [Place], now: Whereabouts, earlier: Whereabouts) -> List<Place
 // Returns those that can still be asked when the scenes after `last` are rolled up, in order.
 pub fn all_within(questions: [Question], today: Day, last: Stage) -> List<Question> {
   proved require every posed in questions {
-    posed.is_about(today) and posed.last == layout.last_stage
+    posed.is_about(today) and layout.is_whole_scroll(posed.last)
   }
 
   claim never panics
   claim every kept in result { kept.is_about(today) and kept.last == last }
 
   // With nothing rolled up, every question stays just as it is.
-  claim if last == story.scene_count - 1 { result == questions }
+  claim if layout.is_whole_scroll(last) { result == questions }
 
   var found = List<Question>()
   for posed in questions {
@@ -220,7 +220,7 @@ pub fn pose_all(painted: Scroll, edit rng: Rng) -> List<Question> {
     and every thing: Thing { result.any(posed => posed.thing == thing) }
   claim result[0].thing == :first_key and result[0].ask == :ending
   claim every posed in result {
-    posed.is_about(painted.day) and posed.last == layout.last_stage
+    posed.is_about(painted.day) and layout.is_whole_scroll(posed.last)
   }
 
   var things: List<Thing> = copy Thing.all, questions = List<Question>()

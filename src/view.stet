@@ -32,7 +32,7 @@ table action_for(key: tui.Key) -> Action? {
   :page_up                        => :hour_earlier
   :page_down                      => :hour_later
   :home                           => :dawn
-  :end                            => :night
+  :end                            => :last_on_show
   :up or :char('+') or :char('=') => :zoom_in
   :down or :char('-')             => :zoom_out
   :char(' ') or :enter            => :mark

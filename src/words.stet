@@ -76,10 +76,10 @@ pub fn ask(posed: Question) -> Text {
   }
 
   // It speaks of the night only if none of the scroll is rolled up.
-  claim if result.contains("night") { posed.last == layout.last_stage }
+  claim if result.contains("night") { layout.is_whole_scroll(posed.last) }
 
   (kind, first) = (posed.thing.kind.name, posed.clues()[0])
-  end = if posed.last == layout.last_stage { "night" } else { layout.clock(posed.last) }
+  end = if layout.is_whole_scroll(posed.last) { "night" } else { layout.clock(posed.last) }
   match (posed.ask, first.from) {
     (:ending, owner) => {
       lost = if first.to is :resting(_) { "lost " } else { "" }
