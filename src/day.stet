@@ -81,6 +81,9 @@ pub fn Day.dawn(self) -> read Whereabouts { @moments[0] }
 
 pub fn Day.latest(self) -> read Whereabouts { @moments[@scenes.size] }
 
+// Where every thing is once the scene on this stage is over.
+pub fn Day.moment_after(self, stage: Size) -> read Whereabouts { @moments[stage + 1] }
+
 pub spec fn Day.places_left_by(self, thing: Thing) -> [Place] {
   @scenes.filter_map(shown => shown.departure_of(thing))
 }

@@ -136,61 +136,68 @@ pub fn Question.clues(self) -> List<Handover> {
   }
 }
 
-// Returns the question as it's asked when the scenes after `last` are rolled up, or none if some of
-// its trail is among them.
-fn Question.within(self, today: Day, last: Stage) -> Question? {
-  proved require @is_about(today) and last <= @last
+// Returns the question as it's asked when the scenes after `new_last` are rolled up, or none if
+// some of its trail is among them.
+fn Question.within(self, today: Day, new_last: Stage) -> Question? {
+  proved require @is_about(today) and new_last <= @last
   claim never panics
-  claim (result is none) == any step in @handovers { step.stage > last }
+  claim (result is none) == any step in @handovers { step.stage > new_last }
   claim if result is some(kept) {
-    kept.last == last
+    kept.last == new_last
       and kept.is_about(today)
       and (kept.thing, kept.ask, kept.handovers, kept.answer) == (@thing, @ask, @handovers, @answer)
-      and (@start > last or kept.start == @start)
+      and (@start > new_last or kept.start == @start)
+      and offers_the_same_things(self, kept, today)
   }
 
-  // Each choice stands for the same thing as before, under the same number.
-  claim if result is some(kept) and @ask == :owner { kept.choices == @choices }
-  claim if result is some(kept) and @ask == :ending {
-    every at, place in @choices {
-      every shown: Thing {
-        today.moments[@last + 1].place(shown) != place
-          or kept.choices[at] == today.moments[last + 1].place(shown)
-      }
+  claim if new_last == @last { result == self }
+
+  if not @trail_ends_by(new_last) { return none }
+  proof trail.rests_after(@handovers, today, @thing, new_last, @last)
+
+  offered = @choices_within(today, new_last)
+
+  // The twin keeps its number, so it's still on offer.
+  prove every twin: Thing {
+    if @ask == :ending and twin.kind == @thing.kind {
+      @choices.find(today.moment_after(@last).place(twin)) is some(at)
+        and offered[at] == today.moment_after(new_last).place(twin)
     }
   }
 
-  claim if last == @last { result == self }
+  Question { ..self, last: new_last, start: @start_within(today, new_last), choices: offered }
+}
 
-  if @handovers.any(step => step.stage > last) { return none }
-  proof trail.rests_after(@handovers, today, @thing, last, @last)
-
-  match @ask {
-    :ending => {
-      offered = rewind(@choices, today.moments[@last + 1], today.moments[last + 1])
-
-      // The twin keeps its number, so it's still on offer.
-      prove every twin: Thing {
-        if twin.kind == @thing.kind {
-          @choices.find(today.moments[@last + 1].place(twin)) is some(at)
-            and offered[at] == today.moments[last + 1].place(twin)
-        }
-      }
-
-      Question { ..self, last, choices: offered }
-    }
-    :owner if @start <= last => Question { ..self, last }
-    :owner => {
-      // It's traced back toward dawn, so it can start from an earlier sight of the thing.
-      start = today.scenes[..last + 1].find_last_where(shown => shown.move_of(@thing) is not none)
-      Question { ..self, last, start: start else panic("its handovers show the thing") }
+// Each choice stands for the same thing in both questions, under the same number.
+spec fn offers_the_same_things(longer: Question, shorter: Question, today: Day) -> Bool {
+  if longer.ask == :owner { return shorter.choices == longer.choices }
+  (later, earlier) = (today.moments[longer.last + 1], today.moments[shorter.last + 1])
+  every at, place in longer.choices {
+    every shown: Thing {
+      later.place(shown) != place or shorter.choices[at] == earlier.place(shown)
     }
   }
 }
 
-// For each of these places, returns where the thing that's there now was earlier.
-fn rewind(places: [Place], now: Whereabouts, earlier: Whereabouts) -> List<Place> {
-  places.map(place => earlier.place(now.thing_at(place) else panic("each choice has a thing")))
+fn Question.trail_ends_by(self, stage: Stage) -> Bool {
+  @handovers.all(step => step.stage <= stage)
+}
+
+// Only a question that's traced back toward dawn can start later than its trail ends. If that start
+// is rolled up, it starts from an earlier sight of the thing.
+fn Question.start_within(self, today: Day, new_last: Stage) -> Stage {
+  if @start <= new_last { return @start }
+  today.scenes[..new_last + 1].find_last_where(shown => shown.move_of(@thing) is not none)
+    else panic("its handovers show the thing")
+}
+
+// Moves each choice back to where its thing is at the new end. Those about dawn stay as they are.
+fn Question.choices_within(self, today: Day, new_last: Stage) -> List<Place> {
+  if @ask == :owner { return @choices }
+  (old_end, new_end) = (today.moment_after(@last), today.moment_after(new_last))
+  @choices.map(
+    place => new_end.place(old_end.thing_at(place) else panic("each choice has a thing"))
+  )
 }
 
 // Returns those that can still be asked when the scenes after `last` are rolled up, in order.
