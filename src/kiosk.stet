@@ -63,12 +63,8 @@ pub type Kiosk {
   claim @hunt.question.last == @camera.last
   claim every posed in @unasked { posed.last == @camera.last }
   // Only someone who is in a scene on show is ever selected or followed.
-  claim if @selected is some(who) {
-    roster.is_listed(@scroll.day.scenes[..@camera.last + 1], who)
-  }
-  claim if @followed is some(who) {
-    roster.is_listed(@scroll.day.scenes[..@camera.last + 1], who)
-  }
+  claim if @selected is some(who) { roster.is_listed(@on_show(), who) }
+  claim if @followed is some(who) { roster.is_listed(@on_show(), who) }
 
 // Paints a scroll, and opens on its first question with the whole town in view. On this scroll and
 // every later one, the scenes after `last` stay rolled up.
@@ -140,7 +136,7 @@ pub fn Kiosk.act(edit self, action: Action) {
 
   // While someone is followed, an arrow goes to their nearest scene on show on its side. If there's
   // none, the following ends, and it takes its ordinary stride.
-  spec scenes = (old self).scroll.day.scenes[..old @camera.last + 1]
+  spec scenes = (old self).on_show()
   spec from = old @camera.stage
   spec stride = old @camera.zoom.stride
   claim if action is :earlier | :later { @camera.zoom == old @camera.zoom }
@@ -247,7 +243,11 @@ pub spec fn Kiosk.has_just_opened(self) -> Bool {
 }
 
 // The scenes that aren't rolled up, from dawn on.
-pub fn Kiosk.on_show(self) -> [Scene] { @scroll.day.scenes[..@camera.last + 1] }
+pub fn Kiosk.on_show(self) -> [Scene] {
+  claim result.is_prefix_of(@scroll.day.scenes) and result.size - 1 == @camera.last
+
+  @scroll.day.scenes[..@camera.last + 1]
+}
 
 // The scenes of whoever is followed, which the ribbon and the picture flag.
 pub fn Kiosk.flagged(self) -> List<Stage> {
