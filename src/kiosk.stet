@@ -1,5 +1,5 @@
 // The kiosk's state, and what a visitor can do to it. It knows nothing about the screen.
-part kiosk_proof
+part kiosk_proof, kiosk_rules
 
 import random { Rng }
 import ./camera { Camera }
@@ -34,11 +34,6 @@ pub type Action =
   | close_whos_who
   | follow_selected
   | stop_following
-
-pub spec fn Action.is_about_following(self) -> Bool {
-  self is :open_whos_who | :select_previous | :select_next | :close_whos_who | :follow_selected
-    | :stop_following
-}
 
 const stages_per_hour = 4
 
@@ -90,104 +85,20 @@ pub fn Kiosk.new(take rng: Rng, last: Stage = layout.last_stage) -> Kiosk {
   }
 }
 
+// The rules that this claims by name are in kiosk_rules.stet.
 pub fn Kiosk.act(edit self, action: Action) {
-  // The idle timer starts again whenever this count changes.
-  claim @action_count > old @action_count
-
-  // What's rolled up stays so, even on a new scroll.
-  claim @camera.last == old @camera.last
-
-  // Only asking for the next question changes it, and that one is taken from the start.
-  claim if action == :next_question {
-    @has_just_opened()
-  } else {
-    @hunt.question == old @hunt.question
-  }
-
-  // Until then, only the right answer solves it, and only that or a mark up close at the next
-  // handover adds to the trail. Nothing that a visitor has found out is lost.
-  spec before = old @hunt
-  spec is_right =
-    action is :choose(choice) and before.question.choices[choice] == before.question.answer
-  spec is_next = action == :mark
-    and old @camera.zoom == :close
-    and before.next_clue()?.stage == old @camera.stage
-  claim if action != :next_question {
-    @hunt.is_solved() == (before.is_solved() or is_right)
-      and (is_right or @hunt.traced_count == before.traced_count + Int(is_next))
-      and @hunt.ruled_out.has_all(before.ruled_out)
-  }
-
-  // Space up close always gets a remark, which lasts for as long as the visitor only looks about
-  // at that scene.
-  claim if action == :mark and old @camera.zoom == :close {
-    @hunt.is_solved() or @hunt.outcome.is_fresh()
-  }
-
-  claim if @camera.stage == old @camera.stage
-      and action is not :mark | :choose(_) | :next_question {
-    @hunt == before
-  }
-
-  // A hint shows the next handover up close.
-  claim if action == :hint and before.next_clue() is some(clue) {
-    @camera.stage == clue.stage and @camera.zoom == :close
-  }
-
-  // While someone is followed, an arrow goes to their nearest scene on show on its side. If there's
-  // none, the following ends, and it takes its ordinary stride.
-  spec scenes = (old self).on_show()
-  spec from = old @camera.stage
-  spec stride = old @camera.zoom.stride
-  claim if action is :earlier | :later { @camera.zoom == old @camera.zoom }
-  claim if action == :later and old @followed is some(who) {
-    if any stage in from + 1..scenes.size { scenes[stage].has(who) } {
-      @followed == who
-        and @camera.stage > from
-        and scenes[@camera.stage].has(who)
-        and every stage in from + 1..@camera.stage { not scenes[stage].has(who) }
-    } else {
-      @followed is none and @camera.stage == min(from + stride, scenes.size - 1)
-    }
-  }
-
-  claim if action == :earlier and old @followed is some(who) {
-    if any stage in 0..from { scenes[stage].has(who) } {
-      @followed == who
-        and @camera.stage < from
-        and scenes[@camera.stage].has(who)
-        and every stage in @camera.stage + 1..from { not scenes[stage].has(who) }
-    } else {
-      @followed is none and @camera.stage == max(from - stride, 0)
-    }
-  }
-
-  // Choosing someone stays at this scene if they're in it, and otherwise goes to their first.
-  claim if action == :follow_selected and old @selected is some(who) {
-    @followed == who
-      and @selected is none
-      and @camera.zoom == :close
-      and scenes[@camera.stage].has(who)
-      and if scenes[from].has(who) {
-        @camera.stage == from
-      } else {
-        every stage in 0..@camera.stage { not scenes[stage].has(who) }
-      }
-  }
-
-  // No other action starts or ends a following, apart from stopping and a new question.
-  claim if action == :stop_following { @followed is none }
-  claim if action is not :earlier | :later | :follow_selected | :stop_following | :next_question {
-    @followed == old @followed
-  }
-
-  // The who's who and stopping cost a visitor nothing, and only choosing someone moves the camera.
-  claim if action.is_about_following() {
-    @hunt.question == before.question
-      and @hunt.traced_count == before.traced_count
-      and @hunt.ruled_out == before.ruled_out
-      and (action == :follow_selected or @camera == old @camera)
-  }
+  claim @action_count > old @action_count  // The idle timer starts again whenever this changes.
+  claim @camera.last == old @camera.last   // What's rolled up stays so, even on a new scroll.
+  claim only_asking_changes_the_question(old self, action, self)
+  claim progress_is_earned_and_kept(old self, action, self)
+  claim marking_up_close_gets_a_remark(old self, action, self)
+  claim looking_about_keeps_the_remark(old self, action, self)
+  claim hint_shows_the_next_handover(old self, action, self)
+  claim arrow_keeps_the_zoom(old self, action, self)
+  claim arrow_goes_to_their_nearest_scene(old self, action, self)
+  claim following_starts_at_their_scene(old self, action, self)
+  claim following_lasts_until_it_is_ended(old self, action, self)
+  claim following_costs_nothing(old self, action, self)
 
   @action_count += 1
   match action {
