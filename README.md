@@ -1,37 +1,41 @@
 # A Day Along the Scroll
 
-A museum kiosk for the terminal. It paints a riverside town that runs from dawn on the left to night
-on the right, so walking along the street is walking through the day. Twelve townspeople turn up
-again and again, carrying, giving, selling, trading, dropping and finding things. Zoomed out they're
-specks in a crowd, and up close you know them by their hats and bundles.
+This is a museum kiosk for the terminal. It paints a riverside town that runs from dawn on the left
+to night on the right, so walking along the street is walking through the day. Twelve townspeople
+turn up again and again, carrying, trading, dropping and finding things. From afar they're specks in
+a crowd, and up close you know them by their hats and bundles.
 
-The kiosk asks a question, such as *Where did the baker's lost key end up?* There are two of every
-thing in town, so the way to know is to follow it from hand to hand. The line under the question
-says what to look for. It points the way when a question opens and after Space up close, but not as
-you walk.
+The kiosk asks a question, such as *Where did the baker's lost key end up?* Every thing has a twin
+that looks just like it, so the way to know is to follow it from hand to hand. A scene in which it
+changes place is a *handover*, and its handovers make up its *trail*.
 
-The who's who introduces everyone on the scroll, and lets you follow one of them. The arrows then go
-from one of their scenes to the next, the ribbon under the picture has a ⚑ for each, and from afar
-each has a pennant.
+## Running it
+You need a UTF-8 terminal of at least 80 by 21, or 56 by 28. A large one with 24-bit color is best.
 
     stet build
     tmp/main              # a new town each time
     tmp/main --seed 1     # the same towns and questions each time
-    tmp/main --until 18   # a shorter walk, which ends at 18:00
 
-`--until H` keeps the evening rolled up, with or without `--seed`. H is a whole hour from 17 to 22,
-and any other value is refused with exit code 2. The scene at H:00 is then the last on every scroll,
-and the who's who and following count only the scenes on show. Everyone is in at least two scenes of
-the whole day, so someone may have only one on show.
+**Keep q, Q, Ctrl-C and Ctrl-Z from the public.** Each takes the kiosk off the screen, even while it
+drifts or its window is too small.
 
-A question whose trail runs on past that hour is left out, even the one about the baker's key, so a
-scroll has about three of its eight at 17, and seven at 22. The rare scroll that's left with none is
-passed over. The choices for "Where did…" are where things are once the scene at H:00 is over, and a
-question that would begin "By night" begins "By H:00".
+## A first visit
+Run `tmp/main --seed 1`. It opens at 5:00, and asks about the baker's key. The line under the
+question gives advice, and the ▲ shows which scene you're at.
 
-It needs a UTF-8 terminal of at least 80 by 21 (or 56 by 28), and looks best in a large one with
-24-bit color.
+1. Press ↑ twice to come close. The caption says "The baker (winged cap) carries a key."
+2. Press → four times. At 6:00 the baker drops the key in the donkey's basket.
+3. Press Space to mark that handover. The trail now reads "baker → donkey → ? → ? → ?".
+4. Press w for the who's who, which opens on the donkey, and Space to follow it. The ribbon under
+   the picture now has a ⚑ for each of its other scenes.
+5. Press →. It goes straight to 8:00, where the florist finds the key. Press Space.
+6. Press h for a hint, and Space. Do both again, and the trail reads
+   "baker → donkey → florist → potter → roofer".
+7. Press 1, and the kiosk says "Right, the roofer!" Press n for the next question, or q to quit.
 
+After two minutes without use, the kiosk takes the next question and drifts along the scroll.
+
+## Keys
 | Key | What it does |
 |-|-|
 | ← → | Walk along the street, or go to the nearest scene of whoever you're following |
@@ -48,123 +52,93 @@ It needs a UTF-8 terminal of at least 80 by 21 (or 56 by 28), and looks best in 
 | q | Quit, for the staff. Only `--help` and a window that's too small mention it |
 | Ctrl-C, Ctrl-Z | Quit or suspend, for the staff |
 
-H, B, N, W, S and Q do just what their small letters do, so Caps Lock makes no difference.
+Caps Lock makes no difference.
 
-After two minutes without use, the kiosk takes the next question and drifts along the scroll. Only a
-key with no job isn't use. One that has a job but changes nothing, such as ← at dawn, is use.
+## A shorter walk
+`tmp/main --until 18` ends every scroll with the scene at 18:00, and keeps the rest rolled up. It
+works with or without `--seed`, and takes a whole hour from 17 to 22. Any other value is refused
+with exit code 2.
 
-**Keep q, Q, Ctrl-C and Ctrl-Z from the public.** Each takes the kiosk off the screen, even while it
-drifts or its window is too small.
+A question whose trail runs on past that hour is left out, even the one about the baker's key. So a
+scroll has about three of its eight questions at 17, and seven at 22, and the rare scroll with none
+is passed over. The choices for "Where did…" are where things are once the last scene on show is
+over, and "By night" becomes "By 18:00". The who's who and following count only the scenes on show,
+so someone may have just one.
 
-## What's proved
-- **One place at a time.** Each thing has one holder or resting place at each moment, which it
-  shares with no other thing. It moves only in a scene about that move, and only from where it was.
-  So whatever a scene shows leaving that place is the thing itself, and never its twin.
-- **Every thing has a story.** Making up the scenes and posing the questions never panic. Each thing
-  starts with a person, changes place three to five times, never goes back to a place, and is never
-  taken from a fixed one such as the well.
-- **Three rules for every day.** These are checked each time a day is made up, and a day that breaks
-  one is made up again. That the retries come to an end is only tested.
-  - Everyone is in at least two scenes, counting any that are rolled up.
-  - An owner who drops or leaves the thing that they had at dawn loses nothing else of its kind. So
-    when a question calls a thing "lost", just one scene has its owner losing a thing of that kind.
-  - No two neighboring scenes are the same, even to someone who can't tell twins apart.
-- **Every handover is pictured.** Each scene's drawing is on the finished scroll, pixel for pixel,
-  with nothing in front of it. When the view comes to rest on a scene, all of that scene is in it,
-  if there's room.
-- **The ▲ is at the visitor's scene,** and hides none of it. Once the view is at rest, the ▲ is in
-  it, if there's room for the scene and one more row or two more columns.
-- **No look-alikes.** No two of the twelve townspeople have the same hat or the same bundle.
-- **Fair questions.** Whatever visitors do, and however often the kiosk is left and woken, the open
-  question is about the scroll that the kiosk holds. Its trail has every handover of its thing and
-  no others, in order. It opens on a scene that shows the thing, and from there the clues lead to
-  the answer without a break, and without turning round.
-- **Fair answers.** There are four different choices. Each is where one of the things is once the
-  last scene on show is over, or at dawn if the question asks whose it was. One is the answer, and
-  another is where the thing's twin is then. Only the right answer is accepted, and it's never
-  crossed off. No key takes a cross away, short of a new question. Marking a scene up close adds to
-  the trail if it's the next handover, and never otherwise. A hint goes to that scene.
-- **What's rolled up stays out of sight.** The ▲ never passes the last scene on show, and no key, new
-  scroll, drift or waking changes which scene that is. Each pixel of the picture stands for a patch
-  of the scroll that's on show. No question is asked that opens in the rolled-up hours, or has a
-  handover there. A question has the word "night" only if nothing is rolled up.
-- **Right is later.** Of two scenes, the one on the right has the later time.
-- **The advice doesn't mislead.** Whatever a visitor has done, an arrow in the advice points toward
-  the next handover, and the line never says "Not here." at that handover. The arrow is there when a
-  question opens and after Space up close, if the next handover is at another scene. A key that
-  stays at the same scene leaves the advice as it is, unless it marks, answers or asks a new question.
-- **Walking gives nothing away.** The advice has the same words and color whichever scene a visitor
-  moves to, and keeps them as they move on.
-- **The who's who is complete.** Its list has each townsperson, barrow, cart or donkey that's in the
-  scenes it's made from, and nobody else. Nobody is ever selected or followed unless they're in a
-  scene on show.
-- **Following misses no scene.** Choosing someone stays at the same scene if they're in it, and
-  otherwise goes to their first, up close. At any zoom, an arrow then goes to their nearest scene on
-  show in that direction. If there's none, the following ends and the arrow takes its ordinary step.
-  It also ends with s, a new question, choosing someone else or leaving the kiosk. No other key
-  ends it.
-- **Following gives nothing away, and costs nothing.** The scenes that are flagged are just those
-  on show that have the followed one in them. Who is selected and where an arrow stops don't depend
-  on the question, or on how much of it is traced. The who's who and stopping never change the
-  question, the trail or the crosses.
-- **The marks hide no scene.** A pennant stands above its own scene, and the wedge under the ▲ starts
-  below the scenes.
-- **Lines are short.** No caption, question, advice, trail or line about the selected one is more
-  than 80 characters long.
+## What's proved, and what's only tested
+`stet prove --thorough` checks the proofs, and `stet test --thorough --scripts` runs the tests.
 
-These rules share some gaps, which only tests cover:
-- **The screen and the keys.** The proofs are about what the kiosk keeps track of, the scroll's
-  pixels, where the ▲ and the pennants go, and the text of a line. They don't cover putting those on
-  the terminal, which key has which job, or what a drawing or a sentence means.
-- **What they take on trust.** They use the program's own word for who and what is in a scene, and
-  for which handover is next.
-- **Between keys.** That the trail, the crosses and the following stay as they are while the view
-  glides isn't proved.
-- **Panics.** Making up a day and posing its questions never panic. The other rules assume, without
-  proof, that nothing else panics either.
+The proofs are about what the kiosk keeps track of, the scroll's pixels and the text of each line.
+Putting those on the terminal, the timers and which key has which job are only tested. The proofs
+take the program's own word for who and what is in a scene, and for which handover is next. Making up
+a day and posing its questions are proved never to panic, and for the rest that's only tested. Nor
+is it proved that the trail, the crosses and the following stay as they are while the view glides.
 
-## What's only tested
-- That a scene's drawing shows the right people and things, each going the right way, and that its
-  caption says the same. That all hats, bundles, kinds of thing and resting places differ in
-  silhouette, and that nobody in the crowd has a townsperson's hat or bundle. These tests look at
-  the pixels.
-- That with 16 colors or none, every outline and arrow of a scene stands out from the town behind it,
-  at every hour. That with 256 it does too, and the picture is in color. The tests of 256 read the
-  bytes that such a terminal is sent, and take its colors to be xterm's.
-- That a question's words are true of the day, that its trail reads from dawn to night, and that its
-  answer may be any of the four choices.
-- That the screen shows the kiosk's scroll and question, and that the clock, the caption, the ribbon
-  and Space are about the scene at ▲. That the scene, the ▲ and every line stay whole in the smallest
-  windows, through every question of three scrolls.
-- That a visitor who goes by the pixels on the screen alone marks every handover and is told that
-  they're right, on generated seeds.
-- That the advice names the right thing and place, and that it reaches the screen. That choosing a
-  wrong answer crosses it off.
-- That each thing is first seen with its owner, that the baker loses the first key, and that a fixed
-  place is pictured only once (on over 2,000 seeds).
-- That an owner who has lost their thing may still get its twin, and keep, give, sell or trade it.
-- That neighboring scenes differ in both their pixels and their captions (on 300 days).
-- That a seed's first scroll is made up again only if it's faulty (on the first 120 seeds).
-- That following stops at just the scenes whose pixels show that one, and that the counts on the
-  screen are right, on generated seeds.
-- The order of the who's who, whom it opens on, and that every scene has someone for it to open on.
-  That it's made from just the scenes on show. That its portraits are whole and named, that a page is
-  full, and that the selected one is marked.
-- That the ribbon's flags and the pennants reach the screen, and that a pennant can be spotted at
-  every hour in every color mode. That the ▲ has its wedge, and the mounting its hours. That the
-  brocade is one lattice on every side, in generated windows.
-- That `--until` ends the street at the hour given, and refuses any other value. That the ribbon, the
-  drift and the mounting's hours fit the stretch on show, and that it looks as on the whole scroll.
-  That from afar, nothing that's rolled up is blurred into the picture.
-- That with `--until` the only times in a question are dawn and that hour, on generated seeds.
-- That with `--until` a seed asks each of its usual questions whose trail is on show, in order, with
-  each choice standing for the same thing under the same number. That the search for a scroll with
-  such a question comes to an end. That without the option, no question is left out, and a seed's
-  scrolls and questions are as they were before there was one.
-- The light, keys and timers, and that every capital does what its small letter does. That the screen
-  names no key that quits, unless the window is too small.
-- That painting the town and drawing the screen don't panic. Their arithmetic and their lookups of
-  drawings are checked at run time.
+### The day makes sense
+**Proved.** Each thing has one holder or resting place at a time, which it shares with no other, and
+it moves only in a scene about that move. It starts with a person, changes place three to five
+times, never goes back, and never leaves a fixed place such as the well. Further right is always
+later.
+
+**Checked on every day,** which is made up again if it fails. Everyone is in at least two scenes,
+counting any that are rolled up. No two neighboring scenes are the same. An owner who loses their
+thing loses nothing else of its kind.
+
+**Only tested.** The retries come to an end. Each thing is first seen with its owner, the baker loses
+the key, and a fixed place is pictured at most once.
+
+### You can see what happens
+**Proved.** Each scene's drawing is on the scroll with nothing in front of it. No two townspeople
+have the same hat or bundle. The ▲ is at your scene, and neither it, its wedge nor a pennant hides
+that scene. Once the view is at rest, it holds the whole scene and the ▲, if there's room.
+
+**Only tested.** A drawing and its caption show the right people and things, going the right way.
+Hats, bundles, kinds of thing and resting places differ in silhouette, and nobody in the crowd has a
+townsperson's hat or bundle. Scenes stand out from the town at every hour, with 256 colors, 16 or
+none. The scene and every line stay whole in the smallest windows.
+
+### The questions are fair
+**Proved.** The open question is always about the kiosk's scroll. It opens on a scene that shows its
+thing, and its trail has just that thing's handovers, which lead to the answer without a break or a
+turn. The four choices differ. Each is where some thing is after the last scene on show, or at dawn
+if the question asks whose it was. One is the answer, and another is where the twin is. Only the
+right answer is accepted, and it's never crossed off. A mark up close adds to the trail just if it's
+at the next handover, and a hint goes there. No action but a new question takes away a mark or a
+cross.
+
+**Only tested.** A question's words are true of the day, and the answer may be any of the four. A
+visitor who goes by the pixels alone marks every handover and is told that they're right.
+
+### The advice doesn't mislead
+**Proved.** An arrow in the advice points toward the next handover, and the line never says
+"Not here." at that handover. The arrow is there when a question opens and after Space up close, if
+the next handover is at another scene. The advice is the same whichever scene you walk to, so
+walking gives nothing away. No advice, question, caption, trail or introduction in the who's who is
+over 80 characters long.
+
+**Only tested.** The advice names the right thing and place.
+
+### Following misses nothing
+**Proved.** You can only follow someone who's in a scene on show, and just those scenes of theirs
+are flagged. Choosing them stays at your scene if they're in it, and otherwise goes to their first.
+Either way it's up close. At any zoom, an arrow then goes to their nearest scene on that side. If
+there's none, the following ends and the arrow takes its ordinary step. Otherwise it lasts until you
+stop, choose someone else, ask a new question or leave the kiosk. Where it stops doesn't depend on
+the question, and the who's who and stopping never change the question, the trail or the crosses. The
+who's who lists just the people, barrow, cart and donkey that are in the scenes it's made from.
+
+**Only tested.** The who's who is made from the scenes on show, and its portraits are in order, whole
+and named. Its counts are right, and the stops agree with the pixels. From afar, each of the followed
+one's scenes has a pennant that can be spotted at every hour, in every color mode.
+
+### What's rolled up stays out of sight
+**Proved.** The ▲ never passes the last scene on show, and no action, drift or waking changes which
+scene that is. The picture takes no pixel from a later scene. No question opens on one or has a
+handover in one, and a question says "night" only if nothing is rolled up.
+
+**Only tested.** `--until` ends the street at the hour given, and the ribbon, the drift, the hours
+under the picture and a question's words all keep to it. The search for a scroll with a question
+comes to an end, and a seed still asks each of its usual questions whose trail is on show.
 
 ## Where things are in src/
 | Modules | Their job |
@@ -175,4 +149,8 @@ These rules share some gaps, which only tests cover:
 | trail, question, hunt, words | Questions, and a visitor's progress |
 | roster, gallery | Who can be followed and in which scenes, and the who's who's page of portraits |
 | cells, panorama, mounting, ribbon | Putting the scroll on the terminal |
-| kiosk, advice, camera, view, main | The screen and the keys |
+| kiosk, advice, camera, view, main | The screen and the keys. kiosk_rules says what each action may do, and kiosk_proof what holds in every state |
+
+A module's tests are in its own file or beside it. Those that press keys and read the screen are in
+visits/, with a file for each subject, and their helpers are in view.tests. Tests share the scrolls
+and casts in samples.tests, and look at pixels with eye.tests.

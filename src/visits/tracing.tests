@@ -25,6 +25,21 @@ test "a visitor traces the baker's key, and answers" {
   expect not screen.press("n").text().contains("baker's lost key")
 }
 
+test "the first visit in README.md runs as shown" {
+  var screen = Screen()
+  expect screen.press(up + up).caption() == "The baker (winged cap) carries a key."
+  expect screen.press(right.repeat(4)).clock() == "6:00"
+  expect screen.press(" ").trail() == "baker → donkey → ? → ? → ?"
+  expect screen.press("w").introduction() == "The donkey is in 6 scenes."
+  expect screen.press(" ").ribbon().count("⚑") == 5
+
+  found = screen.press(right)
+  expect found.clock() == "8:00" and found.caption().starts_with("The florist ")
+  expect found.caption().contains(" finds a key ")
+  expect screen.press(" h h ").trail() == "baker → donkey → florist → potter → roofer"
+  expect screen.press("1").advice().text.starts_with("Right, the roofer!")
+}
+
 test "the ribbon shows where the visitor is, and no handover that they haven't marked" {
   // In this window, the ribbon has one column for each stage.
   var screen = Screen((88, 24)), expected = List<Text>.filled(72, "─")
